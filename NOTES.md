@@ -1,0 +1,20 @@
+# Notes
+
+## Open questions about the spec
+- **What is a clash?** It could be two senders that ever use one identifier, or only two whose frames wait at the same moment. The report lists every identifier that more than one sender has used, and counts the second kind beside it as *ties*. A clash destroys no frame, though on a real wire a tie can.
+- **Who moves the test clock?** Any client may, and nothing else does. There's no sign-in.
+- **Which wire is it?** ISOBUS is assumed: 29-bit identifiers, up to 8 data bytes, and 250 kbit/s unless the server is started with another rate. A frame's "number" is its identifier. Stuff bits aren't counted, so that a test can work its times out by hand, and a real wire is up to a fifth slower.
+- **What happens to the frames of a sender that disconnects?** They stay in the contest, so that a test's result doesn't depend on when the server notices. A real controller that lost power would lose them.
+
+## Rules that must always hold
+1. The lowest waiting identifier always goes next, and the wire never rests while a frame waits.
+2. A frame that's on the wire is never interrupted.
+3. All listeners see their frames in one common order. A listener gets every frame that its masks match, once, and no others. It's disconnected before it would miss one.
+4. I get my own frames only when I ask to.
+5. A frame that was accepted is never lost or sent twice, and one that was refused leaves no trace.
+6. The reports hide nothing. The load is the time that the wire was really busy, a frame that never wins still shows in the worst waits, and every identifier that two senders used shows as a clash.
+
+## Other rules
+- A sender is its name. A program that reconnects under the same name still owns its waiting frames, and doesn't clash with itself.
+- A listener's masks and echo setting apply to a frame as they stand when the frame ends. They last only as long as the connection.
+- Nothing is saved. Restart the server to get a new clock and empty reports.
