@@ -1,0 +1,27 @@
+// A broker that behaves like the shared wire between a tractor and its implements.
+
+import cli
+import net
+import tasks
+import server/listener
+import ./bus
+import ./session { SharedBus }
+
+data Options is cli.Cli {
+  listen: net.Address,  // where clients connect
+}
+
+fn main() {
+  Options { listen: address } = cli.read<Options>("tractor-bus")
+  with SharedBus = bus.new_shared() {
+    has_listened = listener.serve(
+      address.host,
+      address.port,
+      session.options,
+      port => Console.line("listening on {address.line_with_port(port)}"),
+      connection => session.handle_connection(edit connection),
+      session.send_goodbye,
+    )
+    if not has_listened { tasks.quit(1) }
+  }
+}
