@@ -1,0 +1,93 @@
+// The wire itself: the test clock, the frames that wait, and the contest that picks the next one.
+import ./frame { Frame }
+import ./name { Name }
+
+const micros_per_second = 1_000_000
+pub const max_time = 1_000_000_000_000_000  // About 31 years.
+
+// A reading of the test clock, or a stretch of its time, in microseconds.
+pub type Micros = Int where 0 <= it <= max_time
+
+// Bits a second. Each bit lasts a whole number of microseconds, so no time is ever rounded.
+pub type Bitrate = Int
+  where 1 <= it <= micros_per_second and micros_per_second % it == 0, "has to divide 1000000"
+
+// The sender's name is shared, so that copying an offer doesn't allocate.
+pub data Offer { frame: Frame, sender: Frozen<Name>, offered_at: Micros }
+
+// A frame that has won the wire. Its end may lie beyond the last time that the clock can show.
+pub data Transmission { offer: Offer, start: Micros, end: Int }
+
+pub type Wire {
+  pub readonly bitrate: Bitrate,
+  pub readonly now: Micros = 0,
+  pub readonly current: Transmission? = none,
+
+  // The next winner is first. Frames with one identifier are in the order that they were offered.
+  pub readonly waiting: List<Offer> = [],
+}
+  claim if @current is some(sending) { sending.start < @now < sending.end }
+  claim every i in 0..@waiting.size {
+    every j in i..@waiting.size { @waiting[i].frame.identifier <= @waiting[j].frame.identifier }
+  }
+
+pub fn Wire.new(bitrate: Bitrate) -> Wire { Wire { bitrate } }
+
+// Enters a frame in the contest. Nothing starts until the clock moves, so all the frames that are
+// offered at one time compete, whichever of them reached the server first.
+pub fn Wire.offer(edit self, frame: Frame, sender: Name) {
+  claim @now == old @now and @current == old @current and @bitrate == old @bitrate
+
+  // The frame goes behind those with its identifier or a lower one, and the rest keep their order.
+  spec place = (old @waiting).count(other => other.frame.identifier <= frame.identifier)
+  claim @waiting.size == old @waiting.size + 1
+  claim @waiting[..place] == (old @waiting)[..place]
+  claim @waiting[place + 1..] == (old @waiting)[place..]
+  claim @waiting[place].frame == frame and @waiting[place].sender == sender
+  claim @waiting[place].offered_at == @now
+
+  at = @waiting.partition_point(other => other.frame.identifier <= frame.identifier)
+  @waiting.insert(at, Offer { frame, sender: Frozen.of(sender), offered_at: @now })
+}
+
+// Runs the clock until a frame ends, and returns that frame. If none ends by the deadline, the
+// clock stops there. No contest is held at the deadline itself, so a frame that's offered then, in
+// answer to one that has just ended, still takes part.
+pub fn Wire.run_until(edit self, deadline: Micros) -> Transmission? {
+  require @now <= deadline
+  claim @bitrate == old @bitrate
+  claim if result is some(ended) {
+    old @now < @now <= deadline and @now == ended.end and @current is none
+  } else {
+    @now == deadline
+  }
+
+  claim if old @current is some(sending) {
+    // A frame on the wire is never interrupted.
+    (result else @current) == sending and @waiting == old @waiting
+  } else if old @now < deadline and old @waiting.size > 0 {
+    // A free wire goes at once to the lowest identifier, for as long as its frame takes.
+    (result else @current) is some(winner)
+      and (old @waiting).all(other => winner.offer.frame.identifier <= other.frame.identifier)
+      and [winner.offer] + @waiting == old @waiting
+      and winner.start == old @now
+      and winner.end - winner.start
+        == (67 + 8 * winner.offer.frame.data().size) * (1_000_000 / @bitrate)
+  } else {
+    (result else @current) is none and @waiting == old @waiting
+  }
+
+  if @current is none and @now < deadline and not @waiting.is_empty() {
+    offer = @waiting.remove(0)
+    end = @now + offer.frame.bit_count() * (micros_per_second / @bitrate)
+    @current = Transmission { offer, start: @now, end }
+  }
+
+  if @current is some(sending) and sending.end <= deadline {
+    @now = sending.end
+    return @current.take()
+  }
+
+  @now = deadline
+  none
+}
