@@ -1,17 +1,49 @@
 // The state that all connections share, and its rules. Nothing here waits or touches the network.
 import shared_state { SharedState, Table, Visitor }
+import ./frame { Frame }
 import ./name { Name }
 import ./refusal { Refusal }
+import ./wire { Bitrate, Micros, Wire, max_time }
 
-pub type Bus { connected: Table<Name, ()> = Table() }
+// One sender can queue the longest message of ISOBUS's transport protocol, and 32 can do so at
+// once. Every change copies the waiting frames, so raising these limits slows a crowded bus.
+const max_waiting_per_sender = 256
+const max_waiting = 32 * max_waiting_per_sender
+
+pub type Bus { pub readonly wire: Wire, connected: Table<Name, ()> = Table() }
+  claim @wire.waiting.size <= max_waiting
+
+pub fn Bus.new(bitrate: Bitrate) -> Bus { Bus { wire: Wire(bitrate) } }
 
 fn Bus.visit_tables(edit self, edit visitor: Visitor) { @connected.visit(edit visitor) }
 
-pub fn new_shared() -> SharedState<Bus> { shared_state.new(Bus {}, Bus.visit_tables) }
+pub fn new_shared(bitrate: Bitrate) -> SharedState<Bus> {
+  shared_state.new(Bus(bitrate), Bus.visit_tables)
+}
 
 pub fn Bus.join(edit self, name: Name) fails Refusal {
   if @connected.has(name) { fail Refusal.name_taken }
   @connected.put(name, ())
 }
 
+// The frames that the program has offered stay in the contest.
 pub fn Bus.leave(edit self, name: Name) { @connected.remove(name) }
+
+pub fn Bus.offer(edit self, sender: Name, frame: Frame) fails Refusal {
+  claim if fails { identical(self, old self) }
+  claim if succeeds { @wire.waiting.size == old @wire.waiting.size + 1 }
+  claim @wire.current == old @wire.current and @wire.now == old @wire.now
+
+  queued = @wire.waiting.count(offer => offer.sender.value == sender)
+  if queued >= max_waiting_per_sender { fail Refusal.queue_full }
+  if @wire.waiting.size >= max_waiting { fail Refusal.bus_full }
+  @wire.offer(frame, sender)
+}
+
+pub fn Bus.advance(edit self, duration: Micros) fails Refusal {
+  claim fails == (old @wire.now + duration > max_time)
+  claim if fails { identical(self, old self) } else { @wire.now == old @wire.now + duration }
+
+  deadline = Micros.of(@wire.now + duration) else fail Refusal.end_of_time
+  while @wire.run_until(deadline) is not none {}
+}

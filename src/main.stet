@@ -6,14 +6,16 @@ import tasks
 import server/listener
 import ./bus
 import ./session { SharedBus }
+import ./wire { Bitrate }
 
 data Options is cli.Cli {
-  listen: net.Address,  // where clients connect
+  listen: net.Address,         // where clients connect
+  bitrate: Bitrate = 250_000,  // the speed of the wire, in bits a second
 }
 
 fn main() {
-  Options { listen: address } = cli.read<Options>("tractor-bus")
-  with SharedBus = bus.new_shared() {
+  Options { listen: address, bitrate } = cli.read<Options>("tractor-bus")
+  with SharedBus = bus.new_shared(bitrate) {
     has_listened = listener.serve(
       address.host,
       address.port,

@@ -1,7 +1,7 @@
 // These tests run the real main on a simulated network and clock.
 import tasks
 import server/scenarios { checkpoint, close, send_sigterm, wait }
-import ./clients { expect_refused, expect_refused_and_closed, join, send }
+import ./clients { expect_refused, expect_refused_and_closed, join, send, send_ok }
 
 with scenarios
 
@@ -64,5 +64,64 @@ test "a shutdown doesn't wait for an idle client" {
     expect since.exit_codes() == [0]
     elapsed_ms = checkpoint().at - since.at
     expect elapsed_ms < 1000
+  })
+}
+
+test "nothing but hello works before hello" {
+  with_server(() => expect_refused_and_closed("a", "advance 5\nhello a\n", "hello_first"))
+}
+
+test "the clock moves only when a client advances it" {
+  with_server(() => {
+    join("a")
+    join("b")
+    expect send("a", "time\nadvance 1500\nadvance 0\n") == "ok 0\nok 1500\nok 1500\n"
+    wait(1m)
+    expect send("b", "time\nadvance 1\n") == "ok 1500\nok 1501\n"
+
+    expect_refused("a", "advance 999999999998500", "end_of_time")
+    expect send("a", "advance 999999999998499\n") == "ok 1000000000000000\n"
+  })
+}
+
+test "a command with bad arguments is refused, and the connection carries on" {
+  with_server(() => {
+    join("a")
+    for frame in ["", "1", "#00", "20000000#", "-1#", "1#0", "1#0G", "1#00 00", "1##"] {
+      expect_refused("a", "send {frame}", "bad_frame")
+    }
+
+    expect_refused("a", "send 1#{"00".repeat(9)}", "bad_frame")
+    for duration in ["", "-1", "1.5", "1 2", "1000000000000001", "9".repeat(30)] {
+      expect_refused("a", "advance {duration}", "bad_duration")
+    }
+
+    expect_refused("a", "time now", "extra_words")
+    send_ok("a", ["send 0#", "send 1fffFFFF#{"aB".repeat(8)}"])
+  })
+}
+
+test "a sender's queue holds 256 frames, and has room again once one wins the wire" {
+  with_server(() => {
+    join("a")
+    join("b")
+    send_ok("a", List.filled(256, "send 1#"))
+    expect_refused("a", "send 0#", "queue_full")
+    send_ok("b", ["send 2#"])
+
+    expect send("a", "advance 1\nsend 0#\n") == "ok 1\nok\n"
+    expect_refused("a", "send 0#", "queue_full")
+  })
+}
+
+test "advances that arrive together add up, as far as the clock's last time" {
+  with_server(() => {
+    for i in 0..3 { join("client-{i}") }
+    replies = simulate(only: [], () => {
+      tasks.map_index(3, i => send("client-{i}", "advance 400000000000000\n"))
+    })
+
+    expect replies.has("ok 400000000000000\n") and replies.has("ok 800000000000000\n")
+    expect replies.count(reply => reply.starts_with("error end_of_time ")) == 1
   })
 }

@@ -44,7 +44,7 @@ pub fn handle_connection(edit connection: listener.Connection) {
 }
 
 fn join(line: [u8]) -> Session fails Refusal {
-  :hello(name) = protocol.parse_command(line)
+  :hello(name) = protocol.parse_command(line) else fail Refusal.hello_first
   shared_state.change(SharedBus, (bus, _) => bus.join(name))
   Session { name }
 }
@@ -52,6 +52,15 @@ fn join(line: [u8]) -> Session fails Refusal {
 fn Session.run(self, command: Command) -> Text fails Refusal {
   match command {
     :hello(_) => fail Refusal.already_named
+    :send(frame) => {
+      shared_state.change(SharedBus, (bus, _) => bus.offer(@name, frame))
+      "ok\n"
+    }
+    :advance(duration) => shared_state.change(SharedBus, (bus, _) => {
+      bus.advance(duration)
+      protocol.time_line(bus.wire.now)
+    })
+    :time => shared_state.read(SharedBus, bus => protocol.time_line(bus.wire.now))
   }
 }
 
