@@ -1,6 +1,7 @@
 // The state that all connections share, and its rules. Nothing here waits or touches the network.
 import shared_state { SharedState, Table, Visitor }
 import ./frame { Frame }
+import ./history { History }
 import ./name { Name }
 import ./refusal { Refusal }
 import ./wire { Bitrate, Micros, Wire, max_time }
@@ -10,12 +11,22 @@ import ./wire { Bitrate, Micros, Wire, max_time }
 const max_waiting_per_sender = 256
 const max_waiting = 32 * max_waiting_per_sender
 
-pub type Bus { pub readonly wire: Wire, connected: Table<Name, ()> = Table() }
+// How far a listener may fall behind. It's many times what one advance of the clock can deliver.
+const history_size = 100_000
+
+pub type Bus {
+  pub readonly wire: Wire,
+  pub readonly history: History = History(history_size),
+  connected: Table<Name, ()> = Table(),
+}
   claim @wire.waiting.size <= max_waiting
 
 pub fn Bus.new(bitrate: Bitrate) -> Bus { Bus { wire: Wire(bitrate) } }
 
-fn Bus.visit_tables(edit self, edit visitor: Visitor) { @connected.visit(edit visitor) }
+fn Bus.visit_tables(edit self, edit visitor: Visitor) {
+  @history.visit_tables(edit visitor)
+  @connected.visit(edit visitor)
+}
 
 pub fn new_shared(bitrate: Bitrate) -> SharedState<Bus> {
   shared_state.new(Bus(bitrate), Bus.visit_tables)
@@ -44,6 +55,13 @@ pub fn Bus.advance(edit self, duration: Micros) fails Refusal {
   claim fails == (old @wire.now + duration > max_time)
   claim if fails { identical(self, old self) } else { @wire.now == old @wire.now + duration }
 
+  // Each frame that leaves the wire or its queue is added to the history.
+  claim frame_total(self) == frame_total(old self)
+
   deadline = Micros.of(@wire.now + duration) else fail Refusal.end_of_time
-  while @wire.run_until(deadline) is not none {}
+  while @wire.run_until(deadline) is some(ended) { @history.add(ended) }
+}
+
+spec fn frame_total(bus: Bus) -> Int {
+  bus.wire.waiting.size + Int(bus.wire.current is not none) + bus.history.count
 }

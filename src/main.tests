@@ -1,7 +1,7 @@
 // These tests run the real main on a simulated network and clock.
 import tasks
 import server/scenarios { checkpoint, close, send_sigterm, wait }
-import ./clients { expect_refused, expect_refused_and_closed, join, send, send_ok }
+import ./clients { expect_refused, expect_refused_and_closed, join, receive, send, send_ok }
 
 with scenarios
 
@@ -96,7 +96,14 @@ test "a command with bad arguments is refused, and the connection carries on" {
       expect_refused("a", "advance {duration}", "bad_duration")
     }
 
+    for filters in ["1", "1:", ":1", "1:20000000", "20000000:1", "0:0 x", "0:0 ".repeat(33)] {
+      expect_refused("a", "filter {filters}", "bad_filter")
+    }
+
+    expect_refused("a", "echo", "bad_echo")
+    expect_refused("a", "echo yes", "bad_echo")
     expect_refused("a", "time now", "extra_words")
+    send_ok("a", ["filter" + " 1FFFFFFF:1FFFFFFF".repeat(32)])
     send_ok("a", ["send 0#", "send 1fffFFFF#{"aB".repeat(8)}"])
   })
 }
@@ -123,5 +130,87 @@ test "advances that arrive together add up, as far as the clock's last time" {
 
     expect replies.has("ok 400000000000000\n") and replies.has("ok 800000000000000\n")
     expect replies.count(reply => reply.starts_with("error end_of_time ")) == 1
+  })
+}
+
+test "frames are pushed to the listeners whose masks match, lowest identifier first" {
+  with_server(() => {
+    for name in ["tractor", "sprayer", "logger", "deaf"] { join(name) }
+    send_ok("logger", ["filter 0:0"])
+    send_ok("sprayer", ["filter 00FE4800:03FFFF00", "send 18cb0080#0a"])
+    send_ok("tractor", ["send CFE48F0#E803000000000000"])
+    expect send("tractor", "advance 523\n") == "ok 523\n"
+    expect receive("logger") == ""
+
+    expect send("tractor", "advance 477\n") == "ok 1000\n"
+    speed = "frame 0 524 tractor 0CFE48F0#E803000000000000\n"
+    expect receive("logger") == speed + "frame 1 824 sprayer 18CB0080#0A\n"
+    expect receive("sprayer") == speed
+    expect receive("deaf") == ""
+  })
+}
+
+test "a sender hears its own frames only while echo is on, and before the reply to its advance" {
+  with_server(() => {
+    join("a")
+    expect send("a", "filter 0:0\nsend 1#\nadvance 300\n") == "ok\nok\nok 300\n"
+    expect send("a", "send 2#\necho on\nadvance 300\n")
+      == "ok\nok\nframe 1 568 a 00000002#\nok 600\n"
+    expect send("a", "echo off\nsend 3#\nadvance 300\n") == "ok\nok\nok 900\n"
+  })
+}
+
+test "new filters replace the old ones, and don't reach back to earlier frames" {
+  with_server(() => {
+    join("a")
+    join("b")
+    send_ok("a", ["send 1#", "send 2#", "send 3#", "send 4#"])
+    expect send("b", "advance 268\nfilter 0:0\nadvance 268\n")
+      == "ok 268\nok\nframe 1 536 a 00000002#\nok 536\n"
+
+    expect_refused("b", "filter 4:F bad", "bad_filter")
+    expect send("b", "advance 268\nfilter\nadvance 268\n")
+      == "frame 2 804 a 00000003#\nok 804\nok\nok 1072\n"
+  })
+}
+
+test "a sender's frames outlast its connection, and are still its own when it returns" {
+  with_server(() => {
+    join("a")
+    join("b")
+    send_ok("a", ["filter 0:0", "echo on", "send 1#", "send 2#"])
+    close("a")
+    expect send("b", "filter 0:0\nadvance 268\n") == "ok\nframe 0 268 a 00000001#\nok 268\n"
+
+    join("a")
+    expect send("a", "filter 0:0\nadvance 268\n") == "ok\nok 536\n"
+    expect receive("b") == "frame 1 536 a 00000002#\n"
+  })
+}
+
+test "clients that send and advance at the same time all hear one order" {
+  with_server(() => {
+    names = ["a", "b", "c"]
+    for name in names { send_ok(name, ["hello {name}", "filter 0:0", "echo on"]) }
+    outputs = simulate(only: [], () => tasks.map_index(3, i => {
+      send(names[i], "send {6 - i}#\nadvance 200\nsend {3 - i}#\nadvance 200\n")
+    }))
+
+    var heard = List<List<Text>>()
+    for i, name in names {
+      output = outputs[i] + send(name, "advance 2000\n")
+      heard.push(output.lines().filter(line => line.starts_with("frame ")).map(line => "{line}"))
+    }
+
+    expect heard[0] == heard[1] and heard[0] == heard[2]
+    expect heard[0].map(line => "{line.last_bytes(2)}").sorted()
+      == ["1#", "2#", "3#", "4#", "5#", "6#"]
+  })
+}
+
+test "--bitrate sets how long a frame takes" {
+  scenarios.run(main, settings: ["--listen", "127.0.0.1:8090", "--bitrate", "500000"], () => {
+    send_ok("a", ["hello a", "filter 0:0", "echo on", "send 1#"])
+    expect send("a", "advance 134\n") == "frame 0 134 a 00000001#\nok 134\n"
   })
 }

@@ -2,18 +2,25 @@
 import codec
 import ./frame { Frame, Identifier }
 import ./name { Name }
+import ./receiver { Delivery, Filter, Setting }
 import ./refusal { Refusal }
 import ./wire { Micros }
 
 pub const max_line_size = 1024
+const max_filters = 32
 
-pub type Command = hello(Name) | send(Frame) | advance(Micros) | time
+pub type Command = hello(Name) | set(Setting) | send(Frame) | advance(Micros) | time
 
 pub fn parse_command(line: [u8]) -> Command fails Refusal {
   text = line.utf8() else fail Refusal.unknown_command
-  match text.words().list() {
+  words = text.words().list()
+  match words {
     ["hello", name] => :hello(Name.of(name) else fail Refusal.bad_name)
     ["hello", ..] => fail Refusal.bad_name
+    ["filter", ..] => :set(:filters(parse_filters(words[1..]) else fail Refusal.bad_filter))
+    ["echo", "on"] => :set(:echo(true))
+    ["echo", "off"] => :set(:echo(false))
+    ["echo", ..] => fail Refusal.bad_echo
     ["send", frame] => :send(parse_frame(frame) else fail Refusal.bad_frame)
     ["send", ..] => fail Refusal.bad_frame
     ["advance", duration] => :advance(parse_micros(duration) else fail Refusal.bad_duration)
@@ -26,12 +33,39 @@ pub fn parse_command(line: [u8]) -> Command fails Refusal {
 
 fn parse_identifier(text: Str) -> Identifier? { Identifier.of(try text.parse_digits(16)) }
 
+fn parse_filters(words: [Str]) -> List<Filter>? {
+  if words.size > max_filters { return none }
+  var filters = List<Filter>()
+  for word in words {
+    (pattern, mask) = word.cut(':')
+    filters.push(Filter {
+      pattern: try parse_identifier(pattern),
+      mask: try parse_identifier(try mask),
+    })
+  }
+
+  filters
+}
+
 fn parse_frame(text: Str) -> Frame? {
   (identifier, data) = text.cut('#')
   Frame.of(try parse_identifier(identifier), try codec.from_hex(try data))
 }
 
 fn parse_micros(text: Str) -> Micros? { Micros.of(try text.parse_digits(10)) }
+
+fn identifier_text(identifier: Identifier) -> Text { identifier.hex(8).upper_ascii() }
+
+fn frame_text(frame: Frame) -> Text {
+  "{identifier_text(frame.identifier)}#{codec.hex(frame.data()).upper_ascii()}"
+}
+
+pub fn frame_line(delivery: Delivery) -> Text {
+  ended = delivery.transmission
+  "frame {delivery.number} {ended.end} {ended.offer.sender} {frame_text(ended.offer.frame)}\n"
+}
+
+pub const ok_line = "ok\n"
 
 pub fn time_line(now: Micros) -> Text { "ok {now}\n" }
 

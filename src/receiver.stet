@@ -15,6 +15,15 @@ fn Filter.matches(self, identifier: Identifier) -> Bool {
 
 pub data Receiver { name: Name, filters: List<Filter> = [], wants_echo: Bool = false }
 
+pub type Setting = filters(List<Filter>) | echo(Bool)
+
+pub fn Receiver.apply(edit self, setting: Setting) {
+  match setting {
+    :filters(filters) => @filters = filters
+    :echo(is_on) => @wants_echo = is_on
+  }
+}
+
 fn Receiver.wants(self, offer: Offer) -> Bool {
   is_own = offer.sender.value == @name
   (@wants_echo or not is_own) and @filters.any(filter => filter.matches(offer.frame.identifier))

@@ -5,8 +5,12 @@ import tasks
 import server/listener
 import ./bus { Bus }
 import ./name { Name }
-import ./protocol { Command, max_line_size }
+import ./protocol { Command, max_line_size, ok_line }
+import ./receiver { FellBehind, Receiver }
 import ./refusal { Refusal }
+
+const frames_per_write = 256
+const frame_ended = tasks.Notify.new()
 
 pub shared port SharedBus = SharedState<Bus>
 
@@ -19,48 +23,96 @@ pub const options: listener.Options = listener.Options {
 }
 
 // However the connection ends, its Session is dropped, and that frees the name.
-unique type Session { name: Name } cleanup leave(name)
+unique type Session {
+  name: Name,
+  receiver: Receiver,
+  next_frame: Size,  // The first frame of the history that hasn't been delivered or passed over.
+} cleanup leave(name)
 
 fn leave(name: Name) { shared_state.change(SharedBus, (bus, _) => bus.leave(name)) }
 
 pub fn handle_connection(edit connection: listener.Connection) {
   connection.mark_idle()
   first_line = connection.read_line(max_line_size)
-  session = join(first_line) catch refusal { return connection.send(protocol.error_line(refusal)) }
+  var session = join(first_line) catch refusal {
+    return connection.send(protocol.error_line(refusal))
+  }
+
   connection.idle_timeout = forever  // A program may only listen, or sit at a breakpoint.
-  connection.send("ok\n")
-
-  loop {
-    connection.mark_idle()
-    line = connection.read_line(max_line_size)
-    reply = session.run(protocol.parse_command(line)) catch refusal {
-      // The client may be speaking some other protocol, so none of what follows is obeyed.
-      if refusal is :unknown_command { return connection.send(protocol.error_line(refusal)) }
-      protocol.error_line(refusal)
-    }
-
-    connection.send(reply)
+  connection.send(ok_line)
+  session.serve(edit connection) catch FellBehind(_) {
+    connection.send(protocol.error_line(:too_slow))
   }
 }
 
 fn join(line: [u8]) -> Session fails Refusal {
   :hello(name) = protocol.parse_command(line) else fail Refusal.hello_first
-  shared_state.change(SharedBus, (bus, _) => bus.join(name))
-  Session { name }
+  next_frame = shared_state.change(SharedBus, (bus, _) => {
+    bus.join(name)
+    bus.history.count
+  })
+
+  Session { name, receiver: Receiver { name }, next_frame }
 }
 
-fn Session.run(self, command: Command) -> Text fails Refusal {
+fn frames_ended() -> Size { shared_state.read(SharedBus, bus => bus.history.count) }
+
+fn Session.serve(edit self, edit connection: listener.Connection) {
+  loop {
+    @deliver(edit connection, frames_ended())
+    connection.mark_idle()
+    line = connection.read_line_or(max_line_size, frame_ended, () => frames_ended() > @next_frame)
+      else continue
+
+    @obey(edit connection, protocol.parse_command(line)) catch Refusal(refusal) {
+      connection.send(protocol.error_line(refusal))
+
+      // The client may be speaking some other protocol, so none of what follows is obeyed.
+      if refusal is :unknown_command { return }
+    }
+  }
+}
+
+// Frames that ended before the command took effect are delivered before its reply, and under the
+// old settings. So a client that has read a reply knows that it has heard everything up to then.
+fn Session.obey(edit self, edit connection: listener.Connection, command: Command) {
+  reply = run_on_bus(@name, command)
+  @deliver(edit connection, reply.frames_before)
+  if command is :set(setting) { @receiver.apply(setting) }
+  connection.send(reply.text)
+}
+
+// Sends what the client should hear of the history's first `count` frames.
+fn Session.deliver(edit self, edit connection: listener.Connection, count: Size) {
+  while @next_frame < count {
+    to = min(@next_frame + frames_per_write, count)
+    heard = shared_state.read(SharedBus, bus => @receiver.hear(bus.history, @next_frame, to))
+    @next_frame = to
+    connection.send(heard.map(protocol.frame_line).join(""))
+  }
+}
+
+data Reply { text: Text, frames_before: Size }
+
+fn Reply.new(bus: Bus, take text: Text) -> Reply {
+  Reply { text, frames_before: bus.history.count }
+}
+
+fn run_on_bus(name: Name, command: Command) -> Reply fails Refusal {
   match command {
     :hello(_) => fail Refusal.already_named
-    :send(frame) => {
-      shared_state.change(SharedBus, (bus, _) => bus.offer(@name, frame))
-      "ok\n"
-    }
-    :advance(duration) => shared_state.change(SharedBus, (bus, _) => {
-      bus.advance(duration)
-      protocol.time_line(bus.wire.now)
+    :set(_) => shared_state.read(SharedBus, bus => Reply(bus, ok_line))
+    :send(frame) => shared_state.change(SharedBus, (bus, _) => {
+      bus.offer(name, frame)
+      Reply(bus, ok_line)
     })
-    :time => shared_state.read(SharedBus, bus => protocol.time_line(bus.wire.now))
+    :advance(duration) => shared_state.change(SharedBus, (bus, tx) => {
+      count_before = bus.history.count
+      bus.advance(duration)
+      if bus.history.count > count_before { tx.wake_all(frame_ended) }
+      Reply(bus, protocol.time_line(bus.wire.now))
+    })
+    :time => shared_state.read(SharedBus, bus => Reply(bus, protocol.time_line(bus.wire.now)))
   }
 }
 
