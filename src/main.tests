@@ -214,3 +214,13 @@ test "--bitrate sets how long a frame takes" {
     expect send("a", "advance 134\n") == "frame 0 134 a 00000001#\nok 134\n"
   })
 }
+
+test "the load counts the part of a frame that has been sent, and rounds down" {
+  with_server(() => {
+    send_ok("a", ["hello a", "send 1#", "send 2#"])
+    expect send("a", "load\n") == "ok 0.00% busy 0 of 0 waiting 2\n"
+    expect send("a", "advance 100\nload\n") == "ok 100\nok 100.00% busy 100 of 100 waiting 1\n"
+    expect send("a", "advance 704\nload\n") == "ok 804\nok 66.66% busy 536 of 804 waiting 0\n"
+    expect_refused("a", "load 5", "extra_words")
+  })
+}

@@ -4,12 +4,13 @@ import ./frame { Frame, Identifier }
 import ./name { Name }
 import ./receiver { Delivery, Filter, Setting }
 import ./refusal { Refusal }
+import ./reports { Load }
 import ./wire { Micros }
 
 pub const max_line_size = 1024
 const max_filters = 32
 
-pub type Command = hello(Name) | set(Setting) | send(Frame) | advance(Micros) | time
+pub type Command = hello(Name) | set(Setting) | send(Frame) | advance(Micros) | time | load
 
 pub fn parse_command(line: [u8]) -> Command fails Refusal {
   text = line.utf8() else fail Refusal.unknown_command
@@ -26,7 +27,8 @@ pub fn parse_command(line: [u8]) -> Command fails Refusal {
     ["advance", duration] => :advance(parse_micros(duration) else fail Refusal.bad_duration)
     ["advance", ..] => fail Refusal.bad_duration
     ["time"] => :time
-    ["time", ..] => fail Refusal.extra_words
+    ["load"] => :load
+    ["time" | "load", ..] => fail Refusal.extra_words
     else => fail Refusal.unknown_command
   }
 }
@@ -68,5 +70,9 @@ pub fn frame_line(delivery: Delivery) -> Text {
 pub const ok_line = "ok\n"
 
 pub fn time_line(now: Micros) -> Text { "ok {now}\n" }
+
+pub fn load_line(load: Load) -> Text {
+  "ok {load.percent}% busy {load.busy} of {load.now} waiting {load.waiting}\n"
+}
 
 pub fn error_line(refusal: Refusal) -> Text { "error {refusal.name} {refusal.explanation}\n" }

@@ -8,6 +8,7 @@ import ./name { Name }
 import ./protocol { Command, max_line_size, ok_line }
 import ./receiver { FellBehind, Receiver }
 import ./refusal { Refusal }
+import ./reports
 
 const frames_per_write = 256
 const frame_ended = tasks.Notify.new()
@@ -113,6 +114,8 @@ fn run_on_bus(name: Name, command: Command) -> Reply fails Refusal {
       Reply(bus, protocol.time_line(bus.wire.now))
     })
     :time => shared_state.read(SharedBus, bus => Reply(bus, protocol.time_line(bus.wire.now)))
+    :load =>
+      shared_state.read(SharedBus, bus => Reply(bus, protocol.load_line(reports.load(bus.wire))))
   }
 }
 

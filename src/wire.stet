@@ -21,11 +21,13 @@ pub data Transmission { offer: Offer, start: Micros, end: Int }
 pub type Wire {
   pub readonly bitrate: Bitrate,
   pub readonly now: Micros = 0,
+  pub readonly busy: Micros = 0,  // How much of the time so far the wire has carried a frame.
   pub readonly current: Transmission? = none,
 
   // The next winner is first. Frames with one identifier are in the order that they were offered.
   pub readonly waiting: List<Offer> = [],
 }
+  claim @busy <= @now
   claim if @current is some(sending) { sending.start < @now < sending.end }
   claim every i in 0..@waiting.size {
     every j in i..@waiting.size { @waiting[i].frame.identifier <= @waiting[j].frame.identifier }
@@ -37,6 +39,7 @@ pub fn Wire.new(bitrate: Bitrate) -> Wire { Wire { bitrate } }
 // offered at one time compete, whichever of them reached the server first.
 pub fn Wire.offer(edit self, frame: Frame, sender: Name) {
   claim @now == old @now and @current == old @current and @bitrate == old @bitrate
+  claim @busy == old @busy
 
   // The frame goes behind those with its identifier or a lower one, and the rest keep their order.
   spec place = (old @waiting).count(other => other.frame.identifier <= frame.identifier)
@@ -77,17 +80,22 @@ pub fn Wire.run_until(edit self, deadline: Micros) -> Transmission? {
     (result else @current) is none and @waiting == old @waiting
   }
 
+  // The time that passes counts as busy just when a frame is on the wire.
+  claim @busy - old @busy == if (result else @current) is none { 0 } else { @now - old @now }
+
   if @current is none and @now < deadline and not @waiting.is_empty() {
     offer = @waiting.remove(0)
     end = @now + offer.frame.bit_count() * (micros_per_second / @bitrate)
     @current = Transmission { offer, start: @now, end }
   }
 
-  if @current is some(sending) and sending.end <= deadline {
-    @now = sending.end
-    return @current.take()
+  end = @current?.end else {
+    @now = deadline
+    return none
   }
 
-  @now = deadline
-  none
+  stop = min(end, deadline)
+  @busy += stop - @now
+  @now = stop
+  if stop == end { @current.take() } else { none }
 }
