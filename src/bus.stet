@@ -4,6 +4,7 @@ import ./frame { Frame }
 import ./history { History }
 import ./name { Name }
 import ./refusal { Refusal }
+import ./tally { Tally }
 import ./wire { Bitrate, Micros, Wire, max_time }
 
 // One sender can queue the longest message of ISOBUS's transport protocol, and 32 can do so at
@@ -17,6 +18,7 @@ const history_size = 100_000
 pub type Bus {
   pub readonly wire: Wire,
   pub readonly history: History = History(history_size),
+  pub readonly tally: Tally = Tally(),
   connected: Table<Name, ()> = Table(),
 }
   claim @wire.waiting.size <= max_waiting
@@ -25,6 +27,7 @@ pub fn Bus.new(bitrate: Bitrate) -> Bus { Bus { wire: Wire(bitrate) } }
 
 fn Bus.visit_tables(edit self, edit visitor: Visitor) {
   @history.visit_tables(edit visitor)
+  @tally.visit_tables(edit visitor)
   @connected.visit(edit visitor)
 }
 
@@ -48,6 +51,7 @@ pub fn Bus.offer(edit self, sender: Name, frame: Frame) fails Refusal {
   queued = @wire.waiting.count(offer => offer.sender.value == sender)
   if queued >= max_waiting_per_sender { fail Refusal.queue_full }
   if @wire.waiting.size >= max_waiting { fail Refusal.bus_full }
+  @tally.note_offer(frame.identifier, sender)
   @wire.offer(frame, sender)
 }
 
@@ -59,7 +63,10 @@ pub fn Bus.advance(edit self, duration: Micros) fails Refusal {
   claim frame_total(self) == frame_total(old self)
 
   deadline = Micros.of(@wire.now + duration) else fail Refusal.end_of_time
-  while @wire.run_until(deadline) is some(ended) { @history.add(ended) }
+  while @wire.run_until(deadline) is some(ended) {
+    @tally.note_end(ended)
+    @history.add(ended)
+  }
 }
 
 spec fn frame_total(bus: Bus) -> Int {

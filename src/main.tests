@@ -224,3 +224,31 @@ test "the load counts the part of a frame that has been sent, and rounds down" {
     expect_refused("a", "load 5", "extra_words")
   })
 }
+
+test "a worst wait covers frames that have ended, are on the wire or are starved" {
+  with_server(() => {
+    join("a")
+    join("b")
+    expect send("a", "waits\n") == "ok\n"
+    send_ok("a", ["send 9#", "send 2#", "send 1#"])
+    send_ok("b", ["send 1#"])
+    expect send("a", "advance 600\nwaits\n").lines() == [
+      "ok 600",
+      "wait 00000001 worst 268 waiting 0",
+      "wait 00000002 worst 536 waiting 0",
+      "wait 00000009 worst 600 waiting 1",
+      "ok",
+    ]
+
+    // A shorter wait later on doesn't replace the worst.
+    expect send("b", "advance 1000\nsend 1#\nadvance 1000\nwaits\n").lines() == [
+      "ok 1600",
+      "ok",
+      "ok 2600",
+      "wait 00000001 worst 268 waiting 0",
+      "wait 00000002 worst 536 waiting 0",
+      "wait 00000009 worst 804 waiting 0",
+      "ok",
+    ]
+  })
+}

@@ -4,13 +4,13 @@ import ./frame { Frame, Identifier }
 import ./name { Name }
 import ./receiver { Delivery, Filter, Setting }
 import ./refusal { Refusal }
-import ./reports { Load }
+import ./reports { Load, Wait }
 import ./wire { Micros }
 
 pub const max_line_size = 1024
 const max_filters = 32
 
-pub type Command = hello(Name) | set(Setting) | send(Frame) | advance(Micros) | time | load
+pub type Command = hello(Name) | set(Setting) | send(Frame) | advance(Micros) | time | load | waits
 
 pub fn parse_command(line: [u8]) -> Command fails Refusal {
   text = line.utf8() else fail Refusal.unknown_command
@@ -28,7 +28,8 @@ pub fn parse_command(line: [u8]) -> Command fails Refusal {
     ["advance", ..] => fail Refusal.bad_duration
     ["time"] => :time
     ["load"] => :load
-    ["time" | "load", ..] => fail Refusal.extra_words
+    ["waits"] => :waits
+    ["time" | "load" | "waits", ..] => fail Refusal.extra_words
     else => fail Refusal.unknown_command
   }
 }
@@ -73,6 +74,17 @@ pub fn time_line(now: Micros) -> Text { "ok {now}\n" }
 
 pub fn load_line(load: Load) -> Text {
   "ok {load.percent}% busy {load.busy} of {load.now} waiting {load.waiting}\n"
+}
+
+pub fn wait_lines(waits: [Wait]) -> Text {
+  var text = ""
+  for wait in waits {
+    text.add(
+      "wait {identifier_text(wait.identifier)} worst {wait.worst} waiting {wait.still_waiting}\n"
+    )
+  }
+
+  text + ok_line
 }
 
 pub fn error_line(refusal: Refusal) -> Text { "error {refusal.name} {refusal.explanation}\n" }

@@ -1,4 +1,6 @@
 // What the server reports about the traffic so far.
+import ./frame { Identifier }
+import ./tally { Tally }
 import ./wire { Micros, Wire }
 
 pub type Percent = Decimal(2)
@@ -18,4 +20,33 @@ pub fn load(wire: Wire) -> Load {
     now: wire.now,
     waiting: wire.waiting.size,
   }
+}
+
+pub data Wait { identifier: Identifier, worst: Micros = 0, still_waiting: Size = 0 }
+
+// Returns a row for each identifier that has been offered, lowest first. A frame that's still
+// waiting counts with its wait so far, or an identifier that's starved would look the best of all.
+pub fn waits(tally: Tally, wire: Wire) -> List<Wait> {
+  var rows = Map<Identifier, Wait>()
+  tally.uses.each((key, use) => note_wait(edit rows, key.0, use.worst_wait))
+  if wire.current is some(sending) {
+    note_wait(edit rows, sending.offer.frame.identifier, sending.wait())
+  }
+
+  for offer in wire.waiting {
+    note_wait(edit rows, offer.frame.identifier, wire.now - offer.offered_at, is_waiting: true)
+  }
+
+  rows.values().sorted_by(row => row.identifier)
+}
+
+fn note_wait(
+  edit rows: Map<Identifier, Wait>,
+  identifier: Identifier,
+  wait: Micros,
+  is_waiting: Bool = false,
+) {
+  edit row = rows.get_or_insert(identifier, Wait { identifier })
+  row.worst = max(row.worst, wait)
+  if is_waiting { row.still_waiting += 1 }
 }

@@ -20,7 +20,8 @@ pub const options: listener.Options = listener.Options {
   files_per_connection: 0,
   read_timeout: 60s,
   shutdown_timeout: 4s,
-  limits: tasks.Limits { cpu: :per_slice(10s), memory: 1 << 20 },
+  // The largest reports need most of this memory, for a moment.
+  limits: tasks.Limits { cpu: :per_slice(10s), memory: 64 << 20 },
 }
 
 // However the connection ends, its Session is dropped, and that frees the name.
@@ -116,6 +117,10 @@ fn run_on_bus(name: Name, command: Command) -> Reply fails Refusal {
     :time => shared_state.read(SharedBus, bus => Reply(bus, protocol.time_line(bus.wire.now)))
     :load =>
       shared_state.read(SharedBus, bus => Reply(bus, protocol.load_line(reports.load(bus.wire))))
+    :waits => shared_state.read(
+      SharedBus,
+      bus => Reply(bus, protocol.wait_lines(reports.waits(bus.tally, bus.wire))),
+    )
   }
 }
 

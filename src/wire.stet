@@ -18,6 +18,9 @@ pub data Offer { frame: Frame, sender: Frozen<Name>, offered_at: Micros }
 // A frame that has won the wire. Its end may lie beyond the last time that the clock can show.
 pub data Transmission { offer: Offer, start: Micros, end: Int }
 
+// How long the frame waited before it won the wire.
+pub fn Transmission.wait(self) -> Micros { @start - @offer.offered_at }
+
 pub type Wire {
   pub readonly bitrate: Bitrate,
   pub readonly now: Micros = 0,

@@ -1,0 +1,35 @@
+// What has happened to each sender's frames under each identifier, for the reports.
+import shared_state { Table, Visitor }
+import ./frame { Identifier }
+import ./name { Name }
+import ./refusal { Refusal }
+import ./wire { Micros, Transmission }
+
+// A real machine uses a few hundred. Nothing is ever dropped to make room, since a report would
+// then hide it.
+const max_uses = 50_000
+
+// One sender's use of one identifier.
+pub data Use {
+  worst_wait: Micros = 0,  // Among the frames that have ended.
+}
+
+pub type Tally { pub readonly uses: Table<(Identifier, Name), Use> = Table() }
+
+pub fn Tally.new() -> Tally { Tally {} }
+
+pub fn Tally.visit_tables(edit self, edit visitor: Visitor) { @uses.visit(edit visitor) }
+
+pub fn Tally.note_offer(edit self, identifier: Identifier, sender: Name) fails Refusal {
+  claim if fails { identical(self, old self) } else { @uses.has((identifier, sender)) }
+
+  key = (identifier, sender)
+  if @uses.has(key) { return }
+  if @uses.size() >= max_uses { fail Refusal.too_many_identifiers }
+  @uses.put(key, Use {})
+}
+
+pub fn Tally.note_end(edit self, ended: Transmission) {
+  edit use = @uses.at_to_edit((ended.offer.frame.identifier, ended.offer.sender.value))
+  use.worst_wait = max(use.worst_wait, ended.wait())
+}
