@@ -51,7 +51,11 @@ pub fn Bus.offer(edit self, sender: Name, frame: Frame) fails Refusal {
   queued = @wire.waiting.count(offer => offer.sender.value == sender)
   if queued >= max_waiting_per_sender { fail Refusal.queue_full }
   if @wire.waiting.size >= max_waiting { fail Refusal.bus_full }
-  @tally.note_offer(frame.identifier, sender)
+
+  is_tie = @wire.waiting.any(
+    offer => offer.frame.identifier == frame.identifier and offer.sender.value != sender
+  )
+  @tally.note_offer(frame.identifier, sender, is_tie)
   @wire.offer(frame, sender)
 }
 

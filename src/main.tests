@@ -252,3 +252,28 @@ test "a worst wait covers frames that have ended, are on the wire or are starved
     ]
   })
 }
+
+test "two senders on one identifier clash, and tie when both are waiting" {
+  with_server(() => {
+    for name in ["tractor", "sprayer", "baler"] { join(name) }
+    send_ok("tractor", ["send 5#", "send 5#", "send 6#", "send 7#", "clashes"])
+    send_ok("sprayer", ["send 6#01", "send 8#"])
+    expect send("baler", "advance 5000\nsend 5#\nsend 6#\nclashes\n").lines() == [
+      "ok 5000",
+      "ok",
+      "ok",
+      "clash 00000005 ties 0 senders baler tractor",
+      "clash 00000006 ties 1 senders baler sprayer tractor",
+      "ok",
+    ]
+  })
+}
+
+test "a program that reconnects doesn't clash with itself" {
+  with_server(() => {
+    send_ok("first", ["hello tractor", "send 1#"])
+    close("first")
+    wait(1s)
+    send_ok("second", ["hello tractor", "send 1#", "clashes"])
+  })
+}

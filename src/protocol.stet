@@ -4,13 +4,21 @@ import ./frame { Frame, Identifier }
 import ./name { Name }
 import ./receiver { Delivery, Filter, Setting }
 import ./refusal { Refusal }
-import ./reports { Load, Wait }
+import ./reports { Clash, Load, Wait }
 import ./wire { Micros }
 
 pub const max_line_size = 1024
 const max_filters = 32
 
-pub type Command = hello(Name) | set(Setting) | send(Frame) | advance(Micros) | time | load | waits
+pub type Command =
+  | hello(Name)
+  | set(Setting)
+  | send(Frame)
+  | advance(Micros)
+  | time
+  | load
+  | waits
+  | clashes
 
 pub fn parse_command(line: [u8]) -> Command fails Refusal {
   text = line.utf8() else fail Refusal.unknown_command
@@ -29,7 +37,8 @@ pub fn parse_command(line: [u8]) -> Command fails Refusal {
     ["time"] => :time
     ["load"] => :load
     ["waits"] => :waits
-    ["time" | "load" | "waits", ..] => fail Refusal.extra_words
+    ["clashes"] => :clashes
+    ["time" | "load" | "waits" | "clashes", ..] => fail Refusal.extra_words
     else => fail Refusal.unknown_command
   }
 }
@@ -82,6 +91,16 @@ pub fn wait_lines(waits: [Wait]) -> Text {
     text.add(
       "wait {identifier_text(wait.identifier)} worst {wait.worst} waiting {wait.still_waiting}\n"
     )
+  }
+
+  text + ok_line
+}
+
+pub fn clash_lines(clashes: [Clash]) -> Text {
+  var text = ""
+  for clash in clashes {
+    senders = clash.senders.join(" ")
+    text.add("clash {identifier_text(clash.identifier)} ties {clash.ties} senders {senders}\n")
   }
 
   text + ok_line

@@ -1,5 +1,6 @@
 // What the server reports about the traffic so far.
 import ./frame { Identifier }
+import ./name { Name }
 import ./tally { Tally }
 import ./wire { Micros, Wire }
 
@@ -49,4 +50,22 @@ fn note_wait(
   edit row = rows.get_or_insert(identifier, Wait { identifier })
   row.worst = max(row.worst, wait)
   if is_waiting { row.still_waiting += 1 }
+}
+
+pub data Clash { identifier: Identifier, senders: List<Name> = [], ties: Size = 0 }
+
+// Returns a row for each identifier that more than one sender has offered, lowest first.
+pub fn clashes(tally: Tally) -> List<Clash> {
+  var rows = Map<Identifier, Clash>()
+  tally.uses.each((key, use) => {
+    (identifier, sender) = key
+    edit row = rows.get_or_insert(identifier, Clash { identifier })
+    row.senders.push(sender)
+    row.ties += use.ties
+  })
+
+  rows.retain((_, row) => row.senders.size > 1)
+  rows.values()
+    .map(row => Clash { ..row, senders: row.senders.sorted() })
+    .sorted_by(row => row.identifier)
 }

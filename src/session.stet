@@ -103,7 +103,7 @@ fn Reply.new(bus: Bus, take text: Text) -> Reply {
 fn run_on_bus(name: Name, command: Command) -> Reply fails Refusal {
   match command {
     :hello(_) => fail Refusal.already_named
-    :set(_) => shared_state.read(SharedBus, bus => Reply(bus, ok_line))
+    :set(_) => ask(_ => ok_line)
     :send(frame) => shared_state.change(SharedBus, (bus, _) => {
       bus.offer(name, frame)
       Reply(bus, ok_line)
@@ -114,14 +114,15 @@ fn run_on_bus(name: Name, command: Command) -> Reply fails Refusal {
       if bus.history.count > count_before { tx.wake_all(frame_ended) }
       Reply(bus, protocol.time_line(bus.wire.now))
     })
-    :time => shared_state.read(SharedBus, bus => Reply(bus, protocol.time_line(bus.wire.now)))
-    :load =>
-      shared_state.read(SharedBus, bus => Reply(bus, protocol.load_line(reports.load(bus.wire))))
-    :waits => shared_state.read(
-      SharedBus,
-      bus => Reply(bus, protocol.wait_lines(reports.waits(bus.tally, bus.wire))),
-    )
+    :time => ask(bus => protocol.time_line(bus.wire.now))
+    :load => ask(bus => protocol.load_line(reports.load(bus.wire)))
+    :waits => ask(bus => protocol.wait_lines(reports.waits(bus.tally, bus.wire)))
+    :clashes => ask(bus => protocol.clash_lines(reports.clashes(bus.tally)))
   }
+}
+
+fn ask(answer: pure fn(Bus) -> Text) -> Reply {
+  shared_state.read(SharedBus, bus => Reply(bus, answer(bus)))
 }
 
 // The listener calls this whenever a connection ends, unless handle_connection returned normally.

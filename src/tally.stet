@@ -12,6 +12,7 @@ const max_uses = 50_000
 // One sender's use of one identifier.
 pub data Use {
   worst_wait: Micros = 0,  // Among the frames that have ended.
+  ties: Size = 0,  // Frames offered while another sender's with this identifier was waiting.
 }
 
 pub type Tally { pub readonly uses: Table<(Identifier, Name), Use> = Table() }
@@ -20,13 +21,14 @@ pub fn Tally.new() -> Tally { Tally {} }
 
 pub fn Tally.visit_tables(edit self, edit visitor: Visitor) { @uses.visit(edit visitor) }
 
-pub fn Tally.note_offer(edit self, identifier: Identifier, sender: Name) fails Refusal {
+pub fn Tally.note_offer(edit self, identifier: Identifier, sender: Name, is_tie: Bool)
+    fails Refusal {
   claim if fails { identical(self, old self) } else { @uses.has((identifier, sender)) }
 
   key = (identifier, sender)
-  if @uses.has(key) { return }
-  if @uses.size() >= max_uses { fail Refusal.too_many_identifiers }
-  @uses.put(key, Use {})
+  if @uses.size() >= max_uses and not @uses.has(key) { fail Refusal.too_many_identifiers }
+  edit use = @uses.get_or_insert(key, Use {})
+  if is_tie { use.ties += 1 }
 }
 
 pub fn Tally.note_end(edit self, ended: Transmission) {
