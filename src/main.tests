@@ -1,9 +1,15 @@
 // These tests run the real main on a simulated network and clock.
+import random
 import tasks
 import server/scenarios { checkpoint, close, send_sigterm, wait }
 import ./clients { expect_refused, expect_refused_and_closed, join, receive, send, send_ok }
+import ./model { Action, Model, Who }
 
 with scenarios
+
+fn with_server_at(bitrate: Str, scenario: fn()) {
+  scenarios.run(main, settings: ["--listen", "127.0.0.1:8090", "--bitrate", bitrate], scenario)
+}
 
 fn with_server(scenario: fn()) {
   scenarios.run(main, settings: ["--listen", "127.0.0.1:8090"], scenario)
@@ -209,7 +215,7 @@ test "clients that send and advance at the same time all hear one order" {
 }
 
 test "--bitrate sets how long a frame takes" {
-  scenarios.run(main, settings: ["--listen", "127.0.0.1:8090", "--bitrate", "500000"], () => {
+  with_server_at("500000", () => {
     send_ok("a", ["hello a", "filter 0:0", "echo on", "send 1#"])
     expect send("a", "advance 134\n") == "frame 0 134 a 00000001#\nok 134\n"
   })
@@ -276,4 +282,46 @@ test "a program that reconnects doesn't clash with itself" {
     wait(1s)
     send_ok("second", ["hello tractor", "send 1#", "clashes"])
   })
+}
+
+type Steps = List<(Who, Action)> where it.size <= 40
+
+fn expect_to_agree_with_model(steps: [(Who, Action)]) {
+  with_server_at("1000000", () => {
+    for who in Who.all { join(who.name) }
+    var model = Model()
+    for (actor, action) in steps {
+      if action is :reconnect {
+        close(actor.name)
+        wait(1s)
+      }
+
+      line = model.act(actor, action)
+      expect send(actor.name, line) == model.take_output(actor)
+      for who in Who.all {
+        expect send(who.name, "load\nwaits\nclashes\n") == model.take_output(who) + model.reports()
+      }
+    }
+  })
+}
+
+test "the server agrees with a plain model" (steps: Steps) { expect_to_agree_with_model(steps) }
+
+// Generated runs are mostly short, and seldom build up a queue.
+test "the server agrees with the model over a long, crowded run" {
+  var rng = random.new(each(0..4)), steps = List<(Who, Action)>()
+  for _ in 0..300 {
+    action: Action = match rng.below(12) {
+      0..=4 => :send(rng.below(4), rng.below(9))
+      5 | 6 => :advance(rng.below(301))
+      7 => :advance_to_frame_end
+      8 | 9 => :filter([(rng.below(4), rng.below(4)), (rng.below(4), rng.below(4))])
+      10 => :echo(rng.below(2) == 0)
+      else => :reconnect
+    }
+
+    steps.push((Who.all[rng.below(3)], action))
+  }
+
+  expect_to_agree_with_model(steps)
 }
