@@ -1,24 +1,159 @@
-// Checks the built server on real sockets. PROGRAM is its path, and PORT is a free port.
+// Runs the built server at its limits, on real sockets. PROGRAM is its path, and PORT is a free
+// port.
+import error
 import exec
 import net
 import settings
 import unix
 
+const full_data = "0123456789ABCDEF"
+const full_frame_micros = 524
+
 fn main() {
+  with_server("a full bus", check_full_bus)
+  with_server("the most identifiers", check_most_identifiers)
+  with_server("the most clashes", check_most_clashes)
+  with_server("a stalled listener", check_stalled_listener)
+}
+
+// 256 clients with 32 filters each hear 8,192 frames from one advance, all in the same order.
+fn check_full_bus(port: net.Port) {
+  clients = List.filled_by(256, i => join(port, i))
+  check(Client { socket: connect(port) }.read_all().starts_with("error server_full "), "no refusal")
+  filters = "filter{" 1FFFFFFF:1FFFFFFF".repeat(31)} 0:0\necho on\n"
+  for client in clients { client.expect_ok(filters) }
+  for sender in 0..32 {
+    clients[sender].expect_ok(sends(256, i => 8191 - (i * 32 + sender)))
+  }
+
+  check(clients[32].ask("send 0#\n").starts_with("error bus_full "), "the bus wasn't full")
+
+  var expected = ""
+  for number in 0..8192 {
+    sender = name((8191 - number) % 32)
+    end = (number + 1) * full_frame_micros
+    expected.add("frame {number} {end} {sender} {number.hex(8).upper_ascii()}#{full_data}\n")
+  }
+
+  check(clients[0].ask("advance 5000000\n", 8193) == "{expected}ok 5000000\n", "wrong frames")
+  for client in clients[1..] { check(client.read_lines(8192) == expected, "wrong frames") }
+}
+
+// Many clients ask for the longest `waits` at once.
+fn check_most_identifiers(port: net.Port) {
+  clients = List.filled_by(64, i => join(port, i))
+  for round in 0..200 { clients[0].send_and_advance(250, i => round * 250 + i) }
+  check(clients[1].ask("send 0#\n").starts_with("error too_many_identifiers "), "no refusal")
+
+  var expected = ""
+  for id in 0..50_000 {
+    expected.add("wait {id.hex(8).upper_ascii()} worst {id % 250 * full_frame_micros} waiting 0\n")
+  }
+
+  for client in clients { client.socket.add("waits\n") }
+  for client in clients {
+    check(client.read_lines(50_001) == "{expected}ok\n", "wrong waits")
+  }
+}
+
+fn check_most_clashes(port: net.Port) {
+  clients = List.filled_by(2, i => join(port, i))
+  for client in clients {
+    for round in 0..100 { client.send_and_advance(250, i => round * 250 + i) }
+  }
+
+  var expected = ""
+  for id in 0..25_000 {
+    expected.add("clash {id.hex(8).upper_ascii()} ties 0 senders {name(0)} {name(1)}\n")
+  }
+
+  check(clients[0].ask("clashes\n", 25_001) == "{expected}ok\n", "wrong clashes")
+}
+
+// A listener that stops reading holds nobody up, and is told before it would miss a frame. There
+// are enough frames to fill the history and the system's socket buffers several times over.
+fn check_stalled_listener(port: net.Port) {
+  (sender, attentive, stalled) = (join(port, 0), join(port, 1), join(port, 2))
+  attentive.expect_ok("filter 0:0\n")
+  stalled.expect_ok("filter 0:0\n")
+  var heard = ""
+  for _ in 0..2000 {
+    sender.send_and_advance(250, i => i)
+    heard.add(attentive.read_lines(250))
+  }
+
+  (before, farewell) = stalled.read_all().cut_text("error too_slow ")
+  check(farewell?.count("\n") == 1, "the stalled listener wasn't told last that it was too slow")
+  check(before.ends_with("\n") and heard.starts_with(before), "the stalled listener saw a gap")
+}
+
+fn with_server(title: Str, run: fn(net.Port) fails error.Error) {
   program = Env.get("PROGRAM") else panic("PROGRAM isn't set")
   port = settings.port("PORT") else panic("PORT isn't set")
   command = exec.any_program(program, ["--listen", "127.0.0.1:{port}"])
   :started(server) = exec.start(command, exec.Start { output: :pipe, error: :inherit })
     else panic("the server didn't start")
-  if Exec.stream(server, :output)?.next() is none { panic("the server didn't start") }
+  check(Exec.stream(server, :output)?.next() is not none, "the server didn't start")
 
-  client = net.connect("127.0.0.1", port)
-  client.add("hello tractor\n".bytes)
-  if (client.next() else []) != "ok\n" { panic("the hello wasn't accepted") }
+  started = Clock.monotonic()
+  run(port)
+  Console.print("{title}: {Clock.monotonic() - started}")
 
   // On Windows, :term is a kill.
   stopped = exec.stop(server, :term, 10s)
-  if stopped is not :exited(0) and Process.system() is not :windows {
-    panic("the server didn't stop cleanly")
+  check(stopped is :exited(0) or Process.system() is :windows, "the server didn't stop cleanly")
+}
+
+fn check(holds: Bool, complaint: Str) {
+  if not holds { panic("{complaint}") }
+}
+
+// Each name is as long as a name may be.
+fn name(index: Int) -> Text { index.zero_pad(32) }
+
+fn sends(count: Size, identifier: fn(Int) -> Int) -> Text {
+  List.filled_by(count, i => "send {identifier(i).hex(8)}#{full_data}\n").join("")
+}
+
+type Client { socket: net.Conn }
+
+fn connect(port: net.Port) -> net.Conn { net.connect("127.0.0.1", port) }
+
+fn join(port: net.Port, index: Int) -> Client {
+  client = Client { socket: connect(port) }
+  client.expect_ok("hello {name(index)}\n")
+  client
+}
+
+// Returns more than `count` lines if more have arrived, so that a comparison fails.
+fn Client.read_lines(self, count: Int) -> Text {
+  var bytes = List<u8>(), lines = 0
+  while lines < count {
+    piece = @socket.next() else panic("the server closed the connection")
+    lines += piece.count(byte => byte == '\n')
+    bytes.extend(piece)
   }
+
+  bytes.utf8_lossy()
+}
+
+fn Client.read_all(self) -> Text {
+  var bytes = List<u8>()
+  while @socket.next() is some(piece) { bytes.extend(piece) }
+  bytes.utf8_lossy()
+}
+
+fn Client.ask(self, commands: Str, reply_lines: Int = 1) -> Text {
+  @socket.add(commands)
+  @read_lines(reply_lines)
+}
+
+fn Client.expect_ok(self, commands: Str) {
+  count = commands.count("\n")
+  check(@ask(commands, count) == "ok\n".repeat(count), "a command was refused")
+}
+
+fn Client.send_and_advance(self, count: Size, identifier: fn(Int) -> Int) {
+  @expect_ok(sends(count, identifier))
+  check(@ask("advance {count * full_frame_micros}\n").starts_with("ok "), "an advance was refused")
 }
