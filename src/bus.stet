@@ -35,8 +35,10 @@ pub fn new_shared(bitrate: Bitrate) -> SharedState<Bus> {
   shared_state.new(Bus(bitrate), Bus.visit_tables)
 }
 
+pub fn Bus.is_connected(self, name: Name) -> Bool { @connected.has(name) }
+
 pub fn Bus.join(edit self, name: Name) fails Refusal {
-  if @connected.has(name) { fail Refusal.name_taken }
+  if @is_connected(name) { fail Refusal.name_taken }
   @connected.put(name, ())
 }
 

@@ -27,6 +27,15 @@ test "a name is taken until its connection ends" {
   })
 }
 
+test "a hello that overtakes the close of the name's last connection still succeeds" {
+  with_server(() => {
+    join("tractor")
+    expect scenarios.write_bytes("successor", "hello tractor\n", 100ms).bytes().is_empty()
+    close("tractor")
+    expect receive("successor") == "ok\n"
+  })
+}
+
 test "of clients that ask for one name at once, just one gets it" {
   with_server(() => {
     replies = simulate(only: [], () => tasks.map_index(3, i => send("client-{i}", "hello a\n")))

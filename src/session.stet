@@ -12,6 +12,11 @@ import ./reports
 
 const frames_per_write = 256
 const frame_ended = tasks.Notify.new()
+const name_freed = tasks.Notify.new()
+
+// When a program reconnects, its hello can be read before the close of its old connection is. So a
+// hello waits this long for a name that's taken.
+const name_wait = 500ms
 
 pub shared port SharedBus = SharedState<Bus>
 
@@ -31,7 +36,12 @@ unique type Session {
   next_frame: Size,  // The first frame of the history that hasn't been delivered or passed over.
 } cleanup leave(name)
 
-fn leave(name: Name) { shared_state.change(SharedBus, (bus, _) => bus.leave(name)) }
+fn leave(name: Name) {
+  shared_state.change(SharedBus, (bus, tx) => {
+    bus.leave(name)
+    tx.wake_all(name_freed)
+  })
+}
 
 pub fn handle_connection(edit connection: listener.Connection) {
   connection.mark_idle()
@@ -49,6 +59,10 @@ pub fn handle_connection(edit connection: listener.Connection) {
 
 fn join(line: [u8]) -> Session fails Refusal {
   :hello(name) = protocol.parse_command(line) else fail Refusal.hello_first
+  _ = name_freed.wait_until(name_wait, () => {
+    shared_state.read(SharedBus, bus => not bus.is_connected(name))
+  })
+
   next_frame = shared_state.change(SharedBus, (bus, _) => {
     bus.join(name)
     bus.history.count
