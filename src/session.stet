@@ -11,6 +11,7 @@ import ./refusal { Refusal }
 import ./reports
 
 const frames_per_write = 256
+const report_memory = 16 << 20  // Enough to build the longest list of waits or clashes.
 const frame_ended = tasks.Notify.new()
 const name_freed = tasks.Notify.new()
 
@@ -25,8 +26,7 @@ pub const options: listener.Options = listener.Options {
   files_per_connection: 0,
   read_timeout: 60s,
   shutdown_timeout: 4s,
-  // The largest reports need most of this memory, for a moment.
-  limits: tasks.Limits { cpu: :per_slice(10s), memory: 64 << 20 },
+  limits: tasks.Limits { cpu: :per_slice(10s), memory: 4 * report_memory },
 }
 
 // However the connection ends, its Session is dropped, and that frees the name.
@@ -92,6 +92,7 @@ fn Session.serve(edit self, edit connection: listener.Connection) {
 // Frames that ended before the command took effect are delivered before its reply, and under the
 // old settings. So a client that has read a reply knows that it has heard everything up to then.
 fn Session.obey(edit self, edit connection: listener.Connection, command: Command) {
+  if command is :waits | :clashes { connection.reserve_memory(report_memory) }
   reply = run_on_bus(@name, command)
   @deliver(edit connection, reply.frames_before)
   if command is :set(setting) { @receiver.apply(setting) }
