@@ -47,8 +47,19 @@ pub fn Bus.leave(edit self, name: Name) { @connected.remove(name) }
 
 pub fn Bus.offer(edit self, sender: Name, frame: Frame) fails Refusal {
   claim if fails { identical(self, old self) }
-  claim if succeeds { @wire.waiting.size == old @wire.waiting.size + 1 }
+  claim if succeeds {
+    @wire.waiting.size == old @wire.waiting.size + 1
+      and any offer in @wire.waiting { offer.frame == frame and offer.sender.value == sender }
+  }
+
   claim @wire.current == old @wire.current and @wire.now == old @wire.now
+
+  // A frame is refused only at one of the limits.
+  claim if fails {
+    (old @wire.waiting).count(offer => offer.sender.value == sender) >= 256
+      or old @wire.waiting.size >= 8192
+      or old @tally.uses.size() >= 50_000
+  }
 
   queued = @wire.waiting.count(offer => offer.sender.value == sender)
   if queued >= max_waiting_per_sender { fail Refusal.queue_full }
@@ -67,6 +78,11 @@ pub fn Bus.advance(edit self, duration: Micros) fails Refusal {
 
   // Each frame that leaves the wire or its queue is added to the history.
   claim frame_total(self) == frame_total(old self)
+
+  // However urgent the waiting frames are, none starts before the one on the wire has ended.
+  claim if old @wire.current is some(sending) and @wire.now < sending.end {
+    @wire.current == sending and @wire.waiting == old @wire.waiting
+  }
 
   deadline = Micros.of(@wire.now + duration) else fail Refusal.end_of_time
   while @wire.run_until(deadline) is some(ended) {
