@@ -1,3 +1,89 @@
 # Virtual Tractor Bus
 
-A broker that behaves like the shared wire between a tractor and its implements. SPEC.md says what it's for.
+A TCP broker that behaves like the shared wire between a tractor and its implements, so that their programs can be tested together without the machines. Programs offer frames and set masks. As a test clock advances, the lowest waiting identifier wins the wire and is copied to every matching listener.
+
+    stet build
+    tmp/main --listen 127.0.0.1:9000
+
+The wire runs at 250,000 bits a second. `--bitrate` takes any other rate that divides 1,000,000. There's no sign-in, so listen only where you trust every caller. Nothing is saved.
+
+## An example
+Three terminals each run `nc 127.0.0.1 9000`. Lines with `>` are typed, and the rest come back.
+
+    sprayer > hello sprayer
+    sprayer   ok
+    sprayer > filter 00FE4800:03FFFF00
+    sprayer   ok
+    sprayer > send 18CB0080#0A
+    sprayer   ok
+    tractor > hello tractor
+    tractor   ok
+    tractor > send 0CFE48F0#E803000000000000
+    tractor   ok
+    test    > hello test
+    test      ok
+    test    > filter 0:0
+    test      ok
+    test    > advance 1000
+    test      frame 0 524 tractor 0CFE48F0#E803000000000000
+    test      frame 1 824 sprayer 18CB0080#0A
+    test      ok 1000
+    sprayer   frame 0 524 tractor 0CFE48F0#E803000000000000
+    test    > load
+    test      ok 82.40% busy 824 of 1000 waiting 0
+    test    > waits
+    test      wait 0CFE48F0 worst 0 waiting 0
+    test      wait 18CB0080 worst 524 waiting 0
+    test      ok
+
+The sprayer offered its frame first, but the tractor's identifier is lower.
+
+## The protocol
+Each command is a line. Identifiers, masks and data are in hex, and times are in microseconds of the test clock. Every reply ends with a line that begins with `ok`, or with `error CODE` and an explanation.
+
+| Command | What it does |
+|-|-|
+| `hello NAME` | Comes first, and takes a name that no other connection has: 1 to 32 letters, digits, dots, hyphens and underscores. |
+| `filter ID:MASK …` | Replaces your filters with up to 32 new ones. You hear a frame if its identifier agrees with some ID at every bit that's set in its MASK. You start with none, and hear nothing. `filter 0:0` hears everything. |
+| `echo on`, `echo off` | Says whether you hear your own frames, which still have to match a filter. It starts off. |
+| `send ID#DATA` | Offers a frame, with an identifier up to `1FFFFFFF` and 0 to 8 bytes. |
+| `advance TIME` | Moves the clock on by that much, and replies `ok NOW`. |
+| `time` | Replies `ok NOW`. |
+| `load` | Replies `ok PERCENT% busy TIME of NOW waiting FRAMES`, counted from time 0 and rounded down. |
+| `waits` | Gives `wait ID worst TIME waiting FRAMES` for each identifier, lowest first. A wait runs from the offer until the frame wins the wire, or until now if it hasn't yet. |
+| `clashes` | Gives `clash ID ties COUNT senders NAME …` for each identifier that more than one sender has offered. A tie is a frame that was offered while another sender's frame with that identifier was waiting. |
+
+When a frame ends, its listeners are sent `frame NUMBER END SENDER ID#DATA`. NUMBER counts all the frames on the wire from 0, and is the same for everyone.
+
+- **A frame takes 67 bits, and 8 more for each byte.** At the default rate, that's 268 to 524 µs.
+- **A contest is held only as the clock moves on.** So frames that are offered at one time all compete, in whatever order they arrived. Frames with the same identifier go in the order that they were offered.
+- **An `ok` comes after all your frames that had ended by then.** So to be sure that you've heard everything, send `time` and read up to its reply. A test should likewise wait for each `send` to be answered before it advances the clock from another connection.
+- **An error changes nothing.** The connection stays open, unless the error came before a successful hello, or is `unknown_command`, `line_too_long` or `too_slow`. src/refusal.stet lists the codes.
+
+| Limit | Error beyond it |
+|-|-|
+| 256 waiting frames for each sender | `queue_full` |
+| 8,192 waiting frames in all | `bus_full` |
+| 50,000 different pairs of an identifier and a sender | `too_many_identifiers` |
+| A listener 100,000 frames behind the wire | `too_slow` |
+| 256 connections | `server_full` |
+| 1,024 bytes in a line | `line_too_long` |
+| 10^15 µs on the clock | `end_of_time` |
+
+A client with a name may stay silent for good, but one that leaves the server unable to write to it for a minute is disconnected. A `send` slows as the queue grows, to about half a millisecond on a full bus, and the server may then log a warning about copying a draft.
+
+## What's proved, and what's tested
+Proved, for every input:
+- When the clock moves on a free wire, the lowest waiting identifier starts at once, and holds the wire for just its frame's length. Frames with one identifier keep their order.
+- A frame on the wire is never interrupted, by an offer or by the clock.
+- An offer is refused only at a limit, and then leaves the bus as it was. Otherwise the frame joins the queue, and no other leaves it. An advance adds as many frames to the history as it takes off the wire and its queue.
+- From any stretch of that one history, a listener is given just the frames that match its masks, once each and in the history's order, and its own only if echo is on. If part of the stretch has been forgotten, it gets an error and not a gap.
+- The load counts just the time that a frame was on the wire, and is never over 100%.
+
+Only tested:
+- That the history holds the very frames that ended, and that each connection works through it without skipping or repeating, even while clients act at the same time.
+- Worst waits and clashes, names, and the reading and writing of lines.
+- The whole server, against a plain model that ticks one microsecond at a time (src/model.tests).
+- The built program with 256 listeners on a full bus, the longest reports and a listener that stalls (test/run.stet).
+
+NOTES.md has the choices that were made where the spec is silent.
