@@ -1,4 +1,5 @@
 // Helpers for tests that talk to the server over a simulated network.
+import net
 import server/scenarios { write_bytes }
 
 // Sends text on the named connection, which stays open, and returns what arrives within a second.
@@ -25,4 +26,34 @@ pub fn expect_refused_and_closed(connection: Str, text: [u8], code: Str) {
   reply = write_bytes(connection, text, 1s)
   expect reply.bytes().starts_with("error {code} ") and reply.bytes().count(b => b == '\n') == 1
   expect reply.is_closed()
+}
+
+// A client that reads nothing until it's told to, where `send` reads as it writes.
+pub type StalledClient { socket: net.Conn }
+
+// Connects, and sends commands that should each be answered with a plain "ok".
+pub fn StalledClient.new(commands: [Str]) -> StalledClient {
+  client = StalledClient { socket: net.connect("127.0.0.1", scenarios.port) }
+  for command in commands { expect client.ask(command) == "ok\n" }
+  client
+}
+
+// Lets the command reach the server, and only then reads, up to the end of its reply.
+pub fn StalledClient.ask(self, command: Str) -> Text {
+  @socket.add("{command}\n")
+  scenarios.wait(1s)
+  var output = ""
+  while not ends_with_reply(output) {
+    piece = @socket.next() else break
+    output.add(piece.utf8_lossy())
+  }
+
+  output
+}
+
+fn ends_with_reply(output: Str) -> Bool {
+  lines = output.strip_suffix("\n") else return false
+  (before, after) = lines.cut_last('\n')
+  last = after else before
+  last.starts_with("ok") or last.starts_with("error ")
 }

@@ -2,7 +2,9 @@
 import random
 import tasks
 import server/scenarios { checkpoint, close, send_sigterm, wait }
-import ./clients { expect_refused, expect_refused_and_closed, join, receive, send, send_ok }
+import ./clients {
+  StalledClient, expect_refused, expect_refused_and_closed, join, receive, send, send_ok,
+}
 import ./model { Action, Model, Who }
 
 with scenarios
@@ -186,6 +188,67 @@ test "new filters replace the old ones, and don't reach back to earlier frames" 
     expect_refused("b", "filter 4:F bad", "bad_filter")
     expect send("b", "advance 268\nfilter\nadvance 268\n")
       == "frame 2 804 a 00000003#\nok 804\nok\nok 1072\n"
+  })
+}
+
+// Puts `rounds` full queues of the sender's frames through the wire.
+fn send_rounds(sender: Str, rounds: Int) {
+  for _ in 0..rounds {
+    reply = send(sender, "send 1#0123456789ABCDEF\n".repeat(256) + "advance {256 * 524}\n")
+    expect reply.count("ok") == 257
+  }
+}
+
+// The lines for the frames with these numbers, on a wire that has carried only `send_rounds`.
+fn round_lines(sender: Str, from: Int, to: Int) -> Text {
+  var text = ""
+  for number in from..to {
+    text.add("frame {number} {(number + 1) * 524} {sender} 00000001#0123456789ABCDEF\n")
+  }
+
+  text
+}
+
+// The simulated network holds 64 KB that a client hasn't read, which is about six rounds.
+const rounds_to_stall = 12
+
+test "a listener that's behind hears the frames that had ended under its old masks" {
+  with_server(() => {
+    join("a")
+    late = StalledClient(["hello late", "filter 0:0"])
+    send_rounds("a", rounds_to_stall)
+    expect late.ask("filter") == round_lines("a", 0, rounds_to_stall * 256) + "ok\n"
+
+    send_rounds("a", 1)
+    expect late.ask("filter 0:0") == "ok\n"
+  })
+}
+
+test "a sender that's behind hears its own frames by the echo setting that it had as they ended" {
+  (before, after) = each(("echo off", "echo on"), ("echo on", "echo off"))
+  with_server(() => {
+    join("a")
+    late = StalledClient(["hello late", "filter 0:0", "send 2#", before])
+    send_rounds("a", rounds_to_stall)
+    count = rounds_to_stall * 256
+    end = count * 524 + 268
+    expect send("a", "advance 268\n") == "ok {end}\n"
+
+    own = if before == "echo on" { "frame {count} {end} late 00000002#\n" } else { "" }
+    expect late.ask(after) == round_lines("a", 0, count) + own + "ok\n"
+  })
+}
+
+test "every ok comes after the frames that had ended, however far behind its client is" {
+  command = each("send 2#", "advance 0", "time", "load", "waits", "clashes")
+  with_server(() => {
+    join("a")
+    late = StalledClient(["hello late", "filter 0:0"])
+    send_rounds("a", rounds_to_stall)
+    output = late.ask(command)
+    reply = output.strip_prefix(round_lines("a", 0, rounds_to_stall * 256)) else ""
+    expect reply.lines().last() is some(last) and last.starts_with("ok")
+    expect not reply.contains("frame")
   })
 }
 
