@@ -23,6 +23,9 @@ pub type Bus {
 }
   claim @wire.waiting.size <= max_waiting
 
+  // A listener may fall this far behind, as README.md promises.
+  claim @history.capacity == 100_000
+
 pub fn Bus.new(bitrate: Bitrate) -> Bus { Bus { wire: Wire(bitrate) } }
 
 fn Bus.visit_tables(edit self, edit visitor: Visitor) {

@@ -9,6 +9,9 @@ pub type History {
   pub readonly count: Size = 0,
   frames: Table<Int, Transmission> = Table(),
 }
+  claim every number: Int {
+    @frames.has(number) == (0 <= number < @count and @count - number <= @capacity)
+  }
 
 pub fn History.new(capacity: Size) -> History { History { capacity } }
 

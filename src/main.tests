@@ -252,6 +252,27 @@ test "every ok comes after the frames that had ended, however far behind its cli
   })
 }
 
+test "a listener may fall 100,000 frames behind, and a newcomer starts at the present" {
+  set_time_limit(120s)
+  with_server(() => {
+    join("a")
+    patient = StalledClient(["hello patient", "filter 0:0"])
+    too_slow = StalledClient(["hello too_slow", "filter 0:0"])
+    send_rounds("a", 390)
+    expect patient.ask("filter") == round_lines("a", 0, 99_840) + "ok\n"
+
+    // The history now forgets frames that the other listener hasn't been sent.
+    send_rounds("a", rounds_to_stall)
+    (heard, farewell) = too_slow.ask("time").cut_text("error too_slow ")
+    expect heard == round_lines("a", 0, heard.count("\n")) and farewell?.count("\n") == 1
+
+    count = (390 + rounds_to_stall) * 256
+    send_ok("newcomer", ["hello newcomer", "filter 0:0"])
+    send_rounds("a", 1)
+    expect receive("newcomer") == round_lines("a", count, count + 256)
+  })
+}
+
 test "a sender's frames outlast its connection, and are still its own when it returns" {
   with_server(() => {
     join("a")

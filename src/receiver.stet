@@ -39,6 +39,9 @@ pub fn Receiver.hear(self, history: History, from: Size, to: Size) -> List<Deliv
   // A frame that's been forgotten is never passed over in silence.
   claim fails == any number in from..to { history.get(number) is none }
 
+  // Nor is a client turned away while it's within the history's reach.
+  claim if from < to <= history.count { fails == (history.count - from > history.capacity) }
+
   // The client gets the history's own frames, in its order, and each at most once.
   claim if succeeds {
     every each in result {
