@@ -5,7 +5,7 @@ import ./history { History }
 import ./name { Name }
 import ./refusal { Refusal }
 import ./tally { Tally }
-import ./wire { Bitrate, Micros, Wire, max_time }
+import ./wire { Bitrate, Micros, Offer, Transmission, Wire, max_time }
 
 // One sender can queue the longest message of ISOBUS's transport protocol, and 32 can do so at
 // once. Every change copies the waiting frames, so raising these limits slows a crowded bus.
@@ -25,6 +25,16 @@ pub type Bus {
 
   // A listener may fall this far behind, as README.md promises.
   claim @history.capacity == 100_000
+
+  // No frame is heard before it has ended.
+  claim every ended in @history.all { ended.end <= @wire.now }
+
+  // No two frames are ever on the wire at once.
+  claim every i in 1..@started().size { @started()[i - 1].end <= @started()[i].start }
+
+  // A frame that has won the wire keeps its place and its times, whatever is done to the bus.
+  claim every method { (old self).started().is_prefix_of(@started()) }
+  claim every method { @wire.bitrate == old @wire.bitrate }
 
 pub fn Bus.new(bitrate: Bitrate) -> Bus { Bus { wire: Wire(bitrate) } }
 
@@ -87,8 +97,31 @@ pub fn Bus.advance(edit self, duration: Micros) fails Refusal {
     @wire.current == sending and @wire.waiting == old @wire.waiting
   }
 
+  // The frames that win are the very ones that leave the queue, from its front.
+  claim offers(winners(old self, self)) + @wire.waiting == old @wire.waiting
+
+  // Each starts as soon as the wire is free, and holds it for just its own length.
+  claim are_back_to_back(winners(old self, self), free_at(old @wire), @wire.bitrate)
+
+  // The wire hasn't rested if a frame is still waiting.
+  claim if @wire.waiting.size > 0 {
+    (winners(old self, self).last()?.end else free_at(old @wire)) >= @wire.now
+  }
+
+  // No frame overtakes one with a lower identifier.
+  claim every i, winner in winners(old self, self) {
+    every other in offers(winners(old self, self)[i..]) + @wire.waiting {
+      winner.offer.frame.identifier <= other.frame.identifier
+    }
+  }
+
   deadline = Micros.of(@wire.now + duration) else fail Refusal.end_of_time
   while @wire.run_until(deadline) is some(ended) {
+    invariant (old self).started().is_prefix_of(@started())
+    invariant offers(winners(old self, self)) + @wire.waiting == old @wire.waiting
+    invariant are_back_to_back(winners(old self, self), free_at(old @wire), @wire.bitrate)
+    invariant (winners(old self, self).last()?.end else free_at(old @wire)) == free_at(@wire)
+
     @tally.note_end(ended)
     @history.add(ended)
   }
@@ -96,4 +129,24 @@ pub fn Bus.advance(edit self, duration: Micros) fails Refusal {
 
 spec fn frame_total(bus: Bus) -> Int {
   bus.wire.waiting.size + Int(bus.wire.current is not none) + bus.history.count
+}
+
+// Every frame that has ever won the wire, in order: the history, and then the one on the wire.
+pub spec fn Bus.started(self) -> [Transmission] {
+  if @wire.current is some(sending) { @history.all + [sending] } else { @history.all }
+}
+
+spec fn free_at(wire: Wire) -> Int { wire.current?.end else wire.now }
+
+spec fn winners(before: Bus, after: Bus) -> [Transmission] {
+  after.started()[min(before.started().size, after.started().size)..]
+}
+
+spec fn offers(sent: [Transmission]) -> [Offer] { sent.map(each => each.offer) }
+
+spec fn are_back_to_back(sent: [Transmission], from: Int, bitrate: Bitrate) -> Bool {
+  every i, each in sent {
+    each.start == (if i == 0 { from } else { sent[i - 1].end })
+      and each.end - each.start == (67 + 8 * each.offer.frame.data().size) * (1_000_000 / bitrate)
+  }
 }
