@@ -5,7 +5,7 @@ import ./history { History }
 import ./name { Name }
 import ./refusal { Refusal }
 import ./tally { Tally }
-import ./wire { Bitrate, Micros, Offer, Transmission, Wire, max_time }
+import ./wire { Bitrate, Micros, Transmission, Wire, max_time, offers }
 
 // One sender can queue the longest message of ISOBUS's transport protocol, and 32 can do so at
 // once. Every change copies the waiting frames, so raising these limits slows a crowded bus.
@@ -26,14 +26,13 @@ pub type Bus {
   // A listener may fall this far behind, as README.md promises.
   claim @history.capacity == 100_000
 
-  // No frame is heard before it has ended.
+  // The history holds the very frames that have won the wire, as soon as they've ended.
+  claim @wire.started
+    == if @wire.current is some(sending) { @history.all + [sending] } else { @history.all }
   claim every ended in @history.all { ended.end <= @wire.now }
 
-  // No two frames are ever on the wire at once.
-  claim every i in 1..@started().size { @started()[i - 1].end <= @started()[i].start }
-
   // A frame that has won the wire keeps its place and its times, whatever is done to the bus.
-  claim every method { (old self).started().is_prefix_of(@started()) }
+  claim every method { (old @wire.started).is_prefix_of(@wire.started) }
   claim every method { @wire.bitrate == old @wire.bitrate }
 
 pub fn Bus.new(bitrate: Bitrate) -> Bus { Bus { wire: Wire(bitrate) } }
@@ -65,14 +64,23 @@ pub fn Bus.offer(edit self, sender: Name, frame: Frame) fails Refusal {
       and any offer in @wire.waiting { offer.frame == frame and offer.sender.value == sender }
   }
 
-  claim @wire.current == old @wire.current and @wire.now == old @wire.now
-
-  // A frame is refused only at one of the limits.
-  claim if fails {
-    (old @wire.waiting).count(offer => offer.sender.value == sender) >= 256
-      or old @wire.waiting.size >= 8192
-      or old @tally.uses.size() >= 50_000
+  claim if succeeds {
+    @wire.offered.last() is some(offer)
+      and @wire.offered == old @wire.offered + [offer]
+      and offer.frame == frame
+      and offer.sender.value == sender
+      and offer.offered_at == @wire.now
   }
+
+  claim @wire.current == old @wire.current and @wire.now == old @wire.now
+  claim @wire.started == old @wire.started
+
+  // A frame is refused at each of the limits, and only there.
+  claim fails
+    == ((old @wire.waiting).count(offer => offer.sender.value == sender) >= 256
+      or old @wire.waiting.size >= 8192
+      or (old @tally.uses.size() >= 50_000
+        and not (old @tally.uses).has((frame.identifier, sender))))
 
   queued = @wire.waiting.count(offer => offer.sender.value == sender)
   if queued >= max_waiting_per_sender { fail Refusal.queue_full }
@@ -89,6 +97,8 @@ pub fn Bus.advance(edit self, duration: Micros) fails Refusal {
   claim fails == (old @wire.now + duration > max_time)
   claim if fails { identical(self, old self) } else { @wire.now == old @wire.now + duration }
 
+  claim @wire.offered == old @wire.offered
+
   // Each frame that leaves the wire or its queue is added to the history.
   claim frame_total(self) == frame_total(old self)
 
@@ -98,29 +108,29 @@ pub fn Bus.advance(edit self, duration: Micros) fails Refusal {
   }
 
   // The frames that win are the very ones that leave the queue, from its front.
-  claim offers(winners(old self, self)) + @wire.waiting == old @wire.waiting
+  claim offers(winners(old @wire, @wire)) + @wire.waiting == old @wire.waiting
 
   // Each starts as soon as the wire is free, and holds it for just its own length.
-  claim are_back_to_back(winners(old self, self), free_at(old @wire), @wire.bitrate)
+  claim are_back_to_back(winners(old @wire, @wire), free_at(old @wire), @wire.bitrate)
 
   // The wire hasn't rested if a frame is still waiting.
   claim if @wire.waiting.size > 0 {
-    (winners(old self, self).last()?.end else free_at(old @wire)) >= @wire.now
+    (winners(old @wire, @wire).last()?.end else free_at(old @wire)) >= @wire.now
   }
 
   // No frame overtakes one with a lower identifier.
-  claim every i, winner in winners(old self, self) {
-    every other in offers(winners(old self, self)[i..]) + @wire.waiting {
+  claim every i, winner in winners(old @wire, @wire) {
+    every other in offers(winners(old @wire, @wire)[i..]) + @wire.waiting {
       winner.offer.frame.identifier <= other.frame.identifier
     }
   }
 
   deadline = Micros.of(@wire.now + duration) else fail Refusal.end_of_time
   while @wire.run_until(deadline) is some(ended) {
-    invariant (old self).started().is_prefix_of(@started())
-    invariant offers(winners(old self, self)) + @wire.waiting == old @wire.waiting
-    invariant are_back_to_back(winners(old self, self), free_at(old @wire), @wire.bitrate)
-    invariant (winners(old self, self).last()?.end else free_at(old @wire)) == free_at(@wire)
+    invariant (old @wire.started).is_prefix_of(@wire.started)
+    invariant offers(winners(old @wire, @wire)) + @wire.waiting == old @wire.waiting
+    invariant are_back_to_back(winners(old @wire, @wire), free_at(old @wire), @wire.bitrate)
+    invariant (winners(old @wire, @wire).last()?.end else free_at(old @wire)) == free_at(@wire)
 
     @tally.note_end(ended)
     @history.add(ended)
@@ -131,18 +141,11 @@ spec fn frame_total(bus: Bus) -> Int {
   bus.wire.waiting.size + Int(bus.wire.current is not none) + bus.history.count
 }
 
-// Every frame that has ever won the wire, in order: the history, and then the one on the wire.
-pub spec fn Bus.started(self) -> [Transmission] {
-  if @wire.current is some(sending) { @history.all + [sending] } else { @history.all }
-}
-
 spec fn free_at(wire: Wire) -> Int { wire.current?.end else wire.now }
 
-spec fn winners(before: Bus, after: Bus) -> [Transmission] {
-  after.started()[min(before.started().size, after.started().size)..]
+spec fn winners(before: Wire, after: Wire) -> [Transmission] {
+  after.started[min(before.started.size, after.started.size)..]
 }
-
-spec fn offers(sent: [Transmission]) -> [Offer] { sent.map(each => each.offer) }
 
 spec fn are_back_to_back(sent: [Transmission], from: Int, bitrate: Bitrate) -> Bool {
   every i, each in sent {

@@ -23,6 +23,7 @@ pub fn Tally.visit_tables(edit self, edit visitor: Visitor) { @uses.visit(edit v
 
 pub fn Tally.note_offer(edit self, identifier: Identifier, sender: Name, is_tie: Bool)
     fails Refusal {
+  claim fails == (old @uses.size() >= 50_000 and not (old @uses).has((identifier, sender)))
   claim if fails { identical(self, old self) } else { @uses.has((identifier, sender)) }
 
   key = (identifier, sender)

@@ -1,5 +1,5 @@
 // The wire itself: the test clock, the frames that wait, and the contest that picks the next one.
-import ./frame { Frame }
+import ./frame { Frame, Identifier }
 import ./name { Name }
 
 const micros_per_second = 1_000_000
@@ -29,6 +29,10 @@ pub type Wire {
 
   // The next winner is first. Frames with one identifier are in the order that they were offered.
   pub readonly waiting: List<Offer> = [],
+
+  // Every frame that has ever been offered, and every one that has won the wire, oldest first.
+  pub readonly offered: ProofOnly<List<Offer>> = proof_only([]),
+  pub readonly started: ProofOnly<List<Transmission>> = proof_only([]),
 }
   claim @busy <= @now
   claim if @current is some(sending) { sending.start < @now < sending.end }
@@ -36,13 +40,31 @@ pub type Wire {
     every j in i..@waiting.size { @waiting[i].frame.identifier <= @waiting[j].frame.identifier }
   }
 
+  claim if @current is some(sending) { @started.last() == sending }
+  claim if @current is none and @started.last() is some(latest) { latest.end <= @now }
+
+  // No two frames are ever on the wire at once.
+  claim every i in 1..@started.size { @started[i - 1].end <= @started[i].start }
+
+  // Each frame that was offered has won the wire once or is waiting, and there are no others. Those
+  // with one identifier go in the order that they were offered.
+  claim every id: Identifier {
+    with_id(offers(@started), id) + with_id(@waiting, id) == with_id(@offered, id)
+  }
+
+pub spec fn offers(sent: [Transmission]) -> [Offer] { sent.map(each => each.offer) }
+
+spec fn with_id(all: [Offer], id: Identifier) -> [Offer] {
+  all.filter(offer => offer.frame.identifier == id)
+}
+
 pub fn Wire.new(bitrate: Bitrate) -> Wire { Wire { bitrate } }
 
 // Enters a frame in the contest. Nothing starts until the clock moves, so all the frames that are
 // offered at one time compete, whichever of them reached the server first.
 pub fn Wire.offer(edit self, frame: Frame, sender: Name) {
   claim @now == old @now and @current == old @current and @bitrate == old @bitrate
-  claim @busy == old @busy
+  claim @busy == old @busy and @started == old @started
 
   // The frame goes behind those with its identifier or a lower one, and the rest keep their order.
   spec place = (old @waiting).count(other => other.frame.identifier <= frame.identifier)
@@ -51,9 +73,30 @@ pub fn Wire.offer(edit self, frame: Frame, sender: Name) {
   claim @waiting[place + 1..] == (old @waiting)[place..]
   claim @waiting[place].frame == frame and @waiting[place].sender == sender
   claim @waiting[place].offered_at == @now
+  claim @offered == old @offered + [@waiting[place]]
 
   at = @waiting.partition_point(other => other.frame.identifier <= frame.identifier)
-  @waiting.insert(at, Offer { frame, sender: Frozen.of(sender), offered_at: @now })
+  offer = Offer { frame, sender: Frozen.of(sender), offered_at: @now }
+  prove every id: Identifier {
+    with_id(@waiting[..at] + [offer] + @waiting[at..], id)
+      == with_id(@waiting, id) + with_id([offer], id)
+  } by {
+    goes_behind_its_like(@waiting, at, offer, id)
+  }
+
+  @offered = proof_only(@offered + [offer])
+  @waiting.insert(at, offer)
+  prove @waiting == (old @waiting)[..at] + [@waiting[at]] + (old @waiting)[at..]
+}
+
+proof fn goes_behind_its_like(waiting: [Offer], at: Int, offer: Offer, id: Identifier) {
+  require 0 <= at <= waiting.size
+  require every other in waiting[at..] { other.frame.identifier > offer.frame.identifier }
+  claim with_id(waiting[..at] + [offer] + waiting[at..], id)
+    == with_id(waiting, id) + with_id([offer], id)
+
+  prove waiting == waiting[..at] + waiting[at..]
+  prove if id == offer.frame.identifier { with_id(waiting[at..], id) == [] }
 }
 
 // Runs the clock until a frame ends, and returns that frame. If none ends by the deadline, the
@@ -61,7 +104,7 @@ pub fn Wire.offer(edit self, frame: Frame, sender: Name) {
 // answer to one that has just ended, still takes part.
 pub fn Wire.run_until(edit self, deadline: Micros) -> Transmission? {
   require @now <= deadline
-  claim @bitrate == old @bitrate
+  claim @bitrate == old @bitrate and @offered == old @offered
   claim if result is some(ended) {
     old @now < @now <= deadline and @now == ended.end and @current is none
   } else {
@@ -70,17 +113,18 @@ pub fn Wire.run_until(edit self, deadline: Micros) -> Transmission? {
 
   claim if old @current is some(sending) {
     // A frame on the wire is never interrupted.
-    (result else @current) == sending and @waiting == old @waiting
+    (result else @current) == sending and @waiting == old @waiting and @started == old @started
   } else if old @now < deadline and old @waiting.size > 0 {
     // A free wire goes at once to the lowest identifier, for as long as its frame takes.
     (result else @current) is some(winner)
       and (old @waiting).all(other => winner.offer.frame.identifier <= other.frame.identifier)
       and [winner.offer] + @waiting == old @waiting
+      and @started == old @started + [winner]
       and winner.start == old @now
       and winner.end - winner.start
         == (67 + 8 * winner.offer.frame.data().size) * (1_000_000 / @bitrate)
   } else {
-    (result else @current) is none and @waiting == old @waiting
+    (result else @current) is none and @waiting == old @waiting and @started == old @started
   }
 
   // The time that passes counts as busy just when a frame is on the wire.
@@ -89,7 +133,9 @@ pub fn Wire.run_until(edit self, deadline: Micros) -> Transmission? {
   if @current is none and @now < deadline and not @waiting.is_empty() {
     offer = @waiting.remove(0)
     end = @now + offer.frame.bit_count() * (micros_per_second / @bitrate)
-    @current = Transmission { offer, start: @now, end }
+    winner = Transmission { offer, start: @now, end }
+    @started = proof_only(@started + [winner])
+    @current = winner
   }
 
   end = @current?.end else {
