@@ -46,6 +46,11 @@ pub type Wire {
   // No two frames are ever on the wire at once.
   claim every i in 1..@started.size { @started[i - 1].end <= @started[i].start }
 
+  // The busy time is just the time that those frames have spent on the wire.
+  claim @busy
+    == @started.sum(each => each.end - each.start)
+      - if @current is some(sending) { sending.end - @now } else { 0 }
+
   // Each frame that was offered has won the wire once or is waiting, and there are no others. Those
   // with one identifier go in the order that they were offered.
   claim every id: Identifier {
