@@ -4,7 +4,7 @@ import ./frame { Frame }
 import ./history { History }
 import ./name { Name }
 import ./refusal { Refusal }
-import ./tally { Tally }
+import ./tally { Tally, UseKey }
 import ./wire { Bitrate, Micros, Transmission, Wire, max_time, offers }
 
 // One sender can queue the longest message of ISOBUS's transport protocol, and 32 can do so at
@@ -30,6 +30,13 @@ pub type Bus {
   claim @wire.started
     == if @wire.current is some(sending) { @history.all + [sending] } else { @history.all }
   claim every ended in @history.all { ended.end <= @wire.now }
+
+  // The tally leaves nothing out, and makes nothing up.
+  claim @tally.has_uses_of(@wire.offered)
+  claim @tally.has_waits_of(@history.all)
+  claim every method except [offer] {
+    every key: UseKey { @tally.ties(key) == (old @tally).ties(key) }
+  }
 
   // A frame that has won the wire keeps its place and its times, whatever is done to the bus.
   claim every method { (old @wire.started).is_prefix_of(@wire.started) }
@@ -74,6 +81,17 @@ pub fn Bus.offer(edit self, sender: Name, frame: Frame) fails Refusal {
 
   claim @wire.current == old @wire.current and @wire.now == old @wire.now
   claim @wire.started == old @wire.started
+
+  // It counts as one tie just if another sender's frame with its identifier is waiting.
+  claim if succeeds {
+    every key: UseKey {
+      @tally.ties(key) - (old @tally).ties(key) == Int(
+        key == (frame.identifier, sender) and any other in old @wire.waiting {
+          other.frame.identifier == frame.identifier and other.sender.value != sender
+        }
+      )
+    }
+  }
 
   // A frame is refused at each of the limits, and only there.
   claim fails
@@ -131,6 +149,9 @@ pub fn Bus.advance(edit self, duration: Micros) fails Refusal {
     invariant offers(winners(old @wire, @wire)) + @wire.waiting == old @wire.waiting
     invariant are_back_to_back(winners(old @wire, @wire), free_at(old @wire), @wire.bitrate)
     invariant (winners(old @wire, @wire).last()?.end else free_at(old @wire)) == free_at(@wire)
+    invariant @tally.has_uses_of(@wire.offered)
+    invariant @tally.has_waits_of(@history.all)
+    invariant every key: UseKey { @tally.ties(key) == (old @tally).ties(key) }
 
     @tally.note_end(ended)
     @history.add(ended)

@@ -3,7 +3,7 @@ import shared_state { Table, Visitor }
 import ./frame { Identifier }
 import ./name { Name }
 import ./refusal { Refusal }
-import ./wire { Micros, Transmission }
+import ./wire { Micros, Offer, Transmission }
 
 // A real machine uses a few hundred. Nothing is ever dropped to make room, since a report would
 // then hide it.
@@ -15,7 +15,36 @@ pub data Use {
   ties: Size = 0,  // Frames offered while another sender's with this identifier was waiting.
 }
 
-pub type Tally { pub readonly uses: Table<(Identifier, Name), Use> = Table() }
+pub type UseKey = (Identifier, Name)
+
+pub type Tally { pub readonly uses: Table<UseKey, Use> = Table() }
+
+// Whether there's a use for each identifier and sender among these offers, and for no others.
+pub spec fn Tally.has_uses_of(self, offered: [Offer]) -> Bool {
+  (every offer in offered { @uses.has(key_of(offer)) }) and every key: UseKey {
+    if @uses.has(key) {
+      any offer in offered { key_of(offer) == key }
+    }
+  }
+}
+
+// Whether each use's worst wait is the longest among its frames here, or 0 if it has none.
+pub spec fn Tally.has_waits_of(self, ended: [Transmission]) -> Bool {
+  (every each in ended {
+    @uses.get(key_of(each.offer)) is some(use) and use.worst_wait >= waited(each)
+  })
+    and every key: UseKey {
+      if @uses.get(key) is some(use) and use.worst_wait > 0 {
+        any each in ended { key_of(each.offer) == key and waited(each) == use.worst_wait }
+      }
+    }
+}
+
+pub spec fn Tally.ties(self, key: UseKey) -> Int { @uses.get(key)?.ties else 0 }
+
+pub spec fn key_of(offer: Offer) -> UseKey { (offer.frame.identifier, offer.sender.value) }
+
+pub spec fn waited(sent: Transmission) -> Int { sent.start - sent.offer.offered_at }
 
 pub fn Tally.new() -> Tally { Tally {} }
 
@@ -25,6 +54,15 @@ pub fn Tally.note_offer(edit self, identifier: Identifier, sender: Name, is_tie:
     fails Refusal {
   claim fails == (old @uses.size() >= 50_000 and not (old @uses).has((identifier, sender)))
   claim if fails { identical(self, old self) } else { @uses.has((identifier, sender)) }
+  claim if succeeds {
+    @uses.get((identifier, sender)) is some(use)
+      and use.worst_wait == ((old @uses).get((identifier, sender))?.worst_wait else 0)
+      and use.ties == (old self).ties((identifier, sender)) + Int(is_tie)
+  }
+
+  claim every other: UseKey {
+    other == (identifier, sender) or @uses.get(other) == (old @uses).get(other)
+  }
 
   key = (identifier, sender)
   if @uses.size() >= max_uses and not @uses.has(key) { fail Refusal.too_many_identifiers }
@@ -33,6 +71,14 @@ pub fn Tally.note_offer(edit self, identifier: Identifier, sender: Name, is_tie:
 }
 
 pub fn Tally.note_end(edit self, ended: Transmission) {
+  claim (old @uses).get(key_of(ended.offer)) is some(was)
+    and @uses.get(key_of(ended.offer)) is some(use)
+    and use.worst_wait == max(was.worst_wait, waited(ended))
+    and use.ties == was.ties
+  claim every other: UseKey {
+    other == key_of(ended.offer) or @uses.get(other) == (old @uses).get(other)
+  }
+
   edit use = @uses.at_to_edit((ended.offer.frame.identifier, ended.offer.sender.value))
   use.worst_wait = max(use.worst_wait, ended.wait())
 }
