@@ -1,7 +1,8 @@
 // What the server reports about the traffic so far.
+import ./bus { Bus }
 import ./frame { Identifier }
 import ./name { Name }
-import ./tally { Tally }
+import ./tally { Tally, UseKey, waited }
 import ./wire { Micros, Wire }
 
 pub type Percent = Decimal(2)
@@ -27,18 +28,107 @@ pub data Wait { identifier: Identifier, worst: Micros = 0, still_waiting: Size =
 
 // Returns a row for each identifier that has been offered, lowest first. A frame that's still
 // waiting counts with its wait so far, or an identifier that's starved would look the best of all.
-pub fn waits(tally: Tally, wire: Wire) -> List<Wait> {
-  var rows = Map<Identifier, Wait>()
-  tally.uses.each((key, use) => note_wait(edit rows, key.0, use.worst_wait))
+pub fn waits(bus: Bus) -> List<Wait> {
+  // Each identifier that has been offered has one row, and no other has any.
+  claim every i in 1..result.size { result[i - 1].identifier < result[i].identifier }
+  claim every offer in bus.wire.offered {
+    any row in result { row.identifier == offer.frame.identifier }
+  }
+
+  claim every row in result {
+    any offer in bus.wire.offered { offer.frame.identifier == row.identifier }
+  }
+
+  // No frame has waited longer than its row says, even if it never wins.
+  claim every row in result {
+    (every sent in bus.wire.started {
+      if sent.offer.frame.identifier == row.identifier { waited(sent) <= row.worst }
+    })
+      and every offer in bus.wire.waiting {
+        if offer.frame.identifier == row.identifier { bus.wire.now - offer.offered_at <= row.worst }
+      }
+  }
+
+  // Some frame really has waited that long.
+  claim every row in result {
+    row.worst == 0 or has_waited(bus.wire, row.identifier, row.worst)
+  }
+
+  claim every row in result {
+    row.still_waiting == bus.wire.waiting.count(offer => offer.frame.identifier == row.identifier)
+  }
+
+  wire = bus.wire
+  var rows = worst_of_ended(bus.tally)
   if wire.current is some(sending) {
     note_wait(edit rows, sending.offer.frame.identifier, sending.wait())
   }
 
-  for offer in wire.waiting {
+  for at, offer in wire.waiting {
+    invariant every id, row in rows { row.identifier == id }
+    invariant every each in wire.offered { rows.has(each.frame.identifier) }
+    invariant every id, _ in rows {
+      any each in wire.offered { each.frame.identifier == id }
+    }
+
+    invariant every sent in wire.started {
+      rows.get(sent.offer.frame.identifier) is some(row) and waited(sent) <= row.worst
+    }
+
+    invariant every each in wire.waiting[..at] {
+      rows.get(each.frame.identifier) is some(row) and wire.now - each.offered_at <= row.worst
+    }
+
+    invariant every id, row in rows { row.worst == 0 or has_waited(wire, id, row.worst) }
+    invariant every id, row in rows {
+      row.still_waiting == wire.waiting[..at].count(each => each.frame.identifier == id)
+    }
+
     note_wait(edit rows, offer.frame.identifier, wire.now - offer.offered_at, is_waiting: true)
   }
 
   rows.values().sorted_by(row => row.identifier)
+}
+
+spec fn has_waited(wire: Wire, id: Identifier, time: Int) -> Bool {
+  (any sent in wire.started { sent.offer.frame.identifier == id and waited(sent) == time })
+    or any offer in wire.waiting {
+      offer.frame.identifier == id and wire.now - offer.offered_at == time
+    }
+}
+
+fn worst_of_ended(tally: Tally) -> Map<Identifier, Wait> {
+  claim every id, row in result { row.identifier == id and row.still_waiting == 0 }
+  claim every key: UseKey {
+    if tally.uses.get(key) is some(use) {
+      result.get(key.0) is some(row) and row.worst >= use.worst_wait
+    }
+  }
+
+  claim every id, row in result {
+    any key: UseKey {
+      key.0 == id and tally.uses.get(key) is some(use) and use.worst_wait == row.worst
+    }
+  }
+
+  var rows = Map<Identifier, Wait>()
+  spec var seen: List<UseKey> = []
+  tally.uses.each((key, use) => {
+    invariant every each in seen {
+      tally.uses.get(each) is some(its)
+        and rows.get(each.0) is some(row)
+        and row.worst >= its.worst_wait
+    }
+
+    note_wait(edit rows, key.0, use.worst_wait)
+    spec seen = seen + [key]
+  })
+
+  prove every key: UseKey {
+    if tally.uses.has(key) { seen.has(key) }
+  }
+
+  rows
 }
 
 fn note_wait(
