@@ -2,7 +2,7 @@
 import ./bus { Bus }
 import ./frame { Identifier }
 import ./name { Name }
-import ./tally { Tally, UseKey, waited }
+import ./tally { Tally, UseKey, key_of, waited }
 import ./wire { Micros, Wire }
 
 pub type Percent = Decimal(2)
@@ -142,20 +142,111 @@ fn note_wait(
   if is_waiting { row.still_waiting += 1 }
 }
 
-pub data Clash { identifier: Identifier, senders: List<Name> = [], ties: Size = 0 }
+pub data Clash { identifier: Identifier, senders: List<Name>, ties: Size }
 
 // Returns a row for each identifier that more than one sender has offered, lowest first.
-pub fn clashes(tally: Tally) -> List<Clash> {
-  var rows = Map<Identifier, Clash>()
-  tally.uses.each((key, use) => {
-    (identifier, sender) = key
-    edit row = rows.get_or_insert(identifier, Clash { identifier })
-    row.senders.push(sender)
-    row.ties += use.ties
+pub fn clashes(bus: Bus) -> List<Clash> {
+  claim every i in 1..result.size { result[i - 1].identifier < result[i].identifier }
+
+  // No clash is hidden.
+  claim every a in bus.wire.offered {
+    every b in bus.wire.offered {
+      if a.frame.identifier == b.frame.identifier and a.sender.value != b.sender.value {
+        any row in result {
+          row.identifier == a.frame.identifier and row.senders.has(a.sender.value)
+        }
+      }
+    }
+  }
+
+  // Nobody is blamed for an identifier that it hasn't used, or clashes with itself.
+  claim every row in result {
+    every sender in row.senders {
+      any offer in bus.wire.offered { key_of(offer) == (row.identifier, sender) }
+    }
+  }
+
+  claim every row in result { row.senders.size > 1 and are_ascending(row.senders) }
+  claim every row in result {
+    row.ties == row.senders.sum(sender => bus.tally.ties((row.identifier, sender)))
+  }
+
+  all_senders = senders_by_identifier(bus.tally)
+  var rows = List<Clash>()
+  for identifier, senders in all_senders {
+    invariant every row in rows { not _rest.has(row.identifier) }
+    invariant every i in 0..rows.size {
+      every j in 0..i { rows[i].identifier != rows[j].identifier }
+    }
+
+    invariant every id, names in all_senders {
+      _rest.has(id)
+        or (every a in names {
+          every b in names { a == b }
+        })
+        or any row in rows {
+          row.identifier == id and every name in names { row.senders.has(name) }
+        }
+    }
+
+    if clash_among(senders, identifier, bus.tally) is some(row) { rows.push(row) }
+  }
+
+  rows.sort_by(row => row.identifier)
+  rows
+}
+
+spec fn are_ascending(names: [Name]) -> Bool {
+  every i in 1..names.size { names[i - 1] < names[i] }
+}
+
+fn senders_by_identifier(tally: Tally) -> Map<Identifier, List<Name>> {
+  claim every key: UseKey {
+    if tally.uses.has(key) { result.get(key.0) is some(names) and names.has(key.1) }
+  }
+
+  claim every id, names in result {
+    every name in names { tally.uses.has((id, name)) }
+  }
+
+  var senders = Map<Identifier, List<Name>>()
+  spec var seen: List<UseKey> = []
+  tally.uses.each((key, _) => {
+    invariant every each in seen { senders.get(each.0) is some(names) and names.has(each.1) }
+    invariant every id, names in senders {
+      every name in names { tally.uses.has((id, name)) }
+    }
+
+    senders.get_or_insert(key.0, []).push(key.1)
+    spec seen = seen + [key]
   })
 
-  rows.retain((_, row) => row.senders.size > 1)
-  rows.values()
-    .map(row => Clash { ..row, senders: row.senders.sorted() })
-    .sorted_by(row => row.identifier)
+  prove every key: UseKey {
+    if tally.uses.has(key) { seen.has(key) }
+  }
+
+  senders
+}
+
+fn clash_among(names: [Name], identifier: Identifier, tally: Tally) -> Clash? {
+  claim if result is none {
+    every a in names {
+      every b in names { a == b }
+    }
+  }
+
+  claim if result is some(row) {
+    row.identifier == identifier
+      and row.senders.size > 1
+      and are_ascending(row.senders)
+      and (every name in names { row.senders.has(name) })
+      and (every name in row.senders { names.has(name) })
+      and row.ties == row.senders.sum(sender => tally.ties((identifier, sender)))
+  }
+
+  var senders = names.sorted()
+  senders.dedup()  // A table visits each key once, but has no claim that says so.
+  if senders.size < 2 { return none }
+  ties = senders.sum(sender => tally.uses.at((identifier, sender)).ties)
+  Clash { identifier, senders, ties }
 }

@@ -132,7 +132,7 @@ fn run_on_bus(name: Name, command: Command) -> Reply fails Refusal {
     :time => ask(bus => protocol.time_line(bus.wire.now))
     :load => ask(bus => protocol.load_line(reports.load(bus.wire)))
     :waits => ask(bus => protocol.wait_lines(reports.waits(bus)))
-    :clashes => ask(bus => protocol.clash_lines(reports.clashes(bus.tally)))
+    :clashes => ask(bus => protocol.clash_lines(reports.clashes(bus)))
   }
 }
 
