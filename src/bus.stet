@@ -56,9 +56,15 @@ pub fn new_shared(bitrate: Bitrate) -> SharedState<Bus> {
 
 pub fn Bus.is_connected(self, name: Name) -> Bool { @connected.has(name) }
 
-pub fn Bus.join(edit self, name: Name) fails Refusal {
+// Returns the number of the first frame that the newcomer may hear.
+pub fn Bus.join(edit self, name: Name) -> Size fails Refusal {
+  claim fails == (old self).is_connected(name)
+  claim @is_connected(name)
+  claim if succeeds { result == @history.count }
+
   if @is_connected(name) { fail Refusal.name_taken }
   @connected.put(name, ())
+  @history.count
 }
 
 // The frames that the program has offered stay in the contest.

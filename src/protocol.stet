@@ -72,10 +72,12 @@ fn frame_text(frame: Frame) -> Text {
   "{identifier_text(frame.identifier)}#{codec.hex(frame.data()).upper_ascii()}"
 }
 
-pub fn frame_line(delivery: Delivery) -> Text {
+fn frame_line(delivery: Delivery) -> Text {
   ended = delivery.transmission
   "frame {delivery.number} {ended.end} {ended.offer.sender} {frame_text(ended.offer.frame)}\n"
 }
+
+pub fn frame_lines(heard: [Delivery]) -> Text { heard.map(frame_line).join("") }
 
 pub const ok_line = "ok\n"
 

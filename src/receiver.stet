@@ -18,6 +18,11 @@ pub data Receiver { name: Name, filters: List<Filter> = [], wants_echo: Bool = f
 pub type Setting = filters(List<Filter>) | echo(Bool)
 
 pub fn Receiver.apply(edit self, setting: Setting) {
+  // Each setting replaces its own part, and leaves the rest.
+  claim @name == old @name
+  claim @filters == if setting is :filters(filters) { filters } else { old @filters }
+  claim @wants_echo == if setting is :echo(is_on) { is_on } else { old @wants_echo }
+
   match setting {
     :filters(filters) => @filters = filters
     :echo(is_on) => @wants_echo = is_on

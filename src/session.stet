@@ -58,23 +58,46 @@ pub fn handle_connection(edit connection: listener.Connection) {
 }
 
 fn join(line: [u8]) -> Session fails Refusal {
+  // A newcomer starts at the present, with no filters and echo off.
+  claim if succeeds {
+    last Bus.join(name: result.name) returned present and result.next_frame == present
+  }
+
+  claim if succeeds {
+    result.receiver.name == result.name
+      and result.receiver.filters.is_empty()
+      and not result.receiver.wants_echo
+  }
+
   :hello(name) = protocol.parse_command(line) else fail Refusal.hello_first
   _ = name_freed.wait_until(name_wait, () => {
     shared_state.read(SharedBus, bus => not bus.is_connected(name))
   })
 
-  next_frame = shared_state.change(SharedBus, (bus, _) => {
-    bus.join(name)
-    bus.history.count
-  })
-
+  next_frame = shared_state.change(SharedBus, (bus, _) => bus.join(name))
   Session { name, receiver: Receiver { name }, next_frame }
 }
 
 fn frames_ended() -> Size { shared_state.read(SharedBus, bus => bus.history.count) }
 
+// Whether the latest stretch of the history that was read ended at `number`, or else there has been
+// none and that's where the reading starts.
+spec fn has_reached(number: Int, start: Int) -> Bool {
+  if Receiver.hear called {
+    last Receiver.hear(to: to) returned _ and to == number
+  } else {
+    number == start
+  }
+}
+
 fn Session.serve(edit self, edit connection: listener.Connection) {
+  // Each stretch of the history begins where the last one ended, so no frame is skipped or
+  // repeated.
+  claim before Receiver.hear(_, _, from, _) { has_reached(from, old @next_frame) }
+
   loop {
+    invariant has_reached(@next_frame, old @next_frame)
+
     @deliver(edit connection, frames_ended())
     connection.mark_idle()
     line = connection.read_line_or(max_line_size, frame_ended, () => frames_ended() > @next_frame)
@@ -92,6 +115,22 @@ fn Session.serve(edit self, edit connection: listener.Connection) {
 // Frames that ended before the command took effect are delivered before its reply, and under the
 // old settings. So a client that has read a reply knows that it has heard everything up to then.
 fn Session.obey(edit self, edit connection: listener.Connection, command: Command) {
+  // A setting is applied only once those frames have been delivered, and just as it was given.
+  claim before Receiver.apply(_, setting) {
+    command == :set(setting)
+      and last run_on_bus returned reply
+      and last Session.deliver(count: reply.frames_before) returned _
+  }
+
+  claim if succeeds and command is :set(_) { Receiver.apply called }
+
+  // The reply comes last.
+  claim if succeeds {
+    last run_on_bus returned reply
+      and @next_frame == max(old @next_frame, reply.frames_before)
+      and last listener.Connection.send(bytes: reply.text.bytes) returned _
+  }
+
   if command is :waits | :clashes { connection.reserve_memory(report_memory) }
   reply = run_on_bus(@name, command)
   @deliver(edit connection, reply.frames_before)
@@ -101,11 +140,31 @@ fn Session.obey(edit self, edit connection: listener.Connection, command: Comman
 
 // Sends what the client should hear of the history's first `count` frames.
 fn Session.deliver(edit self, edit connection: listener.Connection, count: Size) {
+  claim if succeeds { @next_frame == max(old @next_frame, count) }
+  claim @receiver == old @receiver
+
+  // The frames are picked by this connection's settings, up to the count and no further.
+  claim before Receiver.hear(receiver, _, from, to) {
+    receiver == old @receiver and from < to <= count
+  }
+
+  claim before Receiver.hear(_, _, from, _) { has_reached(from, old @next_frame) }
+  claim if succeeds { has_reached(@next_frame, old @next_frame) }
+
+  // What's picked is sent, once.
+  claim before listener.Connection.send(_, bytes) {
+    last Receiver.hear returned heard and bytes == protocol.frame_lines(heard).bytes
+  }
+
+  claim if succeeds {
+    listener.Connection.send.calls.size == Receiver.hear.calls.size
+  }
+
   while @next_frame < count {
     to = min(@next_frame + frames_per_write, count)
     heard = shared_state.read(SharedBus, bus => @receiver.hear(bus.history, @next_frame, to))
     @next_frame = to
-    connection.send(heard.map(protocol.frame_line).join(""))
+    connection.send(protocol.frame_lines(heard))
   }
 }
 
