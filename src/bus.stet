@@ -40,6 +40,9 @@ pub type Bus {
 
   // A frame that has won the wire keeps its place and its times, whatever is done to the bus.
   claim every method { (old @wire.started).is_prefix_of(@wire.started) }
+  claim every method except [join, leave] {
+    every name: Name { @is_connected(name) == (old self).is_connected(name) }
+  }
   claim every method { @wire.bitrate == old @wire.bitrate }
 
 pub fn Bus.new(bitrate: Bitrate) -> Bus { Bus { wire: Wire(bitrate) } }
@@ -59,7 +62,10 @@ pub fn Bus.is_connected(self, name: Name) -> Bool { @connected.has(name) }
 // Returns the number of the first frame that the newcomer may hear.
 pub fn Bus.join(edit self, name: Name) -> Size fails Refusal {
   claim fails == (old self).is_connected(name)
-  claim @is_connected(name)
+  claim every other: Name {
+    @is_connected(other) == (other == name or (old self).is_connected(other))
+  }
+
   claim if succeeds { result == @history.count }
 
   if @is_connected(name) { fail Refusal.name_taken }
@@ -68,7 +74,14 @@ pub fn Bus.join(edit self, name: Name) -> Size fails Refusal {
 }
 
 // The frames that the program has offered stay in the contest.
-pub fn Bus.leave(edit self, name: Name) { @connected.remove(name) }
+pub fn Bus.leave(edit self, name: Name) {
+  claim not @is_connected(name) and identical(@wire, old @wire)
+  claim every other: Name {
+    other == name or @is_connected(other) == (old self).is_connected(other)
+  }
+
+  @connected.remove(name)
+}
 
 pub fn Bus.offer(edit self, sender: Name, frame: Frame) fails Refusal {
   claim if fails { identical(self, old self) }

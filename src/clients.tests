@@ -51,6 +51,13 @@ pub fn StalledClient.ask(self, command: Str) -> Text {
   output
 }
 
+// Returns all that arrives before the server closes or resets the connection.
+pub fn StalledClient.read_to_end(self) -> Text {
+  var bytes = List<u8>()
+  while Net.read(@socket, edit bytes, 1 << 16) is :ok(_) {}
+  bytes.utf8_lossy()
+}
+
 fn ends_with_reply(output: Str) -> Bool {
   lines = output.strip_suffix("\n") else return false
   (before, after) = lines.cut_last('\n')

@@ -38,6 +38,19 @@ test "a hello that overtakes the close of the name's last connection still succe
   })
 }
 
+test "a hello waits half a second for a name, and is answered as soon as that's free" {
+  with_server(() => {
+    join("tractor")
+    since = checkpoint()
+    expect_refused_and_closed("impostor", "hello tractor\n", "name_taken")
+    expect 500 <= checkpoint().at - since.at <= 650
+
+    expect scenarios.write_bytes("successor", "hello tractor\n", 10ms).bytes().is_empty()
+    close("tractor")
+    expect scenarios.write_bytes("successor", "", 50ms).bytes() == "ok\n".bytes
+  })
+}
+
 test "of clients that ask for one name at once, just one gets it" {
   with_server(() => {
     replies = simulate(only: [], () => tasks.map_index(3, i => send("client-{i}", "hello a\n")))
@@ -62,6 +75,27 @@ test "a line that isn't a command ends the connection" {
     expect_refused_and_closed("b", "\n", "unknown_command")
     expect_refused_and_closed("c", [0xFF, '\n'], "unknown_command")
     expect_refused_and_closed("d", "x".repeat(2000) + "\n", "line_too_long")
+  })
+}
+
+test "a line may have 1,024 bytes and no more" {
+  with_server(() => {
+    join("a")
+    expect send("a", "time".pad_end(1024) + "\n") == "ok 0\n"
+    expect_refused_and_closed("a", "time".pad_end(1025) + "\n", "line_too_long")
+  })
+}
+
+test "a line may come in slow pieces, but one that's cut off is never obeyed" {
+  with_server(() => {
+    join("a")
+    send_ok("b", ["hello b", "filter 0:0"])
+    expect send("a", "send 1#AB") == ""
+    wait(55s)
+    expect send("a", "CD\nsend 2#AB") == "ok\n"
+    close("a")
+    wait(1s)
+    expect send("b", "advance 1000\n") == "frame 0 332 a 00000001#ABCD\nok 1000\n"
   })
 }
 
@@ -270,6 +304,21 @@ test "a listener may fall 100,000 frames behind, and a newcomer starts at the pr
     send_ok("newcomer", ["hello newcomer", "filter 0:0"])
     send_rounds("a", 1)
     expect receive("newcomer") == round_lines("a", count, count + 256)
+  })
+}
+
+test "a listener that can't be written to for a minute is dropped, and its name is freed" {
+  with_server(() => {
+    join("a")
+    stalled = StalledClient(["hello stalled", "filter 0:0"])
+    send_rounds("a", rounds_to_stall)
+    wait(55s)
+    expect_refused_and_closed("too-early", "hello stalled\n", "name_taken")
+    wait(10s)
+    join("stalled")
+
+    heard = stalled.read_to_end()
+    expect round_lines("a", 0, rounds_to_stall * 256).starts_with(heard)
   })
 }
 

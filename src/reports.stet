@@ -10,6 +10,7 @@ pub type Percent = Decimal(2)
 pub data Load { percent: Percent, busy: Micros, now: Micros, waiting: Size }
 
 pub fn load(wire: Wire) -> Load {
+  claim never panics
   claim result.busy == wire.busy and result.now == wire.now and result.waiting == wire.waiting.size
   claim 0 <= result.percent.units <= 100_00
   claim result.percent.units == if wire.now == 0 { 0 } else { wire.busy * 100_00 / wire.now }

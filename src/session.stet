@@ -124,6 +124,11 @@ fn Session.obey(edit self, edit connection: listener.Connection, command: Comman
 
   claim if succeeds and command is :set(_) { Receiver.apply called }
 
+  // A long report is never built before its memory has been reserved.
+  claim before run_on_bus(_, asked) {
+    if asked is :waits | :clashes { listener.Connection.reserve_memory returned _ }
+  }
+
   // The reply comes last.
   claim if succeeds {
     last run_on_bus returned reply

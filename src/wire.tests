@@ -61,3 +61,8 @@ test "a frame may start too late to end before the clock's last time" {
   wire.offer_empty(1)
   expect wire.run(max_time).is_empty() and wire.current is not none
 }
+
+test "a bitrate is refused unless its bits last a whole number of microseconds" {
+  expect Bitrate.of(each(1, 125_000, 1_000_000)) is not none
+  expect Bitrate.of(each(-1, 0, 3, 300_000, 2_000_000)) is none
+}
