@@ -4,7 +4,7 @@ import ./frame { Frame }
 import ./history { History }
 import ./name { Name }
 import ./refusal { Refusal }
-import ./tally { Tally, UseKey }
+import ./tally { Tally, UseKey, key_of }
 import ./wire { Bitrate, Micros, Transmission, Wire, max_time, offers }
 
 // One sender can queue the longest message of ISOBUS's transport protocol, and 32 can do so at
@@ -32,6 +32,8 @@ pub type Bus {
   claim every ended in @history.all { ended.end <= @wire.now }
 
   // The tally leaves nothing out, and makes nothing up.
+  claim every offer in @wire.waiting { @tally.uses.has(key_of(offer)) }
+  claim if @wire.current is some(sending) { @tally.uses.has(key_of(sending.offer)) }
   claim @tally.has_uses_of(@wire.offered)
   claim @tally.has_waits_of(@history.all)
   claim every method except [offer] {
@@ -131,6 +133,10 @@ pub fn Bus.offer(edit self, sender: Name, frame: Frame) fails Refusal {
 }
 
 pub fn Bus.advance(edit self, duration: Micros) fails Refusal {
+  // A panic would undo the advance, and so would every retry, which would stop the clock for good.
+  // Only the library's tables and the count of frames are let off.
+  claim never panics except [History.add, Table.put, Table.remove]
+  claim terminates
   claim fails == (old @wire.now + duration > max_time)
   claim if fails { identical(self, old self) } else { @wire.now == old @wire.now + duration }
 
@@ -164,6 +170,7 @@ pub fn Bus.advance(edit self, duration: Micros) fails Refusal {
 
   deadline = Micros.of(@wire.now + duration) else fail Refusal.end_of_time
   while @wire.run_until(deadline) is some(ended) {
+    decreases deadline - @wire.now
     invariant (old @wire.started).is_prefix_of(@wire.started)
     invariant offers(winners(old @wire, @wire)) + @wire.waiting == old @wire.waiting
     invariant are_back_to_back(winners(old @wire, @wire), free_at(old @wire), @wire.bitrate)

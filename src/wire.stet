@@ -43,6 +43,10 @@ pub type Wire {
   claim if @current is some(sending) { @started.last() == sending }
   claim if @current is none and @started.last() is some(latest) { latest.end <= @now }
 
+  // No frame starts before it was offered.
+  claim every offer in @waiting { offer.offered_at <= @now }
+  claim every each in @started { each.offer.offered_at <= each.start }
+
   // No two frames are ever on the wire at once.
   claim every i in 1..@started.size { @started[i - 1].end <= @started[i].start }
 
