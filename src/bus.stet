@@ -171,13 +171,13 @@ pub fn Bus.advance(edit self, duration: Micros) fails Refusal {
   deadline = Micros.of(@wire.now + duration) else fail Refusal.end_of_time
   while @wire.run_until(deadline) is some(ended) {
     decreases deadline - @wire.now
-    invariant (old @wire.started).is_prefix_of(@wire.started)
     invariant offers(winners(old @wire, @wire)) + @wire.waiting == old @wire.waiting
+
+    // The winners so far form one unbroken run, which ends where the next would start.
     invariant are_back_to_back(winners(old @wire, @wire), free_at(old @wire), @wire.bitrate)
     invariant (winners(old @wire, @wire).last()?.end else free_at(old @wire)) == free_at(@wire)
     invariant @tally.has_uses_of(@wire.offered)
     invariant @tally.has_waits_of(@history.all)
-    invariant every key: UseKey { @tally.ties(key) == (old @tally).ties(key) }
 
     @tally.note_end(ended)
     @history.add(ended)

@@ -103,9 +103,6 @@ proof fn goes_behind_its_like(waiting: [Offer], at: Int, offer: Offer, id: Ident
   require every other in waiting[at..] { other.frame.identifier > offer.frame.identifier }
   claim with_id(waiting[..at] + [offer] + waiting[at..], id)
     == with_id(waiting, id) + with_id([offer], id)
-
-  prove waiting == waiting[..at] + waiting[at..]
-  prove if id == offer.frame.identifier { with_id(waiting[at..], id) == [] }
 }
 
 // Runs the clock until a frame ends, and returns that frame. If none ends by the deadline, the
