@@ -172,53 +172,69 @@ pub fn clashes(bus: Bus) -> List<Clash> {
     row.ties == row.senders.sum(sender => bus.tally.ties((row.identifier, sender)))
   }
 
-  all_senders = senders_by_identifier(bus.tally)
+  all_users = users_by_identifier(bus.tally)
   var rows = List<Clash>()
-  for identifier, senders in all_senders {
+  for identifier, users in all_users {
     invariant every row in rows { not _rest.has(row.identifier) }
     invariant every i in 0..rows.size {
       every j in 0..i { rows[i].identifier != rows[j].identifier }
     }
 
-    invariant every id, names in all_senders {
-      _rest.has(id)
-        or (every a in names {
-          every b in names { a == b }
-        })
-        or any row in rows {
-          row.identifier == id and every name in names { row.senders.has(name) }
-        }
+    invariant every row in rows {
+      row.ties == row.senders.sum(sender => bus.tally.ties((row.identifier, sender)))
     }
 
-    if clash_among(senders, identifier, bus.tally) is some(row) { rows.push(row) }
+    invariant every id, its in all_users {
+      _rest.has(id) or are_one_sender(its) or any row in rows {
+        row.identifier == id and every user in its { row.senders.has(user.0) }
+      }
+    }
+
+    if clash_among(users, identifier, bus.tally) is some(row) { rows.push(row) }
   }
 
   rows.sort_by(row => row.identifier)
   rows
 }
 
+// A sender that has used an identifier, and its ties there.
+type User = (Name, Size)
+
 spec fn are_ascending(names: [Name]) -> Bool {
   every i in 1..names.size { names[i - 1] < names[i] }
 }
 
-fn senders_by_identifier(tally: Tally) -> Map<Identifier, List<Name>> {
+spec fn are_one_sender(users: [User]) -> Bool {
+  every a in users {
+    every b in users { a.0 == b.0 }
+  }
+}
+
+spec fn are_in_tally(users: [User], id: Identifier, tally: Tally) -> Bool {
+  every user in users {
+    tally.uses.get((id, user.0)) is some(use) and use.ties == user.1
+  }
+}
+
+fn users_by_identifier(tally: Tally) -> Map<Identifier, List<User>> {
   claim every key: UseKey {
-    if tally.uses.has(key) { result.get(key.0) is some(names) and names.has(key.1) }
+    if tally.uses.has(key) {
+      result.get(key.0) is some(users) and any user in users { user.0 == key.1 }
+    }
   }
 
-  claim every id, names in result {
-    every name in names { tally.uses.has((id, name)) }
-  }
+  claim every id, users in result { are_in_tally(users, id, tally) }
 
-  var senders = Map<Identifier, List<Name>>()
+  var all = Map<Identifier, List<User>>()
   spec var seen: List<UseKey> = []
-  tally.uses.each((key, _) => {
-    invariant every each in seen { senders.get(each.0) is some(names) and names.has(each.1) }
-    invariant every id, names in senders {
-      every name in names { tally.uses.has((id, name)) }
+  tally.uses.each((key, use) => {
+    invariant every each in seen {
+      all.get(each.0) is some(users) and any user in users { user.0 == each.1 }
     }
 
-    senders.get_or_insert(key.0, []).push(key.1)
+    invariant every id, users in all { are_in_tally(users, id, tally) }
+
+    all.get_or_insert(key.0, []).push((key.1, use.ties))
     spec seen = seen + [key]
   })
 
@@ -226,28 +242,24 @@ fn senders_by_identifier(tally: Tally) -> Map<Identifier, List<Name>> {
     if tally.uses.has(key) { seen.has(key) }
   }
 
-  senders
+  all
 }
 
-fn clash_among(names: [Name], identifier: Identifier, tally: Tally) -> Clash? {
-  claim if result is none {
-    every a in names {
-      every b in names { a == b }
-    }
-  }
-
+fn clash_among(users: [User], identifier: Identifier, tally: Tally) -> Clash? {
+  proved require are_in_tally(users, identifier, tally)
+  claim if result is none { are_one_sender(users) }
   claim if result is some(row) {
     row.identifier == identifier
       and row.senders.size > 1
       and are_ascending(row.senders)
-      and (every name in names { row.senders.has(name) })
-      and (every name in row.senders { names.has(name) })
+      and (every user in users { row.senders.has(user.0) })
+      and (every name in row.senders { tally.uses.has((identifier, name)) })
       and row.ties == row.senders.sum(sender => tally.ties((identifier, sender)))
   }
 
-  var senders = names.sorted()
-  senders.dedup()  // A table visits each key once, but has no claim that says so.
-  if senders.size < 2 { return none }
-  ties = senders.sum(sender => tally.uses.at((identifier, sender)).ties)
-  Clash { identifier, senders, ties }
+  if users.size < 2 { return none }
+  var sorted = users.sorted()
+  sorted.dedup()  // A table visits each key once, but has no claim that says so.
+  if sorted.size < 2 { return none }
+  Clash { identifier, senders: sorted.map(user => user.0), ties: sorted.sum(user => user.1) }
 }
