@@ -99,6 +99,15 @@ test "a line may come in slow pieces, but one that's cut off is never obeyed" {
   })
 }
 
+test "a client that stops for a minute in the middle of a line is dropped" {
+  with_server(() => {
+    join("a")
+    expect send("a", "send 1#AB") == ""
+    wait(65s)
+    expect send("successor", "hello a\nload\n") == "ok\nok 0.00% busy 0 of 0 waiting 0\n"
+  })
+}
+
 test "a client that has a name may stay silent" {
   with_server(() => {
     join("display")
