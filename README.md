@@ -58,7 +58,7 @@ When a frame ends, its listeners are sent `frame NUMBER END SENDER ID#DATA`. NUM
 - **A frame takes 67 bits, and 8 more for each byte.** At the default rate, that's 268 to 524 µs.
 - **A contest is held only as the clock moves on.** So frames that are offered at one time all compete, in whatever order they arrived. Frames with the same identifier go in the order that they were offered.
 - **An `ok` comes after all your frames that had ended by then.** So to be sure that you've heard everything, send `time` and read up to its reply. A test should likewise wait for each `send` to be answered before it advances the clock from another connection.
-- **An error changes nothing.** The connection stays open, unless the error came before a successful hello, or is `unknown_command`, `line_too_long` or `too_slow`. src/refusal.stet lists the codes.
+- **An error changes nothing.** The connection stays open, unless the error came before a successful hello, or is `unknown_command`, `line_too_long`, `too_slow` or `server_full`. src/refusal.stet lists the codes.
 
 | Limit | Error beyond it |
 |-|-|
@@ -70,20 +70,27 @@ When a frame ends, its listeners are sent `frame NUMBER END SENDER ID#DATA`. NUM
 | 1,024 bytes in a line | `line_too_long` |
 | 10^15 µs on the clock | `end_of_time` |
 
-A client with a name may stay silent for good, but one that leaves the server unable to write to it for a minute is disconnected. A `send` slows as the queue grows, to about half a millisecond on a full bus, and the server may then log a warning about copying a draft.
+A client with a name may stay silent for good, but one that stops for a minute in the middle of a line, or leaves the server unable to write to it for a minute, is disconnected. A `send` slows as the queue grows, to about half a millisecond on a full bus, and the server may then log a warning about copying a draft.
 
 ## What's proved, and what's tested
-Proved, for every input:
-- When the clock moves on a free wire, the lowest waiting identifier starts at once, and holds the wire for just its frame's length. Frames with one identifier keep their order.
-- A frame on the wire is never interrupted, by an offer or by the clock.
-- An offer is refused only at a limit, and then leaves the bus as it was. Otherwise the frame joins the queue, and no other leaves it. An advance adds as many frames to the history as it takes off the wire and its queue.
-- From any stretch of that one history, a listener is given just the frames that match its masks, once each and in the history's order, and its own only if echo is on. If part of the stretch has been forgotten, it gets an error and not a gap.
-- The load counts just the time that a frame was on the wire, and is never over 100%.
+Proved, for every input and any length of run:
+- **The contest.** An advance starts the very frames that leave the queue, lowest identifier first. Each starts as soon as the wire is free and holds it for just its own length, and the wire never rests while a frame waits. Frames with one identifier keep their order.
+- **No interruption.** Nothing changes a frame or its times once it has won the wire, and no two frames overlap.
+- **No loss.** Every accepted frame has won the wire once or is still waiting, and no other frame has. An offer is refused at each of its three limits and only there, and then leaves the bus as it was.
+- **One order.** The one history holds just the frames that have ended, in the wire's order, and keeps the latest 100,000. A new connection starts at its end, with no filters and echo off, and works through it without skipping or repeating. It gets an error, and not a gap, just when it's further behind than that.
+- **Masks and echo.** From each stretch of the history, a connection is sent just the frames that match its masks, and its own only if echo is on. A new setting is applied only after the frames that were counted with its command have been delivered.
+- **The load** is the sum of the times that frames have spent on the wire, and is never over 100%.
+- **Worst waits.** Every identifier that was offered has one row, and no other has. It gives the longest wait of any of its frames, whether ended, on the wire or still waiting, and how many are waiting.
+- **Clashes.** An identifier has a row just if two senders have offered it, and the row names each of its senders once, and nobody else. A tie is counted just when another sender's frame with that identifier is waiting, and the row adds up its senders' ties.
+- **Names.** The bus refuses a name just while it's taken, and freeing one frees no other.
 
-Only tested:
-- That the history holds the very frames that ended, and that each connection works through it without skipping or repeating, even while clients act at the same time.
-- Worst waits and clashes, names, and the reading and writing of lines.
+The proofs stop at parsed commands and at the values that replies are made from. They take Stet's library as given, including its shared state and its sockets. These are only tested:
+- Reading and writing lines, over the full range of identifiers, masks and times (src/protocol.tests), and which error code is given.
+- That each command reaches the right rule or report, and counts the frames that had ended as it took effect. So it's tests that show, with a listener that's behind, that an `ok` follows those frames and that they're heard under the old settings.
+- That a listener is woken when a frame ends, that a name is freed when its connection ends, the timeouts, and clients that act at the same time (src/main.tests).
 - The whole server, against a plain model that ticks one microsecond at a time (src/model.tests).
 - The built program with 256 listeners on a full bus, the longest reports and a listener that stalls (test/run.stet).
+
+Most claims are about calls that return. Working out the load is also proved never to panic, and so is an advance, except in adding to the history. Elsewhere, any sum or lookup that the compiler can't prove safe is checked at run time. A panic there would end just that connection, and undo any change that it was partway through.
 
 NOTES.md has the choices that were made where the spec is silent.
