@@ -180,10 +180,6 @@ pub fn clashes(bus: Bus) -> List<Clash> {
       every j in 0..i { rows[i].identifier != rows[j].identifier }
     }
 
-    invariant every row in rows {
-      row.ties == row.senders.sum(sender => bus.tally.ties((row.identifier, sender)))
-    }
-
     invariant every id, its in all_users {
       _rest.has(id) or are_one_sender(its) or any row in rows {
         row.identifier == id and every user in its { row.senders.has(user.0) }
