@@ -29,7 +29,7 @@ pub fn expect_refused_and_closed(connection: Str, text: [u8], code: Str) {
 }
 
 // A client that reads nothing until it's told to, where `send` reads as it writes.
-pub type StalledClient { socket: net.Conn }
+pub type StalledClient { pub socket: net.Conn }
 
 // Connects, and sends commands that should each be answered with a plain "ok".
 pub fn StalledClient.new(commands: [Str]) -> StalledClient {

@@ -316,6 +316,39 @@ test "a listener may fall 100,000 frames behind, and a newcomer starts at the pr
   })
 }
 
+// Each client stops reading. One's command is obeyed before the history leaves it behind, and the
+// others' come too late.
+test "a command either takes effect and gets its ok, or gets too_slow and leaves no trace" {
+  set_time_limit(300s)
+  with_server(() => {
+    var frames = ""
+    for i in 0..rounds_to_stall {
+      join("a{i}")
+      send_ok("a{i}", List.filled(256, "send 1#0123456789ABCDEF"))
+      frames.add(round_lines("a{i}", i * 256, (i + 1) * 256))
+    }
+
+    end = rounds_to_stall * 256 * 524
+    in_time = StalledClient(["hello in_time", "filter 0:0"])
+    in_time.socket.add("advance {end}\n")
+    wait(1s)
+    expect send("a0", "time\n") == "ok {end}\n"
+
+    late_sender = StalledClient(["hello late_sender", "filter 0:0"])
+    late_advancer = StalledClient(["hello late_advancer", "filter 0:0"])
+    send_rounds("a0", 390 + rounds_to_stall)
+    reports = send("a0", "load\nwaits\n")
+    for output in [late_sender.ask("send 7#AA"), late_advancer.ask("advance 1000")] {
+      expect output.lines().last() is some(last) and last.starts_with("error too_slow ")
+    }
+
+    expect send("a0", "load\nwaits\n") == reports
+
+    (answer, farewell) = in_time.read_to_end().cut_text("error too_slow ")
+    expect answer == "{frames}ok {end}\n" and farewell?.count("\n") == 1
+  })
+}
+
 test "a listener that can't be written to for a minute is dropped, and its name is freed" {
   with_server(() => {
     join("a")
