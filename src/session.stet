@@ -124,6 +124,12 @@ fn Session.obey(edit self, edit connection: listener.Connection, command: Comman
 
   claim if succeeds and command is :set(_) { Receiver.apply called }
 
+  // An error changes nothing. Once a command has changed the bus, only a broken connection can keep
+  // its ok from the client.
+  claim if fails {
+    after shared_state.change returned _ { listener.Connection.send failed _ }
+  }
+
   // A long report is never built before its memory has been reserved.
   claim before run_on_bus(_, asked) {
     if asked is :waits | :clashes { listener.Connection.reserve_memory returned _ }
