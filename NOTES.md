@@ -18,6 +18,7 @@
 - A sender is its name. A program that reconnects under the same name still owns its waiting frames, and doesn't clash with itself.
 - A hello waits half a second for a name that's taken before it's refused, so a program can close and reconnect at once.
 - A listener's masks and echo setting apply to a frame as they stand when the frame ends. They last only as long as the connection.
+- A `send` or `advance` that takes effect gets its `ok`, even if its client is told `too_slow` straight afterward. A client that's more than 8,192 frames behind has to catch up to within that before either is obeyed.
 - A line that's cut off by the end of its connection is never obeyed.
 - `waits` and `clashes` wait for memory if the server is short of it, and end the connection with `server_full` if none comes free.
 - Nothing is saved. Restart the server to get a new clock and empty reports.

@@ -295,6 +295,21 @@ test "every ok comes after the frames that had ended, however far behind its cli
   })
 }
 
+test "a sender that's more than 8,192 frames behind catches up, and its frame is then accepted" {
+  set_time_limit(120s)
+  with_server(() => {
+    join("a")
+    late = StalledClient(["hello late", "filter 0:0"])
+    rounds = 32 + rounds_to_stall
+    send_rounds("a", rounds)
+    expect late.ask("send 2#") == round_lines("a", 0, rounds * 256) + "ok\n"
+
+    end = rounds * 256 * 524 + 268
+    expect send("a", "filter 0:0\nadvance 268\n")
+      == "ok\nframe {rounds * 256} {end} late 00000002#\nok {end}\n"
+  })
+}
+
 test "a listener may fall 100,000 frames behind, and a newcomer starts at the present" {
   set_time_limit(120s)
   with_server(() => {

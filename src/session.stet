@@ -6,7 +6,7 @@ import server/listener
 import ./bus { Bus }
 import ./name { Name }
 import ./protocol { Command, max_line_size, ok_line }
-import ./receiver { FellBehind, Receiver }
+import ./receiver { Delivery, FellBehind, Receiver }
 import ./refusal { Refusal }
 import ./reports
 
@@ -14,6 +14,10 @@ const frames_per_write = 256
 const report_memory = 16 << 20  // Enough to build the longest list of waits or clashes.
 const frame_ended = tasks.Notify.new()
 const name_freed = tasks.Notify.new()
+
+// A client that's further behind than this catches up before it changes the bus, since the frames
+// that come before that reply are all held in memory at once.
+const max_lag_at_change = 8192
 
 // When a program reconnects, its hello can be read before the close of its old connection is. So a
 // hello waits this long for a name that's taken.
@@ -80,20 +84,27 @@ fn join(line: [u8]) -> Session fails Refusal {
 
 fn frames_ended() -> Size { shared_state.read(SharedBus, bus => bus.history.count) }
 
-// Whether the latest stretch of the history that was read ended at `number`, or else there has been
-// none and that's where the reading starts.
+// Whether the latest stretch of the history that was passed on ended at `number`, or else there has
+// been none and that's where the reading starts.
 spec fn has_reached(number: Int, start: Int) -> Bool {
-  if Receiver.hear called {
-    last Receiver.hear(to: to) returned _ and to == number
+  if Session.pass_on called {
+    last Session.pass_on(to: to) returned _ and to == number
   } else {
     number == start
   }
 }
 
+// Whether `heard` was just picked from the stretch that follows that one and ends at `to`.
+spec fn is_next_stretch(heard: [Delivery], to: Int, start: Int) -> Bool {
+  last Receiver.hear(from: from, to: to) returned picked
+    and picked == heard
+    and has_reached(from, start)
+}
+
 fn Session.serve(edit self, edit connection: listener.Connection) {
   // Each stretch of the history begins where the last one ended, so no frame is skipped or
   // repeated.
-  claim before Receiver.hear(_, _, from, _) { has_reached(from, old @next_frame) }
+  claim before Session.pass_on(_, _, heard, to) { is_next_stretch(heard, to, old @next_frame) }
 
   loop {
     invariant has_reached(@next_frame, old @next_frame)
@@ -118,11 +129,13 @@ fn Session.obey(edit self, edit connection: listener.Connection, command: Comman
   // A setting is applied only once those frames have been delivered, and just as it was given.
   claim before Receiver.apply(_, setting) {
     command == :set(setting)
-      and last run_on_bus returned reply
-      and last Session.deliver(count: reply.frames_before) returned _
+      and last frames_ended returned count
+      and last Session.deliver(count: count) returned _
   }
 
-  claim if succeeds and command is :set(_) { Receiver.apply called }
+  claim if succeeds and command is :set(_) {
+    Receiver.apply called and last listener.Connection.send(bytes: ok_line.bytes) returned _
+  }
 
   // An error changes nothing. Once a command has changed the bus, only a broken connection can keep
   // its ok from the client.
@@ -131,21 +144,85 @@ fn Session.obey(edit self, edit connection: listener.Connection, command: Comman
   }
 
   // A long report is never built before its memory has been reserved.
-  claim before run_on_bus(_, asked) {
-    if asked is :waits | :clashes { listener.Connection.reserve_memory returned _ }
+  claim before Session.answer() {
+    if command is :waits | :clashes { listener.Connection.reserve_memory returned _ }
   }
 
+  if command is :waits | :clashes { connection.reserve_memory(report_memory) }
+  name = @name
+  match command {
+    :hello(_) => fail Refusal.already_named
+    :set(setting) => {
+      @deliver(edit connection, frames_ended())
+      @receiver.apply(setting)
+      connection.send(ok_line)
+    }
+    :send(frame) => @change(edit connection, bus => {
+      bus.offer(name, frame)
+      ok_line
+    })
+    :advance(duration) => @change(edit connection, bus => {
+      bus.advance(duration)
+      protocol.time_line(bus.wire.now)
+    })
+    :time => @answer(edit connection, bus => protocol.time_line(bus.wire.now))
+    :load => @answer(edit connection, bus => protocol.load_line(reports.load(bus.wire)))
+    :waits => @answer(edit connection, bus => protocol.wait_lines(reports.waits(bus)))
+    :clashes => @answer(edit connection, bus => protocol.clash_lines(reports.clashes(bus)))
+  }
+}
+
+data Reply { text: Text, frames_before: Size }
+
+fn Reply.new(bus: Bus, take text: Text) -> Reply {
+  Reply { text, frames_before: bus.history.count }
+}
+
+fn Session.answer(edit self, edit connection: listener.Connection, question: pure fn(Bus) -> Text) {
   // The reply comes last.
   claim if succeeds {
-    last run_on_bus returned reply
+    last Reply.new returned reply
       and @next_frame == max(old @next_frame, reply.frames_before)
       and last listener.Connection.send(bytes: reply.text.bytes) returned _
   }
 
-  if command is :waits | :clashes { connection.reserve_memory(report_memory) }
-  reply = run_on_bus(@name, command)
+  reply = shared_state.read(SharedBus, bus => Reply(bus, question(bus)))
   @deliver(edit connection, reply.frames_before)
-  if command is :set(setting) { @receiver.apply(setting) }
+  connection.send(reply.text)
+}
+
+// The frames that come before the reply are picked as part of the change. Afterward, the history
+// could forget them, and the client would get an error for a command that had taken effect.
+fn Session.change(
+  edit self,
+  edit connection: listener.Connection,
+  act: pure fn(edit Bus) -> Text fails Refusal,
+) {
+  claim before Receiver.hear(receiver, _, _, _) { receiver == old @receiver }
+  claim before Session.pass_on(_, _, heard, to) { is_next_stretch(heard, to, old @next_frame) }
+  claim if succeeds or fails Refusal(_) { has_reached(@next_frame, old @next_frame) }
+
+  // The reply comes last.
+  claim if succeeds {
+    last Reply.new returned reply
+      and @next_frame == reply.frames_before
+      and last listener.Connection.send(bytes: reply.text.bytes) returned _
+  }
+
+  while frames_ended() - @next_frame > max_lag_at_change {
+    invariant has_reached(@next_frame, old @next_frame)
+
+    @deliver(edit connection, frames_ended())
+  }
+
+  (heard, reply) = shared_state.change(SharedBus, (bus, tx) => {
+    count_before = bus.history.count
+    text = act(edit bus)
+    if bus.history.count > count_before { tx.wake_all(frame_ended) }
+    (@receiver.hear(bus.history, @next_frame, bus.history.count), Reply(bus, text))
+  })
+
+  @pass_on(edit connection, heard, reply.frames_before)
   connection.send(reply.text)
 }
 
@@ -159,7 +236,7 @@ fn Session.deliver(edit self, edit connection: listener.Connection, count: Size)
     receiver == old @receiver and from < to <= count
   }
 
-  claim before Receiver.hear(_, _, from, _) { has_reached(from, old @next_frame) }
+  claim before Session.pass_on(_, _, heard, to) { is_next_stretch(heard, to, old @next_frame) }
   claim if succeeds { has_reached(@next_frame, old @next_frame) }
 
   // What's picked is sent, once.
@@ -172,42 +249,22 @@ fn Session.deliver(edit self, edit connection: listener.Connection, count: Size)
   }
 
   while @next_frame < count {
+    invariant has_reached(@next_frame, old @next_frame)
+
     to = min(@next_frame + frames_per_write, count)
     heard = shared_state.read(SharedBus, bus => @receiver.hear(bus.history, @next_frame, to))
-    @next_frame = to
-    connection.send(protocol.frame_lines(heard))
+    @pass_on(edit connection, heard, to)
   }
 }
 
-data Reply { text: Text, frames_before: Size }
+// Sends the frames that were picked from the stretch of the history that ends at `to`.
+fn Session.pass_on(edit self, edit connection: listener.Connection, heard: [Delivery], to: Size) {
+  claim @next_frame == to and @receiver == old @receiver
+  claim listener.Connection.send.calls.size == 1
+  claim before listener.Connection.send(_, bytes) { bytes == protocol.frame_lines(heard).bytes }
 
-fn Reply.new(bus: Bus, take text: Text) -> Reply {
-  Reply { text, frames_before: bus.history.count }
-}
-
-fn run_on_bus(name: Name, command: Command) -> Reply fails Refusal {
-  match command {
-    :hello(_) => fail Refusal.already_named
-    :set(_) => ask(_ => ok_line)
-    :send(frame) => shared_state.change(SharedBus, (bus, _) => {
-      bus.offer(name, frame)
-      Reply(bus, ok_line)
-    })
-    :advance(duration) => shared_state.change(SharedBus, (bus, tx) => {
-      count_before = bus.history.count
-      bus.advance(duration)
-      if bus.history.count > count_before { tx.wake_all(frame_ended) }
-      Reply(bus, protocol.time_line(bus.wire.now))
-    })
-    :time => ask(bus => protocol.time_line(bus.wire.now))
-    :load => ask(bus => protocol.load_line(reports.load(bus.wire)))
-    :waits => ask(bus => protocol.wait_lines(reports.waits(bus)))
-    :clashes => ask(bus => protocol.clash_lines(reports.clashes(bus)))
-  }
-}
-
-fn ask(answer: pure fn(Bus) -> Text) -> Reply {
-  shared_state.read(SharedBus, bus => Reply(bus, answer(bus)))
+  @next_frame = to
+  connection.send(protocol.frame_lines(heard))
 }
 
 // The listener calls this whenever a connection ends, unless handle_connection returned normally.
