@@ -47,6 +47,9 @@ pub type Bus {
   }
   claim every method { @wire.bitrate == old @wire.bitrate }
 
+  // Nothing else moves the clock or touches the frames.
+  claim every method except [offer, advance] { identical(@wire, old @wire) }
+
 pub fn Bus.new(bitrate: Bitrate) -> Bus { Bus { wire: Wire(bitrate) } }
 
 fn Bus.visit_tables(edit self, edit visitor: Visitor) {
@@ -77,7 +80,7 @@ pub fn Bus.join(edit self, name: Name) -> Size fails Refusal {
 
 // The frames that the program has offered stay in the contest.
 pub fn Bus.leave(edit self, name: Name) {
-  claim not @is_connected(name) and identical(@wire, old @wire)
+  claim not @is_connected(name)
   claim every other: Name {
     other == name or @is_connected(other) == (old self).is_connected(other)
   }

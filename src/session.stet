@@ -137,6 +137,12 @@ fn Session.obey(edit self, edit connection: listener.Connection, command: Comman
     Receiver.apply called and last listener.Connection.send(bytes: ok_line.bytes) returned _
   }
 
+  // No command changes what the client hears, unless it asks for just that.
+  claim @receiver.name == old @receiver.name
+  claim @receiver.filters == old @receiver.filters or command == :set(:filters(@receiver.filters))
+  claim @receiver.wants_echo == old @receiver.wants_echo
+    or command == :set(:echo(@receiver.wants_echo))
+
   // An error changes nothing. Once a command has changed the bus, only a broken connection can keep
   // its ok from the client.
   claim if fails {
