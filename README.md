@@ -5,7 +5,7 @@ A TCP broker that behaves like the shared wire between a tractor and its impleme
     stet build
     tmp/main --listen 127.0.0.1:9000
 
-The wire runs at 250,000 bits a second. `--bitrate` takes any other rate that divides 1,000,000. There's no sign-in, so listen only where you trust every caller. Nothing is saved.
+The wire runs at 250,000 bits a second. `--bitrate` takes any other rate that divides 1,000,000. There's no sign-in, so listen only where you trust every caller. Nothing is saved. If you limit the server's memory, give it at least 64 MB.
 
 ## An example
 Three terminals each run `nc 127.0.0.1 9000`. Lines with `>` are typed, and the rest come back.
@@ -58,7 +58,7 @@ When a frame ends, its listeners are sent `frame NUMBER END SENDER ID#DATA`. NUM
 - **A frame takes 67 bits, and 8 more for each byte.** At the default rate, that's 268 to 524 µs.
 - **A contest is held only as the clock moves on.** So frames that are offered at one time all compete, in whatever order they arrived. Frames with the same identifier go in the order that they were offered.
 - **An `ok` comes after all your frames that had ended by then.** So to be sure that you've heard everything, send `time` and read up to its reply. A test should likewise wait for each `send` to be answered before it advances the clock from another connection.
-- **An error changes nothing.** The connection stays open, unless the error came before a successful hello, or is `unknown_command`, `line_too_long`, `too_slow` or `server_full`. src/refusal.stet lists the codes.
+- **An error changes nothing.** The connection stays open, unless the error came before a successful hello, or is `unknown_command`, `line_too_long`, `too_slow` or `server_full`. src/refusal.stet lists the codes. If the connection breaks before any reply, the command may or may not have taken effect.
 
 | Limit | Error beyond it |
 |-|-|
@@ -70,7 +70,7 @@ When a frame ends, its listeners are sent `frame NUMBER END SENDER ID#DATA`. NUM
 | 1,024 bytes in a line | `line_too_long` |
 | 10^15 µs on the clock | `end_of_time` |
 
-A client with a name may stay silent for good, but one that stops for a minute in the middle of a line, or leaves the server unable to write to it for a minute, is disconnected. A `send` slows as the queue grows, to about half a millisecond on a full bus, and the server may then log a warning about copying a draft.
+A client with a name may stay silent for good, but one that stops for a minute in the middle of a line, or leaves the server unable to write to it for a minute, is disconnected. It gets no error, and the last line that it was sent may be cut short. A `send` slows as the queue grows, to about half a millisecond on a full bus, and the server may then log a warning about copying a draft.
 
 ## What's proved, and what's tested
 Proved, for every input and any length of run:
@@ -78,7 +78,8 @@ Proved, for every input and any length of run:
 - **No interruption.** Nothing changes a frame or its times once it has won the wire, and no two frames overlap.
 - **No loss.** Every accepted frame has won the wire once or is still waiting, and no other frame has. An offer is refused at each of its three limits and only there, and then leaves the bus as it was.
 - **One order.** The one history holds just the frames that have ended, in the wire's order, and keeps the latest 100,000. A new connection starts at its end, with no filters and echo off, and works through it without skipping or repeating. It gets an error, and not a gap, just when it's further behind than that.
-- **Masks and echo.** From each stretch of the history, a connection is sent just the frames that match its masks, and its own only if echo is on. A new setting is applied only after the frames that were counted with its command have been delivered.
+- **Masks and echo.** From each stretch of the history, a connection is sent just the frames that match its masks, and its own only if echo is on. A new setting is applied only after the frames that were counted with its command have been delivered, and no other command changes one.
+- **An error changes nothing.** Once a `send` or an `advance` has taken effect, only a failed write can keep its reply from the client.
 - **The load** is the sum of the times that frames have spent on the wire, and is never over 100%.
 - **Worst waits.** Every identifier that was offered has one row, and no other has. It gives the longest wait of any of its frames, whether ended, on the wire or still waiting, and how many are waiting.
 - **Clashes.** An identifier has a row just if two senders have offered it, and the row names each of its senders once, and nobody else. A tie is counted just when another sender's frame with that identifier is waiting, and the row adds up its senders' ties.
