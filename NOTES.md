@@ -1,12 +1,7 @@
 # Notes
 
 ## Open questions about the spec
-- **What is a clash?** It could be two senders that ever use one identifier, or only two whose frames wait at the same moment. The report lists every identifier that more than one sender has used, and counts the second kind beside it as *ties*. A clash destroys no frame, though on a real wire a tie can.
-- **Who moves the test clock?** Any client may, and nothing else does. There's no sign-in.
-- **Which wire is it?** ISOBUS is assumed: 29-bit identifiers, up to 8 data bytes, and 250 kbit/s unless the server is started with another rate. A frame's "number" is its identifier. Stuff bits aren't counted, so that a test can work its times out by hand, and a real wire is up to a fifth slower.
-- **What happens to the frames of a sender that disconnects?** They stay in the contest, so that a test's result doesn't depend on when the server notices. A real controller that lost power would lose them.
 - **May a listener sit at a breakpoint while the clock runs?** Only for a minute once the network's buffers are full, and as few as 2,800 frames can fill them. It's then dropped, with no error. The server could instead keep it until it's 100,000 frames behind, or make `advance` wait for it.
-- **Should one server outlast many test runs?** The 50,000 pairs of an identifier and a sender are never freed. Runs that each take a new name and use 300 identifiers fill them in 167 runs, and new pairs are then refused until a restart. There's no command that resets the bus.
 
 ## Rules that must always hold
 1. The lowest waiting identifier always goes next, and the wire never rests while a frame waits.
@@ -17,12 +12,18 @@
 6. The reports hide nothing. The load is the time that the wire was really busy, a frame that never wins still shows in the worst waits, and every identifier that two senders used shows as a clash.
 
 ## Other rules
+- A clash is an identifier that more than one sender has used. Ties are counted beside it, and no frame is destroyed.
+- Any client may move the clock, and nothing else does.
+- The wire is ISOBUS, with 29-bit identifiers and no stuff bits. A frame's "number" in the spec is its identifier.
+- The frames of a sender that disconnects stay in the contest.
+- The limit of 50,000 pairs of an identifier and a sender is for the server's whole run. Only a restart frees them.
+- The server needs at least 64 MB of memory.
 - A sender is its name. A program that reconnects under the same name still owns its waiting frames, and doesn't clash with itself.
 - A hello waits half a second for a name that's taken before it's refused, so a program can close and reconnect at once.
 - A listener's masks and echo setting apply to a frame as they stand when the frame ends. They last only as long as the connection.
 - A `send` or `advance` that takes effect gets its `ok`, even if its client is told `too_slow` straight afterward. A client that's more than 8,192 frames behind has to catch up to within that before either is obeyed.
 - A line that's cut off by the end of its connection is never obeyed.
-- A blank line is an `unknown_command`, so it ends the connection.
+- A line that's empty, or has only spaces and tabs, gets no reply and changes nothing. So before a hello, it neither restarts the minute that the client has, nor secures its place on a full server.
 - A client that closes just its sending side gets the replies to what it had sent, and is then disconnected. It can't go on listening.
 - `waits` and `clashes` each wait for 16 MB of memory if the server is short of it, and end the connection with `server_full` if that doesn't come free in about 30 seconds.
 - Nothing is saved. Restart the server to get a new clock and empty reports.
