@@ -39,7 +39,7 @@ Three terminals each run `nc 127.0.0.1 9000`. Lines with `>` are typed, and the 
 The sprayer offered its frame first, but the tractor's identifier is lower.
 
 ## The protocol
-Each command is a line. Identifiers, masks and data are in hex, and times are in microseconds of the test clock. Every reply ends with a line that begins with `ok`, or with `error CODE` and an explanation.
+Each command is a line, and a line that's empty or has only spaces and tabs is ignored. Identifiers, masks and data are in hex, and times are in microseconds of the test clock. Every reply ends with a line that begins with `ok`, or with `error CODE` and an explanation.
 
 | Command | What it does |
 |-|-|

@@ -72,9 +72,62 @@ test "a line that isn't a command ends the connection" {
   with_server(() => {
     for name in ["a", "b", "c", "d"] { join(name) }
     expect_refused_and_closed("a", "plough\nhello a\n", "unknown_command")
-    expect_refused_and_closed("b", "\n", "unknown_command")
+    expect_refused_and_closed("b", " \x0c\n", "unknown_command")
     expect_refused_and_closed("c", [0xFF, '\n'], "unknown_command")
     expect_refused_and_closed("d", "x".repeat(2000) + "\n", "line_too_long")
+  })
+}
+
+test "a blank line is ignored, before and after the hello" {
+  with_server(() => {
+    expect send("a", "\nhello a\nfilter 0:0\n   \t\necho on\n\r\nsend 1#\n\nadvance 268\n")
+      == "ok\n".repeat(4) + "frame 0 268 a 00000001#\nok 268\n"
+    expect_refused_and_closed("a", "bogus\n", "unknown_command")
+
+    expect send("b", " \t\r\n\n") == ""
+    expect send("b", "hello b\n\n") == "ok\n"
+    expect send("b", "\n") == ""
+    wait(1h)
+    expect send("b", "time\n") == "ok 268\n"
+  })
+}
+
+test "a blank line may have 1,024 bytes and no more" {
+  (hello, ending) = (each("", "hello a\n"), each("\n", "\r\n"))
+  with_server(() => {
+    expect send("a", hello + " ".repeat(1024) + ending) == "ok\n".repeat(hello.count("\n"))
+    if hello != "" { expect send("a", "time\n") == "ok 0\n" }
+    expect_refused_and_closed("a", " ".repeat(1025) + ending, "line_too_long")
+  })
+}
+
+test "a client has a minute to begin its hello, whether or not it sends blank lines" {
+  filler = each("", "\n")
+  with_server(() => {
+    for _ in 0..5 {
+      for name in ["in-time", "late"] { expect send(name, filler) == "" }
+      wait(9s)
+    }
+
+    join("in-time")
+    expect scenarios.write_bytes("late", filler, 10s).is_closed()
+    wait(1h)
+    expect send("in-time", "time\n") == "ok 0\n"
+  })
+}
+
+test "on a full server, a client that has sent only blank lines gives way to a newcomer" {
+  filler = each("", "\n")
+  with_server(() => {
+    for i in 0..255 {
+      expect send("client-{i}", "{filler}hello client-{i}\n") == "ok\n"
+    }
+
+    expect send("nameless", filler) == ""
+    wait(10s)
+    join("newcomer")
+    wait(10s)
+    expect_refused_and_closed("extra", "hello extra\n", "server_full")
   })
 }
 

@@ -20,6 +20,8 @@ pub type Command =
   | waits
   | clashes
 
+pub fn is_blank(line: [u8]) -> Bool { line.all(byte => byte is ' ' | '\t') }
+
 pub fn parse_command(line: [u8]) -> Command fails Refusal {
   text = line.utf8() else fail Refusal.unknown_command
   words = text.words().list()

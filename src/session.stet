@@ -48,8 +48,7 @@ fn leave(name: Name) {
 }
 
 pub fn handle_connection(edit connection: listener.Connection) {
-  connection.mark_idle()
-  first_line = connection.read_line(max_line_size)
+  first_line = read_first_line(edit connection)
   var session = join(first_line) catch refusal {
     return connection.send(protocol.error_line(refusal))
   }
@@ -58,6 +57,23 @@ pub fn handle_connection(edit connection: listener.Connection) {
   connection.send(ok_line)
   session.serve(edit connection) catch FellBehind(_) {
     connection.send(protocol.error_line(:too_slow))
+  }
+}
+
+// Skips blank lines. They win the client no more time, and no place on a server that's full.
+fn read_first_line(edit connection: listener.Connection) -> List<u8> {
+  deadline = Clock.monotonic() + options.idle_timeout
+  connection.evict_when_full = :any_idle
+  loop {
+    connection.mark_idle()
+    line = connection.read_line(max_line_size)
+    if not protocol.is_blank(line) {
+      connection.evict_when_full = options.evict_when_full
+      return line
+    }
+
+    connection.idle_timeout = deadline - Clock.monotonic()
+    if connection.idle_timeout <= 0s { fail listener.EndReason.idle }
   }
 }
 
@@ -113,6 +129,7 @@ fn Session.serve(edit self, edit connection: listener.Connection) {
     connection.mark_idle()
     line = connection.read_line_or(max_line_size, frame_ended, () => frames_ended() > @next_frame)
       else continue
+    if protocol.is_blank(line) { continue }
 
     @obey(edit connection, protocol.parse_command(line)) catch Refusal(refusal) {
       connection.send(protocol.error_line(refusal))
