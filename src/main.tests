@@ -157,7 +157,23 @@ test "a client that stops for a minute in the middle of a line is dropped" {
     join("a")
     expect send("a", "send 1#AB") == ""
     wait(65s)
+    expect scenarios.write_bytes("a", "", 1s).is_closed()
     expect send("successor", "hello a\nload\n") == "ok\nok 0.00% busy 0 of 0 waiting 0\n"
+  })
+}
+
+test "a client that stops in the middle of a line is dropped, even while it's sent frames" {
+  with_server(() => {
+    join("b")
+    send_ok("a", ["hello a", "filter 0:0"])
+    expect send("a", "send 5#01") == ""
+    for _ in 0..6 {
+      expect send("b", "send 1#\nadvance 268\n").count("ok") == 2
+      wait(11s)
+    }
+
+    expect scenarios.write_bytes("a", "", 1s).is_closed()
+    expect send("b", "load\n") == "ok 100.00% busy 1608 of 1608 waiting 0\n"
   })
 }
 
@@ -417,18 +433,71 @@ test "a command either takes effect and gets its ok, or gets too_slow and leaves
   })
 }
 
-test "a listener that can't be written to for a minute is dropped, and its name is freed" {
-  with_server(() => {
-    join("a")
-    stalled = StalledClient(["hello stalled", "filter 0:0"])
-    send_rounds("a", rounds_to_stall)
-    wait(55s)
-    expect_refused_and_closed("too-early", "hello stalled\n", "name_taken")
-    wait(10s)
-    join("stalled")
+// A round here is 250 of the tractor's speed frames, and just the time that they take.
+fn drive(rounds: Int) {
+  for _ in 0..rounds {
+    since = checkpoint()
+    reply = send("tractor", "send 0CFE48F0#E803000000000000\n".repeat(250) + "advance 131000\n")
+    expect reply.starts_with("ok\n".repeat(250) + "ok ") and checkpoint().at - since.at < 500
+  }
+}
 
-    heard = stalled.read_to_end()
-    expect round_lines("a", 0, rounds_to_stall * 256).starts_with(heard)
+fn speed_lines(from: Int, to: Int) -> Text {
+  var text = ""
+  for number in from..to {
+    text.add("frame {number} {(number + 1) * 524} tractor 0CFE48F0#E803000000000000\n")
+  }
+
+  text
+}
+
+fn paused_log(rounds: Int) -> StalledClient {
+  join("tractor")
+  log = StalledClient(["hello log", "filter 0:0"])
+  drive(rounds)
+  log
+}
+
+test "a paused listener keeps its name, and later hears everything" {
+  set_time_limit(120s)
+  with_server(() => {
+    log = paused_log(80)
+    wait(10m)
+    expect_refused_and_closed("impostor", "hello log\n", "name_taken")
+    expect log.ask("time") == speed_lines(0, 20_000) + "ok 10480000\n"
+  })
+}
+
+test "a paused listener that's past the limit hears whole lines, and then too_slow" {
+  set_time_limit(300s)
+  with_server(() => {
+    log = paused_log(400 + rounds_to_stall)
+    wait(10m)
+    (heard, farewell) = log.read_to_end().cut_text("error too_slow ")
+    expect heard == speed_lines(0, heard.count("\n"))
+    expect farewell is some(text) and text.count("\n") == 1 and text.ends_with("\n")
+  })
+}
+
+test "a paused listener's name is freed when it's killed" {
+  set_time_limit(120s)
+  with_server(() => {
+    log = paused_log(80)
+    wait(10m)
+    Net.close(log.socket)
+    expect send("successor", "hello log\ntime\n") == "ok\nok 10480000\n"
+  })
+}
+
+test "a shutdown doesn't wait long for a paused listener" {
+  set_time_limit(120s)
+  with_server(() => {
+    log = paused_log(80)
+    since = checkpoint()
+    send_sigterm()
+    expect since.exit_codes() == [0]
+    expect checkpoint().at - since.at < 10_000
+    expect speed_lines(0, 20_000).starts_with(log.read_to_end())
   })
 }
 
