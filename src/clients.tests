@@ -42,7 +42,18 @@ pub fn StalledClient.new(commands: [Str]) -> StalledClient {
 pub fn StalledClient.ask(self, command: Str) -> Text {
   @socket.add("{command}\n")
   scenarios.wait(1s)
-  var output = ""
+  @read_reply()
+}
+
+// Waits for input, and takes no more of it than that.
+pub fn StalledClient.read_some(self, max_bytes: Int) -> Text {
+  var bytes = List<u8>()
+  expect Net.read(@socket, edit bytes, max_bytes) is :ok(_)
+  bytes.utf8_lossy()
+}
+
+pub fn StalledClient.read_reply(self, so_far: Str = "") -> Text {
+  var output = "{so_far}"
   while not ends_with_reply(output) {
     piece = @socket.next() else break
     output.add(piece.utf8_lossy())

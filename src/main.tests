@@ -501,6 +501,39 @@ test "a shutdown doesn't wait long for a paused listener" {
   })
 }
 
+type Rounds = Int where 0 <= it <= 10
+type Minutes = Int where 0 <= it <= 600
+
+// The frames may come while the listener is partway through a command, and it may pause again after
+// it has read a few of them.
+data Pause { rounds: Rounds, minutes: Minutes, splits_command: Bool, reads_early: Bool }
+type Pauses = List<Pause> where it.size <= 3
+
+fn expect_to_hear_everything(pauses: [Pause]) {
+  with_server(() => {
+    log = paused_log(0)
+    var count = 0
+    for pause in pauses {
+      log.socket.add(if pause.splits_command { "ti" } else { "" })
+      drive(pause.rounds)
+      log.socket.add(if pause.splits_command { "me\n" } else { "time\n" })
+      wait(1m * pause.minutes)
+      early = if pause.reads_early { log.read_some(pause.rounds * 5000 + 1) } else { "" }
+      wait(1m * pause.minutes)
+      expect_refused_and_closed("impostor-{checkpoint().at}", "hello log\n", "name_taken")
+
+      end = count + pause.rounds * 250
+      expect log.read_reply(early) == speed_lines(count, end) + "ok {end * 524}\n"
+      count = end
+    }
+  })
+}
+
+test "however a listener pauses, it keeps its name and hears just what it's owed" (pauses: Pauses) {
+  set_time_limit(300s)
+  expect_to_hear_everything(pauses)
+}
+
 test "a sender's frames outlast its connection, and are still its own when it returns" {
   with_server(() => {
     join("a")
