@@ -1,7 +1,7 @@
 # Notes
 
 ## Open questions about the spec
-- **May a listener sit at a breakpoint while the clock runs?** Only for a minute once the network's buffers are full, and as few as 2,800 frames can fill them. It's then dropped, with no error. The server could instead keep it until it's 100,000 frames behind, or make `advance` wait for it.
+- **Does the minute in the middle of a line apply to a client that's also too far behind to be written to?** The server reads nothing from such a client, so it can't tell whether the rest of the line has been sent. It keeps the client, and drops it only if the line is still unfinished once it has caught up.
 
 ## Rules that must always hold
 1. The lowest waiting identifier always goes next, and the wire never rests while a frame waits.
@@ -10,6 +10,8 @@
 4. I get my own frames only when I ask to.
 5. A frame that was accepted is never lost or sent twice, and one that was refused leaves no trace.
 6. The reports hide nothing. The load is the time that the wire was really busy, a frame that never wins still shows in the worst waits, and every identifier that two senders used shows as a clash.
+7. However long my program is paused, it hears every frame that its masks match, once and in the common order, or is told `too_slow` before it would miss one.
+8. A paused program holds up no other client, and the server's memory doesn't grow with the length of the pause.
 
 ## Other rules
 - A clash is an identifier that more than one sender has used. Ties are counted beside it, and no frame is destroyed.

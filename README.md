@@ -70,7 +70,11 @@ When a frame ends, its listeners are sent `frame NUMBER END SENDER ID#DATA`. NUM
 | 1,024 bytes in a line | `line_too_long` |
 | 10^15 µs on the clock | `end_of_time` |
 
-A client with a name may stay silent for good, but one that stops for a minute in the middle of a line, or leaves the server unable to write to it for a minute, is disconnected. It gets no error, and the last line that it was sent may be cut short. A `send` slows as the queue grows, to about half a millisecond on a full bus, and the server may then log a warning about copying a draft.
+A client with a name may stay silent for good, and may stop reading for as long as it likes, as a program at a breakpoint does. It keeps its name, and the clock doesn't wait for it. When it reads again it gets all that it's owed, in whole lines. If it has fallen past the limit, those lines have no gap, and end with `error too_slow`.
+
+A client that takes a minute to begin its hello, or stops for a minute in the middle of a line, is disconnected with no error.
+
+A `send` slows as the queue grows, to about half a millisecond on a full bus, and the server may then log a warning about copying a draft.
 
 ## What's proved, and what's tested
 Proved, for every input and any length of run:

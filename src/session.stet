@@ -29,6 +29,7 @@ pub const options: listener.Options = listener.Options {
   max_connections: 256,
   files_per_connection: 0,
   read_timeout: 60s,
+  write_timeout: forever,  // A program at a breakpoint reads nothing.
   shutdown_timeout: 4s,
   limits: tasks.Limits { cpu: :per_slice(10s), memory: 4 * report_memory },
 }
