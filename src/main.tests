@@ -479,6 +479,23 @@ test "a paused listener that's past the limit hears whole lines, and then too_sl
   })
 }
 
+test "a listener that's past the limit is told so, though it sends and pauses as it reads" {
+  set_time_limit(300s)
+  with_server(() => {
+    log = paused_log(400 + rounds_to_stall)
+    var output = ""
+    while not output.contains("error") or not output.ends_with("\n") {
+      output.add(log.read_some(4096))
+      wait(1m)
+      log.socket.add("send 1#\n")
+    }
+
+    (heard, farewell) = (output + log.read_to_end()).cut_text("error too_slow ")
+    expect heard == speed_lines(0, heard.count("\n")) and farewell?.count("\n") == 1
+    expect send("successor", "hello log\nload\n").ends_with(" waiting 0\n")
+  })
+}
+
 test "a paused listener's name is freed when it's killed" {
   set_time_limit(120s)
   with_server(() => {
@@ -532,6 +549,26 @@ fn expect_to_hear_everything(pauses: [Pause]) {
 test "however a listener pauses, it keeps its name and hears just what it's owed" (pauses: Pauses) {
   set_time_limit(300s)
   expect_to_hear_everything(pauses)
+}
+
+// The network's buffers fill before, during or after the last lines are written.
+test "however its connection is to end, a paused listener first gets all that it's owed" {
+  set_time_limit(300s)
+  rounds = each(0..8)
+  (last_input, last_line) = each(
+    ("bogus\n", "error unknown_command that isn't a command\n"),
+    ("x".repeat(2000), "error line_too_long the line is too long\n"),
+    ("", ""),
+    ("send 1#", ""),
+  )
+  with_server(() => {
+    log = paused_log(rounds)
+    log.socket.add("time\n{last_input}")
+    if last_line == "" { Net.shutdown(log.socket) }
+    wait(10m)
+    expect log.read_to_end() == speed_lines(0, rounds * 250) + "ok {rounds * 131_000}\n{last_line}"
+    join("log")
+  })
 }
 
 test "a sender's frames outlast its connection, and are still its own when it returns" {

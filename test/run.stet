@@ -4,6 +4,7 @@ import error
 import exec
 import net
 import settings
+import tasks
 import unix
 
 const full_data = "0123456789ABCDEF"
@@ -14,6 +15,7 @@ fn main() {
   with_server("the most identifiers", check_most_identifiers)
   with_server("the most clashes", check_most_clashes)
   with_server("a stalled listener", check_stalled_listener)
+  with_server("last lines that are read late", check_late_reading)
 }
 
 // 256 clients with 32 filters each hear 8,192 frames from one advance, all in the same order.
@@ -85,6 +87,29 @@ fn check_stalled_listener(port: net.Port) {
   (before, farewell) = stalled.read_all().cut_text("error too_slow ")
   check(farewell?.count("\n") == 1, "the stalled listener wasn't told last that it was too slow")
   check(before.ends_with("\n") and heard.starts_with(before), "the stalled listener saw a gap")
+}
+
+// Each client's connection is to end while the server's system still holds some of its frames. If
+// the server closed it then, the client's next line would reset it, and those would be lost.
+fn check_late_reading(port: net.Port) {
+  endings = [("bogus", "unknown_command"), ("x".repeat(2000), "line_too_long")]
+  (sender, attentive) = (join(port, 0), join(port, 1))
+  clients = List.filled_by(endings.size, i => join(port, 2 + i))
+  attentive.expect_ok("filter 0:0\n")
+  for client in clients { client.expect_ok("filter 0:0\n") }
+  var heard = ""
+  for _ in 0..12 {
+    sender.send_and_advance(250, i => i)
+    heard.add(attentive.read_lines(250))
+  }
+
+  for i, client in clients { client.socket.add("{endings[i].0}\n") }
+  _ = tasks.sleep(4s)
+  for i, client in clients {
+    client.socket.add("time\n")
+    (before, farewell) = client.read_all().cut_text("error {endings[i].1} ")
+    check(before == heard and farewell?.count("\n") == 1, "the last lines were lost")
+  }
 }
 
 fn with_server(title: Str, run: fn(net.Port) fails error.Error) {
