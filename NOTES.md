@@ -26,6 +26,8 @@
 - A `send` or `advance` that takes effect gets its `ok`, even if its client is told `too_slow` straight afterward. A client that's more than 8,192 frames behind has to catch up to within that before either is obeyed.
 - A line that's cut off by the end of its connection is never obeyed.
 - A line that's empty, or has only spaces and tabs, gets no reply and changes nothing. So before a hello, it neither restarts the minute that the client has, nor secures its place on a full server.
+- When a named client's connection is to end, its name is freed once the last line is written, but the connection counts toward the 256 until the client's system has taken that line. After `too_slow` it counts until the client closes it, or has been silent for 5 seconds when a newcomer needs its place. Whatever the client sends meanwhile is ignored.
+- A client's commands wait while the server can't write to it. So one that sends a long script has to read as it goes, or both sides wait for good.
 - A client that closes just its sending side gets the replies to what it had sent, and is then disconnected. It can't go on listening.
 - `waits` and `clashes` each wait for 16 MB of memory if the server is short of it, and end the connection with `server_full` if that doesn't come free in about 30 seconds.
 - Nothing is saved. Restart the server to get a new clock and empty reports.

@@ -476,6 +476,11 @@ test "a paused listener that's past the limit hears whole lines, and then too_sl
     (heard, farewell) = log.read_to_end().cut_text("error too_slow ")
     expect heard == speed_lines(0, heard.count("\n"))
     expect farewell is some(text) and text.count("\n") == 1 and text.ends_with("\n")
+
+    // It hasn't closed its end, but that doesn't keep its name or its place from others.
+    wait(1m)
+    for i in 0..254 { join("client-{i}") }
+    join("log")
   })
 }
 

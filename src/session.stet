@@ -4,6 +4,7 @@ import shared_state { SharedState }
 import tasks
 import server/listener
 import ./bus { Bus }
+import ./closing
 import ./name { Name }
 import ./protocol { Command, max_line_size, ok_line }
 import ./receiver { Delivery, FellBehind, Receiver }
@@ -56,9 +57,22 @@ pub fn handle_connection(edit connection: listener.Connection) {
 
   connection.idle_timeout = forever  // A program may only listen, or sit at a breakpoint.
   connection.send(ok_line)
-  session.serve(edit connection) catch FellBehind(_) {
-    connection.send(protocol.error_line(:too_slow))
+  var fell_behind = false
+  session.serve(edit connection) catch e {
+    match e {
+      FellBehind(_) => {
+        connection.send(protocol.error_line(:too_slow))
+        fell_behind = true
+      }
+      listener.EndReason(:too_long) => connection.send(protocol.error_line(:line_too_long))
+      listener.EndReason(:closed) => {}
+      listener.EndReason(reason) => fail reason
+    }
   }
+
+  _ = take session  // The name is free, however long the client takes over its last lines.
+  closing.wait_for_delivery(edit connection)
+  if fell_behind { closing.wait_for_close(edit connection) }
 }
 
 // Skips blank lines. They win the client no more time, and no place on a server that's full.
