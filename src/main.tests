@@ -501,6 +501,26 @@ test "a listener that's past the limit is told so, though it sends and pauses as
   })
 }
 
+test "while there's memory to spare, a long report waits for a paused client" {
+  with_server(() => {
+    join("a")
+    var expected = ""
+    for round in 0..20 {
+      ids = List.filled_by(250, i => (round * 250 + i).hex(8).upper_ascii())
+      reply = send("a", ids.map(id => "send {id}#\nadvance 268\n").join(""))
+      expect reply.count("ok") == 500
+      for id in ids { expected.add("wait {id} worst 0 waiting 0\n") }
+    }
+
+    paused = StalledClient(["hello paused"])
+    paused.socket.add("waits\n")
+    wait(10m)
+    expect StalledClient(["hello other"]).ask("waits") == "{expected}ok\n"
+    wait(10m)
+    expect paused.read_reply() == "{expected}ok\n"
+  })
+}
+
 test "a paused listener's name is freed when it's killed" {
   set_time_limit(120s)
   with_server(() => {
