@@ -72,6 +72,8 @@ When a frame ends, its listeners are sent `frame NUMBER END SENDER ID#DATA`. NUM
 
 A client with a name may stay silent for good, and may stop reading for as long as it likes, as a program at a breakpoint does. It keeps its name, and the clock doesn't wait for it. When it reads again it gets all that it's owed, in whole lines. If it has fallen past the limit, those lines have no gap, and end with `error too_slow`.
 
+There's one exception. While the server is short of memory, it drops a client that has a `waits` or `clashes` reply of over 64 KB still to read, and has read nothing for 2 seconds. That client gets no error, and its last line may be cut short. Reading at under about 200 KB a second can look like reading nothing.
+
 A client that takes a minute to begin its hello, or stops for a minute in the middle of a line, is disconnected with no error.
 
 A `send` slows as the queue grows, to about half a millisecond on a full bus, and the server may then log a warning about copying a draft.

@@ -9,10 +9,10 @@ import ./name { Name }
 import ./protocol { Command, max_line_size, ok_line }
 import ./receiver { Delivery, FellBehind, Receiver }
 import ./refusal { Refusal }
+import ./report_memory { long_reply_size }
 import ./reports
 
 const frames_per_write = 256
-const report_memory = 16 << 20  // Enough to build the longest list of waits or clashes.
 const frame_ended = tasks.Notify.new()
 const name_freed = tasks.Notify.new()
 
@@ -32,7 +32,7 @@ pub const options: listener.Options = listener.Options {
   read_timeout: 60s,
   write_timeout: forever,  // A program at a breakpoint reads nothing.
   shutdown_timeout: 4s,
-  limits: tasks.Limits { cpu: :per_slice(10s), memory: 4 * report_memory },
+  limits: tasks.Limits { cpu: :per_slice(10s), memory: 4 * report_memory.max_bytes },
 }
 
 // However the connection ends, its Session is dropped, and that frees the name.
@@ -186,7 +186,7 @@ fn Session.obey(edit self, edit connection: listener.Connection, command: Comman
     if command is :waits | :clashes { listener.Connection.reserve_memory returned _ }
   }
 
-  if command is :waits | :clashes { connection.reserve_memory(report_memory) }
+  if command is :waits | :clashes { report_memory.reserve(edit connection) }
   name = @name
   match command {
     :hello(_) => fail Refusal.already_named
@@ -221,12 +221,51 @@ fn Session.answer(edit self, edit connection: listener.Connection, question: pur
   claim if succeeds {
     last Reply.new returned reply
       and @next_frame == max(old @next_frame, reply.frames_before)
-      and last listener.Connection.send(bytes: reply.text.bytes) returned _
+      and last Session.send_reply(reply: reply) returned _
+      and after Session.send_reply returned _ { listener.Connection.send never called }
   }
 
   reply = shared_state.read(SharedBus, bus => Reply(bus, question(bus)))
+  if reply.text.size <= long_reply_size { return @send_reply(edit connection, reply) }
+
+  socket = connection.socket
+  tasks.cancel_when(
+    () => @send_reply(edit connection, reply),
+    () => report_memory.wait_until_in_the_way(socket),
+  )
+}
+
+fn Session.send_reply(edit self, edit connection: listener.Connection, reply: Reply) {
+  claim @receiver == old @receiver
+  claim if succeeds { @next_frame == max(old @next_frame, reply.frames_before) }
+
+  // The reply comes last.
+  claim if succeeds {
+    last send_in_pieces(bytes: reply.text.bytes) returned _
+      and after send_in_pieces returned _ { listener.Connection.send never called }
+  }
+
   @deliver(edit connection, reply.frames_before)
-  connection.send(reply.text)
+  send_in_pieces(edit connection, reply.text.bytes)
+}
+
+// One long write wouldn't show whether the client is still reading.
+fn send_in_pieces(edit connection: listener.Connection, bytes: [u8]) {
+  // Each piece is the next part of the bytes, and there are enough to cover them all.
+  claim before listener.Connection.send(_, piece) {
+    start = listener.Connection.send.calls.size * long_reply_size
+    piece == bytes[start..min(start + long_reply_size, bytes.size)]
+  }
+
+  claim if succeeds {
+    listener.Connection.send.calls.size * long_reply_size >= bytes.size
+  }
+
+  for start in 0..bytes.size by long_reply_size {
+    invariant start == listener.Connection.send.calls.size * long_reply_size
+
+    connection.send(bytes[start..min(start + long_reply_size, bytes.size)])
+  }
 }
 
 // The frames that come before the reply are picked as part of the change. Afterward, the history
