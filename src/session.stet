@@ -335,13 +335,20 @@ fn Session.deliver(edit self, edit connection: listener.Connection, count: Size)
 }
 
 // Sends the frames that were picked from the stretch of the history that ends at `to`.
-fn Session.pass_on(edit self, edit connection: listener.Connection, heard: [Delivery], to: Size) {
+fn Session.pass_on(
+  edit self,
+  edit connection: listener.Connection,
+  take heard: List<Delivery>,
+  to: Size,
+) {
   claim @next_frame == to and @receiver == old @receiver
   claim listener.Connection.send.calls.size == 1
   claim before listener.Connection.send(_, bytes) { bytes == protocol.frame_lines(heard).bytes }
 
   @next_frame = to
-  connection.send(protocol.frame_lines(heard))
+  lines = protocol.frame_lines(heard)
+  _ = take heard  // The write may wait for as long as the client is paused.
+  connection.send(lines)
 }
 
 // The listener calls this whenever a connection ends, unless handle_connection returned normally.
