@@ -74,7 +74,7 @@ A client with a name may stay silent for good, and may stop reading for as long 
 
 There's one exception. While the server is short of memory, it drops a client that has a `waits` or `clashes` reply of over 64 KB still to read, and has read nothing for 2 seconds. That client gets no error, and its last line may be cut short. Reading at under about 200 KB a second can look like reading nothing.
 
-A client that takes a minute to begin its hello, or stops for a minute in the middle of a line, is disconnected with no error.
+A client that takes a minute to begin its hello, or stops for a minute in the middle of a line, is disconnected with no error, and output that it hasn't read may be cut short.
 
 A `send` slows as the queue grows, to about half a millisecond on a full bus, and the server may then log a warning about copying a draft.
 
@@ -95,8 +95,9 @@ The proofs stop at parsed commands and at the values that replies are made from.
 - Reading and writing lines, over the full range of identifiers, masks and times (src/protocol.tests), and which error code is given.
 - That each command reaches the right rule or report, and counts the frames that had ended as it took effect. So it's tests that show, with a listener that's behind, that an `ok` follows those frames and that they're heard under the old settings.
 - That a listener is woken when a frame ends, that a name is freed when its connection ends, the timeouts, and clients that act at the same time (src/main.tests).
+- That blank lines are ignored, and that a paused client is kept, holds nobody up and gets its last lines however its connection ends (src/main.tests).
 - The whole server, against a plain model that ticks one microsecond at a time (src/model.tests).
-- The built program with 256 listeners on a full bus, the longest reports and a listener that stalls (test/run.stet).
+- The built program with 256 listeners on a full bus, the longest reports, a listener that stalls, last lines that are read late, and reports that are left unread in 64 MB (test/run.stet).
 
 Most claims are about calls that return. Working out the load is also proved never to panic, and so is an advance, except in adding to the history. Elsewhere, any sum or lookup that the compiler can't prove safe is checked at run time. A panic there would end just that connection, and undo any change that it was partway through.
 
