@@ -2,7 +2,9 @@
 
 ## Open questions about the spec
 - **Does the minute in the middle of a line apply to a client that's also too far behind to be written to?** The server reads nothing from such a client, so it can't tell whether the rest of the line has been sent. It keeps the client, and drops it only if the line is still unfinished once it has caught up.
-- **What should give way if many clients pause inside their own large `advance`, with little memory?** Each holds the frames that come before its `ok`, about 1 MB for a full bus, and the history may no longer have them. With 64 MB, about 8 such clients (15 if the reports are nearly empty) leave others' `waits` and `clashes` without memory, against rule 8, and a few dozen would use it all. They're kept, by rule 7. More memory avoids it, or the exception for unread reports could cover them too.
+- **What should give way if paused clients themselves fill a small memory?** They're kept, by rule 7, so others' `waits` and `clashes` can then end in `server_full`, against rule 8. More memory avoids it, or the exception for unread reports could cover them too. With 64 MB, it takes either of these:
+  - About 8 clients that are paused inside their own `advance` of a full bus, or 15 if the reports are nearly empty. Each holds the 1 MB of frames that come before its `ok`, so a few dozen would use all the memory.
+  - Over 100 paused listeners, when all 50,000 pairs are in use too. Each holds about 30 KB.
 
 ## Rules that must always hold
 1. The lowest waiting identifier always goes next, and the wire never rests while a frame waits.
