@@ -2,6 +2,7 @@
 import shared_state { SharedState, Table, Visitor }
 import ./frame { Frame }
 import ./history { History }
+import ./lockstep { Lockstep }
 import ./name { Name }
 import ./refusal { Refusal }
 import ./tally { Tally, UseKey, key_of }
@@ -19,6 +20,7 @@ pub type Bus {
   pub readonly wire: Wire,
   pub readonly history: History = History(history_size),
   pub readonly tally: Tally = Tally(),
+  pub readonly lockstep: Lockstep = Lockstep(),
   connected: Table<Name, ()> = Table(),
 }
   claim @wire.waiting.size <= max_waiting
@@ -86,7 +88,12 @@ pub fn Bus.leave(edit self, name: Name) {
   }
 
   @connected.remove(name)
+  @lockstep.leave(name)
 }
+
+pub fn Bus.join_lockstep(edit self, name: Name) { @lockstep.join(name) }
+
+pub fn Bus.leave_lockstep(edit self, name: Name) { @lockstep.leave(name) }
 
 pub fn Bus.offer(edit self, sender: Name, frame: Frame) fails Refusal {
   claim if fails { identical(self, old self) }
@@ -135,12 +142,12 @@ pub fn Bus.offer(edit self, sender: Name, frame: Frame) fails Refusal {
   @wire.offer(frame, sender)
 }
 
-pub fn Bus.advance(edit self, duration: Micros) fails Refusal {
+pub fn Bus.advance(edit self, client: Name, duration: Micros) fails Refusal {
   // A panic would undo the advance, and so would every retry, which would stop the clock for good.
   // Only the library's tables and the count of frames are let off.
   claim never panics except [History.add, Table.put, Table.remove]
   claim terminates
-  claim fails == (old @wire.now + duration > max_time)
+  claim fails == ((old @lockstep).has(client) or old @wire.now + duration > max_time)
   claim if fails { identical(self, old self) } else { @wire.now == old @wire.now + duration }
 
   claim @wire.offered == old @wire.offered
@@ -171,6 +178,7 @@ pub fn Bus.advance(edit self, duration: Micros) fails Refusal {
     }
   }
 
+  if @lockstep.has(client) { fail Refusal.in_lockstep }
   deadline = Micros.of(@wire.now + duration) else fail Refusal.end_of_time
   while @wire.run_until(deadline) is some(ended) {
     decreases deadline - @wire.now

@@ -11,7 +11,7 @@ test "32 senders can fill their queues, and then the bus is full" {
   }
 
   expect bus.offer("latecomer", empty_frame(0)) fails :bus_full
-  bus.advance(1)
+  bus.advance("test", 1)
   bus.offer("latecomer", empty_frame(0))
 }
 
@@ -19,7 +19,7 @@ test "when the reports are full, only a new use of an identifier is refused" {
   var bus = Bus(1_000_000)
   for identifier in 0..50_000 {
     bus.offer("a", empty_frame(identifier))
-    bus.advance(67)
+    bus.advance("test", 67)
   }
 
   expect bus.offer("a", empty_frame(50_000)) fails :too_many_identifiers

@@ -700,6 +700,21 @@ test "a program that reconnects doesn't clash with itself" {
   })
 }
 
+test "a client can't advance the clock until it leaves lockstep, or reconnects" {
+  with_server(() => {
+    send_ok("a", ["hello a", "lockstep off", "lockstep on", "lockstep on"])
+    for words in ["", "maybe", "on off"] { expect_refused("a", "lockstep {words}", "bad_lockstep") }
+    for duration in [0, 1] { expect_refused("a", "advance {duration}", "in_lockstep") }
+    expect_refused("a", "advance soon", "bad_duration")
+    expect send("test", "hello test\nadvance 10\n") == "ok\nok 10\n"
+    expect_refused("a", "advance 1000000000000000", "in_lockstep")
+
+    expect send("a", "lockstep off\nadvance 1\nlockstep on\n") == "ok\nok 11\nok\n"
+    close("a")
+    expect send("a", "hello a\nadvance 1\n") == "ok\nok 12\n"
+  })
+}
+
 type Steps = List<(Who, Action)> where it.size <= 40
 
 fn expect_to_agree_with_model(steps: [(Who, Action)]) {

@@ -15,6 +15,7 @@ pub type Command =
   | set(Setting)
   | send(Frame)
   | advance(Micros)
+  | lockstep(Bool)
   | time
   | load
   | waits
@@ -36,6 +37,9 @@ pub fn parse_command(line: [u8]) -> Command fails Refusal {
     ["send", ..] => fail Refusal.bad_frame
     ["advance", duration] => :advance(parse_micros(duration) else fail Refusal.bad_duration)
     ["advance", ..] => fail Refusal.bad_duration
+    ["lockstep", "on"] => :lockstep(true)
+    ["lockstep", "off"] => :lockstep(false)
+    ["lockstep", ..] => fail Refusal.bad_lockstep
     ["time"] => :time
     ["load"] => :load
     ["waits"] => :waits

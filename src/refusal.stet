@@ -9,6 +9,7 @@ pub table Refusal      | explanation: Str {
   bad_filter           | "give up to 32 filters, each ID:MASK in hex, with both up to 1FFFFFFF"
   bad_echo             | "echo is on or off"
   bad_duration         | "a duration is a whole number of microseconds, up to 10^15"
+  bad_lockstep         | "lockstep is on or off"
   extra_words          | "that command takes no arguments"
   name_taken           | "another connection has that name"
   already_named        | "this connection already has a name"
@@ -16,6 +17,7 @@ pub table Refusal      | explanation: Str {
   bus_full             | "too many frames are waiting, so advance the clock"
   too_many_identifiers | "the reports have no room for another identifier or sender"
   end_of_time          | "the clock can't go that far"
+  in_lockstep          | "a client in lockstep can't advance, since it would wait for itself"
   too_slow             | "you fell too far behind the wire, and would have missed frames"
   server_full          | "there's no room for another connection"
 }

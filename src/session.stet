@@ -200,8 +200,12 @@ fn Session.obey(edit self, edit connection: listener.Connection, command: Comman
       ok_line
     })
     :advance(duration) => @change(edit connection, bus => {
-      bus.advance(duration)
+      bus.advance(name, duration)
       protocol.time_line(bus.wire.now)
+    })
+    :lockstep(is_on) => @change(edit connection, bus => {
+      if is_on { bus.join_lockstep(name) } else { bus.leave_lockstep(name) }
+      ok_line
     })
     :time => @answer(edit connection, bus => protocol.time_line(bus.wire.now))
     :load => @answer(edit connection, bus => protocol.load_line(reports.load(bus.wire)))
