@@ -13,7 +13,7 @@ import ./wire { Bitrate, Micros, Transmission, Wire, max_time, offers }
 const max_waiting_per_sender = 256
 const max_waiting = 32 * max_waiting_per_sender
 
-// How far a listener may fall behind. It's many times what one advance of the clock can deliver.
+// How far a listener may fall behind. It's many times what one run of the clock can deliver.
 const history_size = 100_000
 
 pub type Bus {
@@ -22,6 +22,10 @@ pub type Bus {
   pub readonly tally: Tally = Tally(),
   pub readonly lockstep: Lockstep = Lockstep(),
   connected: Table<Name, ()> = Table(),
+
+  // The client that asked for the latest advance, and where that ends.
+  pub readonly advancer: Name? = none,
+  pub readonly advance_end: Micros = 0,
 }
   claim @wire.waiting.size <= max_waiting
 
@@ -50,7 +54,7 @@ pub type Bus {
   claim every method { @wire.bitrate == old @wire.bitrate }
 
   // Nothing else moves the clock or touches the frames.
-  claim every method except [offer, advance] { identical(@wire, old @wire) }
+  claim every method except [offer, run_clock] { identical(@wire, old @wire) }
 
 pub fn Bus.new(bitrate: Bitrate) -> Bus { Bus { wire: Wire(bitrate) } }
 
@@ -94,6 +98,12 @@ pub fn Bus.leave(edit self, name: Name) {
 pub fn Bus.join_lockstep(edit self, name: Name) { @lockstep.join(name) }
 
 pub fn Bus.leave_lockstep(edit self, name: Name) { @lockstep.leave(name) }
+
+pub fn Bus.set_alarm(edit self, name: Name, alarm: Micros?) fails Refusal {
+  @lockstep.set_alarm(name, alarm, @wire.now)
+}
+
+pub fn Bus.end_turn(edit self, name: Name) fails Refusal { @lockstep.end_turn(name) }
 
 pub fn Bus.offer(edit self, sender: Name, frame: Frame) fails Refusal {
   claim if fails { identical(self, old self) }
@@ -142,13 +152,31 @@ pub fn Bus.offer(edit self, sender: Name, frame: Frame) fails Refusal {
   @wire.offer(frame, sender)
 }
 
-pub fn Bus.advance(edit self, client: Name, duration: Micros) fails Refusal {
+pub fn Bus.is_advancing(self) -> Bool { @wire.now < @advance_end or not @lockstep.due.is_empty() }
+
+pub fn Bus.is_advancing_for(self, client: Name) -> Bool { @is_advancing() and @advancer == client }
+
+// Says where the clock is to go. It takes `run_clock` to move it.
+pub fn Bus.begin_advance(edit self, client: Name, duration: Micros) fails Refusal {
+  claim fails
+    == ((old @lockstep).has(client)
+      or (old self).is_advancing()
+      or old @wire.now + duration > max_time)
+  claim if fails { identical(self, old self) } else { @advance_end == @wire.now + duration }
+
+  if @lockstep.has(client) { fail Refusal.in_lockstep }
+  if @is_advancing() { fail Refusal.clock_busy }
+  @advance_end = Micros.of(@wire.now + duration) else fail Refusal.end_of_time
+  @advancer = client
+}
+
+// Runs the clock until a turn is due, or to the end of the advance.
+pub fn Bus.run_clock(edit self) {
   // A panic would undo the advance, and so would every retry, which would stop the clock for good.
   // Only the library's tables and the count of frames are let off.
   claim never panics except [History.add, Table.put, Table.remove]
   claim terminates
-  claim fails == ((old @lockstep).has(client) or old @wire.now + duration > max_time)
-  claim if fails { identical(self, old self) } else { @wire.now == old @wire.now + duration }
+  claim @wire.now == @advance_end or not @lockstep.due.is_empty()
 
   claim @wire.offered == old @wire.offered
 
@@ -178,8 +206,8 @@ pub fn Bus.advance(edit self, client: Name, duration: Micros) fails Refusal {
     }
   }
 
-  if @lockstep.has(client) { fail Refusal.in_lockstep }
-  deadline = Micros.of(@wire.now + duration) else fail Refusal.end_of_time
+  if not @lockstep.due.is_empty() { return }
+  deadline = @lockstep.first_alarm_or(@advance_end)
   while @wire.run_until(deadline) is some(ended) {
     decreases deadline - @wire.now
     invariant offers(winners(old @wire, @wire)) + @wire.waiting == old @wire.waiting
@@ -193,6 +221,8 @@ pub fn Bus.advance(edit self, client: Name, duration: Micros) fails Refusal {
     @tally.note_end(ended)
     @history.add(ended)
   }
+
+  @lockstep.begin_turns(@wire.now)
 }
 
 spec fn frame_total(bus: Bus) -> Int {

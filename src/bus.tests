@@ -4,6 +4,11 @@ fn empty_frame(identifier: Identifier) -> Frame {
   Frame.of(identifier, []) else panic("no data always fits")
 }
 
+fn Bus.advance(edit self, duration: Micros) {
+  @begin_advance("test", duration)
+  @run_clock()
+}
+
 test "32 senders can fill their queues, and then the bus is full" {
   var bus = Bus(250_000)
   for sender in 0..32 {
@@ -11,7 +16,7 @@ test "32 senders can fill their queues, and then the bus is full" {
   }
 
   expect bus.offer("latecomer", empty_frame(0)) fails :bus_full
-  bus.advance("test", 1)
+  bus.advance(1)
   bus.offer("latecomer", empty_frame(0))
 }
 
@@ -19,7 +24,7 @@ test "when the reports are full, only a new use of an identifier is refused" {
   var bus = Bus(1_000_000)
   for identifier in 0..50_000 {
     bus.offer("a", empty_frame(identifier))
-    bus.advance("test", 67)
+    bus.advance(67)
   }
 
   expect bus.offer("a", empty_frame(50_000)) fails :too_many_identifiers

@@ -715,6 +715,110 @@ test "a client can't advance the clock until it leaves lockstep, or reconnects" 
   })
 }
 
+fn join_test() { send_ok("test", ["hello test", "filter 0:0"]) }
+
+fn join_lockstep(name: Str, commands: [Str] = []) {
+  send_ok(name, ["hello {name}", "lockstep on"] + commands)
+}
+
+test "an alarm rings once, even during a frame or at the very end of an advance" {
+  with_server(() => {
+    join_test()
+    send_ok("tractor", ["hello tractor", "send 9#0102030405060708"])
+    join_lockstep("a", ["wake 50", "wake 100"])
+    expect send("test", "advance 1000\n") == ""
+    expect receive("a") == "turn 100\n"
+    send_ok("a", ["send 1#"])
+    expect_refused("a", "wake 100", "bad_time")
+    expect send("a", "wake 1000\ndone\n") == "ok\nok\nturn 1000\n"
+    expect receive("test")
+      == "frame 0 524 tractor 00000009#0102030405060708\nframe 1 792 a 00000001#\n"
+
+    send_ok("a", ["send 2#", "done"])
+    expect send("test", "waits\n").lines() == [
+      "ok 1000",
+      "wait 00000001 worst 424 waiting 0",
+      "wait 00000002 worst 0 waiting 1",
+      "wait 00000009 worst 0 waiting 0",
+      "ok",
+    ]
+
+    expect send("test", "advance 0\nadvance 1\n") == "ok 1000\nok 1001\n"
+    expect receive("a") == ""
+  })
+}
+
+test "leaving lockstep or disconnecting ends a turn, and drops the alarm and any turn due" {
+  with_server(() => {
+    join_test()
+    for name in ["e", "c", "b", "a"] { join_lockstep(name, ["wake 100"]) }
+    join_lockstep("d", ["wake 200"])
+    expect send("test", "advance 1000\n") == ""
+    expect receive("a") == "turn 100\n"
+    send_ok("a", ["send 7#"])
+    close("a")
+    expect receive("b") == "turn 100\n"
+    send_ok("d", ["lockstep off"])
+    send_ok("e", ["lockstep off", "lockstep on"])
+    send_ok("b", ["lockstep off"])
+    expect receive("c") == "turn 100\n"
+    send_ok("c", ["done"])
+    expect receive("test") == "frame 0 368 a 00000007#\nok 1000\n"
+    expect receive("d") == "" and receive("e") == ""
+  })
+}
+
+test "turns go in byte order of name, and one that's due stays due" {
+  with_server(() => {
+    join_test()
+    for name in ["a", "a-", "_", "B", "9", "10"] { join_lockstep(name, ["wake 5"]) }
+    expect send("test", "advance 5\ntime\n") == ""
+    send_ok("a", ["wake off", "lockstep on"])
+    send_ok("B", ["wake 6"])
+    for name in ["10", "9", "B", "_", "a", "a-"] {
+      expect receive("test") == ""
+      expect send(name, "who\ndone\n") == "turn 5\nok {name}\nok\n"
+      expect_refused(name, "done", "no_turn")
+    }
+
+    expect send("test", "who\nadvance 1\n") == "ok 5\nok 5\nok\n"
+    expect receive("B") == "turn 6\n"
+  })
+}
+
+test "a refused lockstep command changes nothing, and the connection carries on" {
+  with_server(() => {
+    join_test()
+    join("a")
+    for time in ["5", "0", "off"] { expect_refused("a", "wake {time}", "not_in_lockstep") }
+    expect_refused("a", "wake soon", "bad_time")
+    expect_refused("a", "done", "no_turn")
+    send_ok("a", ["lockstep on", "wake 1000000000000000", "wake 20"])
+    for time in ["0", "soon", "1000000000000001", "", "-1", "5 6"] {
+      expect_refused("a", "wake {time}", "bad_time")
+    }
+
+    for command in ["who", "done"] { expect_refused("a", "{command} x", "extra_words") }
+    expect send("test", "advance 20\n") == ""
+    expect send("a", "wake 25\nwake off\ndone\n") == "turn 20\nok\nok\nok\n"
+    expect send("test", "advance 10\n") == "ok 20\nok 30\n"
+    expect receive("a") == ""
+  })
+}
+
+test "of advances that arrive together, one has the clock and the rest are refused" {
+  with_server(() => {
+    join_lockstep("a", ["wake 100"])
+    for i in 0..3 { join("client-{i}") }
+    replies = simulate(only: [], () => tasks.map_index(3, i => send("client-{i}", "advance 500\n")))
+    expect replies.count(reply => reply.starts_with("error clock_busy ")) == 2
+    expect send("a", "done\n") == "turn 100\nok\n"
+    for i, reply in replies {
+      expect receive("client-{i}") == if reply == "" { "ok 500\n" } else { "" }
+    }
+  })
+}
+
 type Steps = List<(Who, Action)> where it.size <= 40
 
 fn expect_to_agree_with_model(steps: [(Who, Action)]) {

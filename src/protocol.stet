@@ -16,6 +16,9 @@ pub type Command =
   | send(Frame)
   | advance(Micros)
   | lockstep(Bool)
+  | wake(Micros?)
+  | done
+  | who
   | time
   | load
   | waits
@@ -40,11 +43,16 @@ pub fn parse_command(line: [u8]) -> Command fails Refusal {
     ["lockstep", "on"] => :lockstep(true)
     ["lockstep", "off"] => :lockstep(false)
     ["lockstep", ..] => fail Refusal.bad_lockstep
+    ["wake", "off"] => :wake(none)
+    ["wake", time] => :wake(parse_micros(time) else fail Refusal.bad_time)
+    ["wake", ..] => fail Refusal.bad_time
+    ["done"] => :done
+    ["who"] => :who
     ["time"] => :time
     ["load"] => :load
     ["waits"] => :waits
     ["clashes"] => :clashes
-    ["time" | "load" | "waits" | "clashes", ..] => fail Refusal.extra_words
+    ["done" | "who" | "time" | "load" | "waits" | "clashes", ..] => fail Refusal.extra_words
     else => fail Refusal.unknown_command
   }
 }
@@ -88,6 +96,12 @@ pub fn frame_lines(heard: [Delivery]) -> Text { heard.map(frame_line).join("") }
 pub const ok_line = "ok\n"
 
 pub fn time_line(now: Micros) -> Text { "ok {now}\n" }
+
+pub fn turn_line(now: Micros) -> Text { "turn {now}\n" }
+
+pub fn who_line(due: [Name]) -> Text {
+  if due.first() is some(name) { "ok {name}\n" } else { ok_line }
+}
 
 pub fn load_line(load: Load) -> Text {
   "ok {load.percent}% busy {load.busy} of {load.now} waiting {load.waiting}\n"

@@ -55,3 +55,7 @@ test "the load is written in full" (busy: Micros, now: Micros, waiting: Size) {
   expect load_line(Load { percent: Percent.units(5), busy, now, waiting })
     == "ok 0.05% busy {busy} of {now} waiting {waiting}\n"
 }
+
+test "an alarm is read as it was written" (time: Micros) {
+  expect parse_command("wake {time}") == :wake(time)
+}

@@ -10,6 +10,7 @@ pub table Refusal      | explanation: Str {
   bad_echo             | "echo is on or off"
   bad_duration         | "a duration is a whole number of microseconds, up to 10^15"
   bad_lockstep         | "lockstep is on or off"
+  bad_time             | "an alarm is off, or a time in microseconds that's later than now, up to 10^15"
   extra_words          | "that command takes no arguments"
   name_taken           | "another connection has that name"
   already_named        | "this connection already has a name"
@@ -18,6 +19,9 @@ pub table Refusal      | explanation: Str {
   too_many_identifiers | "the reports have no room for another identifier or sender"
   end_of_time          | "the clock can't go that far"
   in_lockstep          | "a client in lockstep can't advance, since it would wait for itself"
+  not_in_lockstep      | "only a client in lockstep has an alarm"
+  no_turn              | "it isn't your turn"
+  clock_busy           | "another client's advance hasn't ended"
   too_slow             | "you fell too far behind the wire, and would have missed frames"
   server_full          | "there's no room for another connection"
 }

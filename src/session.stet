@@ -1,6 +1,6 @@
 // Handles one connection, from its hello to its end.
 import net
-import shared_state { SharedState }
+import shared_state { SharedState, Tx }
 import tasks
 import server/listener
 import ./bus { Bus }
@@ -11,9 +11,11 @@ import ./receiver { Delivery, FellBehind, Receiver }
 import ./refusal { Refusal }
 import ./report_memory { long_reply_size }
 import ./reports
+import ./wire { Micros }
 
 const frames_per_write = 256
-const frame_ended = tasks.Notify.new()
+const news_arrived = tasks.Notify.new()  // A frame has ended, or a turn has begun.
+const turns_ended = tasks.Notify.new()
 const name_freed = tasks.Notify.new()
 
 // A client that's further behind than this catches up before it changes the bus, since the frames
@@ -35,18 +37,35 @@ pub const options: listener.Options = listener.Options {
   limits: tasks.Limits { cpu: :per_slice(10s), memory: 4 * report_memory.max_bytes },
 }
 
-// However the connection ends, its Session is dropped, and that frees the name.
+// However the connection ends, its Session is dropped, and that frees the name and leaves
+// lockstep.
 unique type Session {
   name: Name,
   receiver: Receiver,
   next_frame: Size,  // The first frame of the history that hasn't been delivered or passed over.
+  told_turn: Micros? = none,  // The time of the latest turn that the client has been sent.
 } cleanup leave(name)
 
 fn leave(name: Name) {
   shared_state.change(SharedBus, (bus, tx) => {
+    progress = Progress(bus)
     bus.leave(name)
+    wake_waiters(edit tx, progress, Progress(bus))
     tx.wake_all(name_freed)
   })
+}
+
+// What other connections may be waiting to see change.
+data Progress { frames_ended: Size, turns_due: Size }
+
+fn Progress.new(bus: Bus) -> Progress {
+  Progress { frames_ended: bus.history.count, turns_due: bus.lockstep.due.size }
+}
+
+fn wake_waiters(edit tx: Tx, earlier: Progress, later: Progress) {
+  if later == earlier { return }
+  if later.frames_ended > earlier.frames_ended or later.turns_due > 0 { tx.wake_all(news_arrived) }
+  if earlier.turns_due > 0 and later.turns_due == 0 { tx.wake_all(turns_ended) }
 }
 
 pub fn handle_connection(edit connection: listener.Connection) {
@@ -142,8 +161,9 @@ fn Session.serve(edit self, edit connection: listener.Connection) {
 
     @deliver(edit connection, frames_ended())
     connection.mark_idle()
-    line = connection.read_line_or(max_line_size, frame_ended, () => frames_ended() > @next_frame)
-      else continue
+    input = connection.read_line_or(max_line_size, news_arrived, () => @has_news())
+    @tell_turn(edit connection)
+    line = input else continue
     if protocol.is_blank(line) { continue }
 
     @obey(edit connection, protocol.parse_command(line)) catch Refusal(refusal) {
@@ -153,6 +173,24 @@ fn Session.serve(edit self, edit connection: listener.Connection) {
       if refusal is :unknown_command { return }
     }
   }
+}
+
+fn Session.has_news(self) -> Bool {
+  shared_state.read(SharedBus, bus => bus.history.count > @next_frame or @is_owed_turn(bus))
+}
+
+// A client never has two turns at one time, so the time says which turn it is.
+fn Session.is_owed_turn(self, bus: Bus) -> Bool {
+  bus.lockstep.is_turn_of(@name) and @told_turn != bus.wire.now
+}
+
+// Only this connection can end its turn, so the clock stands still however long the writes take.
+fn Session.tell_turn(edit self, edit connection: listener.Connection) {
+  now = shared_state.read(SharedBus, bus => if @is_owed_turn(bus) { bus.wire.now } else { none })
+    else return
+  @deliver(edit connection, frames_ended())
+  @told_turn = now
+  connection.send(protocol.turn_line(now))
 }
 
 // Frames that ended before the command took effect are delivered before its reply, and under the
@@ -199,14 +237,24 @@ fn Session.obey(edit self, edit connection: listener.Connection, command: Comman
       bus.offer(name, frame)
       ok_line
     })
-    :advance(duration) => @change(edit connection, bus => {
-      bus.advance(name, duration)
-      protocol.time_line(bus.wire.now)
-    })
+    :advance(duration) => @advance(edit connection, duration)
     :lockstep(is_on) => @change(edit connection, bus => {
       if is_on { bus.join_lockstep(name) } else { bus.leave_lockstep(name) }
       ok_line
     })
+    :wake(alarm) => @change(edit connection, bus => {
+      bus.set_alarm(name, alarm)
+      ok_line
+    })
+    :done => {
+      told_turn = @told_turn
+      @change(edit connection, bus => {
+        if told_turn != bus.wire.now { fail Refusal.no_turn }
+        bus.end_turn(name)
+        ok_line
+      })
+    }
+    :who => @answer(edit connection, bus => protocol.who_line(bus.lockstep.due))
     :time => @answer(edit connection, bus => protocol.time_line(bus.wire.now))
     :load => @answer(edit connection, bus => protocol.load_line(reports.load(bus.wire)))
     :waits => @answer(edit connection, bus => protocol.wait_lines(reports.waits(bus)))
@@ -272,22 +320,81 @@ fn send_in_pieces(edit connection: listener.Connection, bytes: [u8]) {
   }
 }
 
-// The frames that come before the reply are picked as part of the change. Afterward, the history
-// could forget them, and the client would get an error for a command that had taken effect.
 fn Session.change(
   edit self,
   edit connection: listener.Connection,
   act: pure fn(edit Bus) -> Text fails Refusal,
 ) {
-  claim before Receiver.hear(receiver, _, _, _) { receiver == old @receiver }
-  claim before Session.pass_on(_, _, heard, to) { is_next_stretch(heard, to, old @next_frame) }
-  claim if succeeds or fails Refusal(_) { has_reached(@next_frame, old @next_frame) }
-
   // The reply comes last.
   claim if succeeds {
     last Reply.new returned reply
       and @next_frame == reply.frames_before
       and last listener.Connection.send(bytes: reply.text.bytes) returned _
+  }
+
+  reply = @commit(edit connection, act)
+  connection.send(reply.text)
+}
+
+// The clock runs from one stop to the next only once the client has been sent the frames so far.
+// So it never falls behind its own advance, however many frames that carries.
+fn Session.advance(edit self, edit connection: listener.Connection, duration: Micros) {
+  name = @name
+  var reply = @commit(edit connection, bus => {
+    bus.begin_advance(name, duration)
+    bus.run_clock()
+    protocol.time_line(bus.wire.now)
+  })
+
+  while shared_state.read(SharedBus, bus => bus.is_advancing_for(name)) {
+    wait_for_turns(edit connection, name)
+    reply = @resume_advance(edit connection) else break
+  }
+
+  connection.send(reply.text)
+}
+
+fn wait_for_turns(edit connection: listener.Connection, advancer: Name) {
+  connection.flush()
+  are_over = turns_ended.wait_until(forever, () => {
+    shared_state.read(SharedBus, bus => bus.lockstep.due.is_empty() or bus.advancer != advancer)
+  })
+
+  if not are_over { fail listener.EndReason.aborted }
+}
+
+// Returns none if the advance ended at its last stop. Others may have moved the clock since.
+fn Session.resume_advance(edit self, edit connection: listener.Connection) -> Reply? {
+  (heard, reply) = try shared_state.change(SharedBus, (bus, tx) => {
+    if not bus.is_advancing_for(@name) { return none }
+    progress = Progress(bus)
+    bus.run_clock()
+    wake_waiters(edit tx, progress, Progress(bus))
+    picked = @receiver.hear(bus.history, @next_frame, bus.history.count) catch _ {
+      panic("the client was up to date at the last stop, and nobody else has run the clock")
+    }
+
+    (picked, Reply(bus, protocol.time_line(bus.wire.now)))
+  })
+
+  @pass_on(edit connection, heard, reply.frames_before)
+  reply
+}
+
+// Makes a change, and sends the frames that come before its reply. Those are picked as part of the
+// change. Afterward, the history could forget them, and the client would get an error for a command
+// that had taken effect.
+fn Session.commit(
+  edit self,
+  edit connection: listener.Connection,
+  act: pure fn(edit Bus) -> Text fails Refusal,
+) -> Reply {
+  claim before Receiver.hear(receiver, _, _, _) { receiver == old @receiver }
+  claim before Session.pass_on(_, _, heard, to) { is_next_stretch(heard, to, old @next_frame) }
+  claim if succeeds or fails Refusal(_) { has_reached(@next_frame, old @next_frame) }
+
+  claim if succeeds {
+    last Reply.new returned result and @next_frame == result.frames_before
   }
 
   while frames_ended() - @next_frame > max_lag_at_change {
@@ -297,14 +404,14 @@ fn Session.change(
   }
 
   (heard, reply) = shared_state.change(SharedBus, (bus, tx) => {
-    count_before = bus.history.count
+    progress = Progress(bus)
     text = act(edit bus)
-    if bus.history.count > count_before { tx.wake_all(frame_ended) }
+    wake_waiters(edit tx, progress, Progress(bus))
     (@receiver.hear(bus.history, @next_frame, bus.history.count), Reply(bus, text))
   })
 
   @pass_on(edit connection, heard, reply.frames_before)
-  connection.send(reply.text)
+  reply
 }
 
 // Sends what the client should hear of the history's first `count` frames.
