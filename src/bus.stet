@@ -4,9 +4,10 @@ import ./frame { Frame }
 import ./history { History }
 import ./lockstep { Lockstep }
 import ./name { Name }
+import ./receiver { Receiver, Setting }
 import ./refusal { Refusal }
 import ./tally { Tally, UseKey, key_of }
-import ./wire { Bitrate, Micros, Transmission, Wire, max_time, offers }
+import ./wire { Bitrate, Micros, Offer, Transmission, Wire, max_time, offers }
 
 // One sender can queue the longest message of ISOBUS's transport protocol, and 32 can do so at
 // once. Every change copies the waiting frames, so raising these limits slows a crowded bus.
@@ -95,9 +96,13 @@ pub fn Bus.leave(edit self, name: Name) {
   @lockstep.leave(name)
 }
 
-pub fn Bus.join_lockstep(edit self, name: Name) { @lockstep.join(name) }
+pub fn Bus.join_lockstep(edit self, receiver: Receiver) { @lockstep.join(receiver) }
 
 pub fn Bus.leave_lockstep(edit self, name: Name) { @lockstep.leave(name) }
+
+pub fn Bus.apply_in_lockstep(edit self, name: Name, setting: Setting) {
+  @lockstep.apply(name, setting)
+}
 
 pub fn Bus.set_alarm(edit self, name: Name, alarm: Micros?) fails Refusal {
   @lockstep.set_alarm(name, alarm, @wire.now)
@@ -208,6 +213,7 @@ pub fn Bus.run_clock(edit self) {
 
   if not @lockstep.due.is_empty() { return }
   deadline = @lockstep.first_alarm_or(@advance_end)
+  var heard: Offer? = none
   while @wire.run_until(deadline) is some(ended) {
     decreases deadline - @wire.now
     invariant offers(winners(old @wire, @wire)) + @wire.waiting == old @wire.waiting
@@ -220,9 +226,13 @@ pub fn Bus.run_clock(edit self) {
 
     @tally.note_end(ended)
     @history.add(ended)
+    if @lockstep.has_listener(ended.offer) {
+      heard = ended.offer
+      break
+    }
   }
 
-  @lockstep.begin_turns(@wire.now)
+  @lockstep.begin_turns(@wire.now, heard)
 }
 
 spec fn frame_total(bus: Bus) -> Int {

@@ -1,9 +1,12 @@
 // The clients that the clock waits for, and whose turn it is.
 import ./name { Name }
+import ./receiver { Receiver, Setting }
 import ./refusal { Refusal }
-import ./wire { Micros }
+import ./wire { Micros, Offer }
 
-pub data Member { alarm: Micros? = none }
+// The clock has to know what a member hears as each frame ends, however far behind its connection
+// is. So its settings are kept here too.
+pub data Member { receiver: Receiver, alarm: Micros? = none }
 
 pub type Lockstep {
   pub readonly members: Map<Name, Member> = Map(),
@@ -18,13 +21,17 @@ pub fn Lockstep.has(self, name: Name) -> Bool { @members.has(name) }
 
 pub fn Lockstep.is_turn_of(self, name: Name) -> Bool { @due.first() == name }
 
-pub fn Lockstep.join(edit self, name: Name) {
-  if not @has(name) { @members[name] = Member {} }
+pub fn Lockstep.join(edit self, receiver: Receiver) {
+  if not @has(receiver.name) { @members[receiver.name] = Member { receiver } }
 }
 
 pub fn Lockstep.leave(edit self, name: Name) {
   @members.swap_remove(name)
   @due.retain(other => other != name)
+}
+
+pub fn Lockstep.apply(edit self, name: Name, setting: Setting) {
+  if edit @members.get(name) is some(member) { member.receiver.apply(setting) }
 }
 
 pub fn Lockstep.set_alarm(edit self, name: Name, alarm: Micros?, now: Micros) fails Refusal {
@@ -43,10 +50,21 @@ pub fn Lockstep.first_alarm_or(self, end: Micros) -> Micros {
   first
 }
 
-// Lines up the members that are due a turn, now that the clock has stopped.
-pub fn Lockstep.begin_turns(edit self, now: Micros) {
-  @due = @members.filter((_, member) => member.alarm == now).keys().sorted()
-  for name in @due { @members[name].alarm = none }
+pub fn Lockstep.has_listener(self, offer: Offer) -> Bool {
+  @members.any((_, member) => member.receiver.wants(offer))
+}
+
+// Lines up the members that are due a turn, now that the clock has stopped. `ended` is the frame
+// that stopped it, if one did.
+pub fn Lockstep.begin_turns(edit self, now: Micros, ended: Offer?) {
+  var due = List<Name>()
+  for name, edit member in @members {
+    rings = member.alarm == now
+    if rings { member.alarm = none }
+    if rings or (ended is some(offer) and member.receiver.wants(offer)) { due.push(name) }
+  }
+
+  @due = due.sorted()
 }
 
 pub fn Lockstep.end_turn(edit self, name: Name) fails Refusal {

@@ -504,20 +504,13 @@ test "a listener that's past the limit is told so, though it sends and pauses as
 test "while there's memory to spare, a long report waits for a paused client" {
   with_server(() => {
     join("a")
-    var expected = ""
-    for round in 0..20 {
-      ids = List.filled_by(250, i => (round * 250 + i).hex(8).upper_ascii())
-      reply = send("a", ids.map(id => "send {id}#\nadvance 268\n").join(""))
-      expect reply.count("ok") == 500
-      for id in ids { expected.add("wait {id} worst 0 waiting 0\n") }
-    }
-
+    report = make_long_report("a")
     paused = StalledClient(["hello paused"])
     paused.socket.add("waits\n")
     wait(10m)
-    expect StalledClient(["hello other"]).ask("waits") == "{expected}ok\n"
+    expect StalledClient(["hello other"]).ask("waits") == report
     wait(10m)
-    expect paused.read_reply() == "{expected}ok\n"
+    expect paused.read_reply() == report
   })
 }
 
@@ -816,6 +809,102 @@ test "of advances that arrive together, one has the clock and the rest are refus
     for i, reply in replies {
       expect receive("client-{i}") == if reply == "" { "ok 500\n" } else { "" }
     }
+  })
+}
+
+const speed_frame = "0CFE48F0#E803000000000000"
+const answer_frame = "18CB0080#0A"
+const speed_filter = "filter 00FE4800:03FFFF00"
+
+test "the clock waits for a program to answer a frame, and others are served meanwhile" {
+  with_server(() => {
+    join_test()
+    join("other")
+    send_ok("sprayer", ["hello sprayer", speed_filter, "lockstep on"])
+    send_ok("tractor", ["hello tractor", "send {speed_frame}", "send 1CFF00F0#"])
+    expect send("test", "advance 2000\n") == "frame 0 524 tractor {speed_frame}\n"
+    expect receive("sprayer") == "frame 0 524 tractor {speed_frame}\nturn 524\n"
+    wait(10m)
+    expect send("other", "who\ntime\nload\n")
+      == "ok sprayer\nok 524\nok 100.00% busy 524 of 524 waiting 1\n"
+    for duration in [1, 0, 1_000_000_000_000_000] {
+      expect_refused("other", "advance {duration}", "clock_busy")
+    }
+
+    expect_refused("sprayer", "advance 1", "in_lockstep")
+    send_ok("sprayer", ["send {answer_frame}", "done"])
+    expect receive("test")
+      == "frame 1 824 sprayer {answer_frame}\nframe 2 1092 tractor 1CFF00F0#\nok 2000\n"
+    send_ok("other", ["who"])
+  })
+}
+
+test "a frame and an alarm at one time make one turn, and the answers all compete" {
+  with_server(() => {
+    join_test()
+    join_lockstep("b", ["filter 1:1FFFFFFF", "wake 268"])
+    join_lockstep("a", ["filter 1:1FFFFFFF"])
+    expect send("test", "send 1#\nadvance 1000\n") == "ok\n"
+    expect receive("a") == "frame 0 268 test 00000001#\nturn 268\n"
+    expect receive("b") == "frame 0 268 test 00000001#\n"
+    expect_refused("b", "done", "no_turn")
+    send_ok("a", ["send 5#AA", "done"])
+    expect receive("b") == "turn 268\n"
+    send_ok("b", ["send 5#BB", "done"])
+    expect send("test", "clashes\n").lines() == [
+      "frame 1 568 a 00000005#AA",
+      "frame 2 868 b 00000005#BB",
+      "ok 1000",
+      "clash 00000005 ties 1 senders a b",
+      "ok",
+    ]
+
+    expect receive("b") == ""
+  })
+}
+
+test "a client's turns follow its masks and echo as they stand when each frame ends" {
+  with_server(() => {
+    join("test")
+    join_lockstep("a", ["filter 0:0", "send 1#", "send 2#", "send 3#", "send 4#", "wake 300"])
+    expect send("test", "advance 2000\n") == ""
+    expect send("a", "echo on\ndone\n") == "turn 300\nok\nok\nframe 1 536 a 00000002#\nturn 536\n"
+    expect send("a", "filter 4:F\ndone\n") == "ok\nok\nframe 3 1072 a 00000004#\nturn 1072\n"
+
+    join_lockstep("late", ["filter 0:0"])
+    send_ok("a", ["done"])
+    expect receive("test") == "ok 2000\n" and receive("late") == ""
+  })
+}
+
+// Uses 5,000 identifiers, and returns a `waits` reply that's too long for the network to hold.
+fn make_long_report(sender: Str) -> Text {
+  var report = ""
+  for round in 0..20 {
+    ids = List.filled_by(250, i => (round * 250 + i).hex(8).upper_ascii())
+    reply = send(sender, ids.map(id => "send {id}#\nadvance 268\n").join(""))
+    expect reply.count("ok") == 500
+    for id in ids { report.add("wait {id} worst 0 waiting 0\n") }
+  }
+
+  "{report}ok\n"
+}
+
+test "a turn that begins inside a reply is sent after it, and before the next command is obeyed" {
+  with_server(() => {
+    join("test")
+    report = make_long_report("test")
+    paused = StalledClient(["hello paused", "lockstep on", "filter 1:1FFFFFFF"])
+    paused.socket.add("waits\nfilter\ndone\n")
+    wait(1s)
+    expect send("test", "send 1#\nsend 1#\nadvance 1000\n") == "ok\nok\n"
+    wait(10m)
+    expect receive("test") == ""
+
+    Net.shutdown(paused.socket)
+    expect paused.read_to_end()
+      == "{report}frame 5000 1340268 test 00000001#\nturn 1340268\nok\nok\n"
+    expect receive("test") == "ok 1341000\n"
   })
 }
 

@@ -29,7 +29,7 @@ pub fn Receiver.apply(edit self, setting: Setting) {
   }
 }
 
-fn Receiver.wants(self, offer: Offer) -> Bool {
+pub fn Receiver.wants(self, offer: Offer) -> Bool {
   is_own = offer.sender.value == @name
   (@wants_echo or not is_own) and @filters.any(filter => filter.matches(offer.frame.identifier))
 }

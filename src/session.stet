@@ -199,8 +199,8 @@ fn Session.obey(edit self, edit connection: listener.Connection, command: Comman
   // A setting is applied only once those frames have been delivered, and just as it was given.
   claim before Receiver.apply(_, setting) {
     command == :set(setting)
-      and last frames_ended returned count
-      and last Session.deliver(count: count) returned _
+      and (Session.commit returned _
+        or (last frames_ended returned count and last Session.deliver(count: count) returned _))
   }
 
   claim if succeeds and command is :set(_) {
@@ -229,7 +229,16 @@ fn Session.obey(edit self, edit connection: listener.Connection, command: Comman
   match command {
     :hello(_) => fail Refusal.already_named
     :set(setting) => {
-      @deliver(edit connection, frames_ended())
+      if shared_state.read(SharedBus, bus => bus.lockstep.has(name)) {
+        // The bus's copy of the settings has to change between the same two frames as this one.
+        _ = @commit(edit connection, bus => {
+          bus.apply_in_lockstep(name, setting)
+          ok_line
+        })
+      } else {
+        @deliver(edit connection, frames_ended())
+      }
+
       @receiver.apply(setting)
       connection.send(ok_line)
     }
@@ -238,10 +247,13 @@ fn Session.obey(edit self, edit connection: listener.Connection, command: Comman
       ok_line
     })
     :advance(duration) => @advance(edit connection, duration)
-    :lockstep(is_on) => @change(edit connection, bus => {
-      if is_on { bus.join_lockstep(name) } else { bus.leave_lockstep(name) }
-      ok_line
-    })
+    :lockstep(is_on) => {
+      receiver = @receiver
+      @change(edit connection, bus => {
+        if is_on { bus.join_lockstep(receiver) } else { bus.leave_lockstep(name) }
+        ok_line
+      })
+    }
     :wake(alarm) => @change(edit connection, bus => {
       bus.set_alarm(name, alarm)
       ok_line
