@@ -41,5 +41,5 @@ None.
 - A `done` never ends a turn before the server has written that turn's line.
 - An advance that has stopped for a turn goes on only once its client's system has taken the frames so far. So it waits as soon as the network's buffers are full, and not only at 100,000 frames. Another client's `halt` ends it even then, and its `ok` gives the time at which it ended.
 - An advance goes on after its client closes just its sending side. A client that has closed altogether looks the same until the server writes to it, so if it hears no frames, its advance runs to its end or to a `halt`.
-- A shutdown halts an unfinished advance, so that it doesn't run on without the programs.
+- A shutdown halts an advance that has stopped for a turn, so that it doesn't run on without the programs. Its connection is closed with no reply.
 - Nothing is saved. Restart the server to get a new clock and empty reports.

@@ -85,7 +85,7 @@ pub fn Bus.join(edit self, name: Name) -> Size fails Refusal {
   @history.count
 }
 
-// The frames that the program has offered stay in the contest.
+// The frames that the program has offered stay in the contest, but its advance goes no further.
 pub fn Bus.leave(edit self, name: Name) {
   claim not @is_connected(name)
   claim every other: Name {
@@ -94,6 +94,7 @@ pub fn Bus.leave(edit self, name: Name) {
 
   @connected.remove(name)
   @lockstep.leave(name)
+  if @advancer == name { @halt() }
 }
 
 pub fn Bus.join_lockstep(edit self, receiver: Receiver) { @lockstep.join(receiver) }
@@ -174,6 +175,9 @@ pub fn Bus.begin_advance(edit self, client: Name, duration: Micros) fails Refusa
   @advance_end = Micros.of(@wire.now + duration) else fail Refusal.end_of_time
   @advancer = client
 }
+
+// Any turns that are due are still taken.
+pub fn Bus.halt(edit self) { @advance_end = @wire.now }
 
 // Runs the clock until a turn is due, or to the end of the advance.
 pub fn Bus.run_clock(edit self) {

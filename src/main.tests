@@ -791,7 +791,7 @@ test "a refused lockstep command changes nothing, and the connection carries on"
       expect_refused("a", "wake {time}", "bad_time")
     }
 
-    for command in ["who", "done"] { expect_refused("a", "{command} x", "extra_words") }
+    for command in ["who", "done", "halt"] { expect_refused("a", "{command} x", "extra_words") }
     expect send("test", "advance 20\n") == ""
     expect send("a", "wake 25\nwake off\ndone\n") == "turn 20\nok\nok\nok\n"
     expect send("test", "advance 10\n") == "ok 20\nok 30\n"
@@ -905,6 +905,176 @@ test "a turn that begins inside a reply is sent after it, and before the next co
     expect paused.read_to_end()
       == "{report}frame 5000 1340268 test 00000001#\nturn 1340268\nok\nok\n"
     expect receive("test") == "ok 1341000\n"
+  })
+}
+
+test "a halt ends an advance once the turns that are due are over, and so does a shutdown" {
+  with_server(() => {
+    join_test()
+    join("other")
+    for name in ["a", "b"] { join_lockstep(name, ["wake 100"]) }
+    expect send("test", "advance 1000000\n") == ""
+    expect send("a", "wake 200\n") == "turn 100\nok\n"
+    expect send("other", "halt\n") == "ok 100\n"
+    send_ok("a", ["done"])
+    expect receive("b") == "turn 100\n" and receive("test") == ""
+    expect_refused("other", "advance 1", "clock_busy")
+    send_ok("b", ["done"])
+    expect receive("test") == "ok 100\n"
+    expect send("other", "halt\n") == "ok 100\n"
+
+    expect send("test", "advance 150\n") == ""
+    expect receive("a") == "turn 200\n"
+    since = checkpoint()
+    send_sigterm()
+    expect since.exit_codes() == [0] and checkpoint().at - since.at < 1000
+    reply = scenarios.write_bytes("test", "", 1s)
+    expect reply.bytes().is_empty() and reply.is_closed()
+  })
+}
+
+test "during a shutdown, an advance doesn't run on without the programs" {
+  with_server(() => {
+    join("sender")
+    _ = make_long_report("sender")
+    paused = StalledClient(["hello paused"])  // This keeps the shutdown going for a few seconds.
+    paused.socket.add("waits\n")
+    join_test()
+    join_lockstep("a", ["wake 1340001"])
+    expect send("test", "advance 1000\n") == "" and receive("a") == "turn 1340001\n"
+    (_, output) = tasks.all(send_sigterm, () => {
+      _ = tasks.sleep(1s)
+      send("a", "send 1#\ndone\n")
+    })
+
+    expect output == "ok\nok\n"
+    reply = scenarios.write_bytes("test", "", 10s)
+    expect reply.bytes().is_empty() and reply.is_closed()
+  })
+}
+
+test "a shutdown doesn't wait long for a turn whose client is paused" {
+  with_server(() => {
+    join("test")
+    _ = make_long_report("test")
+    paused = StalledClient(["hello paused", "lockstep on", "wake 1340001"])
+    paused.socket.add("waits\n")
+    expect send("test", "advance 1000\n") == ""
+    since = checkpoint()
+    send_sigterm()
+    expect since.exit_codes() == [0] and checkpoint().at - since.at < 10_000
+  })
+}
+
+test "an advance is halted if its connection breaks, and none of its client's commands follow" {
+  with_server(() => {
+    join("other")
+    for name in ["a", "b"] { join_lockstep(name, ["wake 100"]) }
+    advancer = StalledClient(["hello test"])
+    advancer.socket.add("advance 1000\nadvance 1000\n")
+    expect receive("a") == "turn 100\n"
+    Net.reset_on_close(advancer.socket)
+    Net.close(advancer.socket)
+    send_ok("a", ["wake 200", "done"])
+    expect send("b", "done\n") == "turn 100\nok\n"
+    expect send("successor", "hello test\ntime\nadvance 99\n") == "ok\nok 100\nok 199\n"
+    expect receive("a") == ""
+  })
+}
+
+test "an advance goes on after its client closes its sending side, or another client goes" {
+  with_server(() => {
+    join("other")
+    join_lockstep("a", ["wake 100"])
+    advancer = StalledClient(["hello test"])
+    advancer.socket.add("advance 1000\ntime\n")
+    Net.shutdown(advancer.socket)
+    close("other")
+    wait(10m)
+    expect send("a", "wake 200\ndone\n") == "turn 100\nok\nok\nturn 200\n"
+    send_ok("a", ["done"])
+    expect advancer.read_to_end() == "ok 1000\nok 1000\n"
+  })
+}
+
+test "a line that's sent behind an advance is obeyed afterward, however long the turns take" {
+  with_server(() => {
+    join("test")
+    join_lockstep("a", ["wake 100"])
+    expect send("test", "time\nadvance 1000\nti") == "ok 0\n"
+    expect send("test", "me\n") == ""
+    wait(10m)
+    expect send("a", "done\n") == "turn 100\nok\n"
+    expect receive("test") == "ok 1000\nok 1000\n"
+  })
+}
+
+// Takes turns, with a full queue of frames in each, until the clock stops coming to the alarm.
+// Returns the number of rounds that have crossed the wire.
+fn send_rounds_in_turns(sender: Str, most: Int) -> Int {
+  for round in 1..=most {
+    commands = "send 1#0123456789ABCDEF\n".repeat(256) + "wake {round * 256 * 524 + 524}\ndone\n"
+    reply = send(sender, commands)
+    if reply == "ok\n".repeat(258) { return round - 1 }
+    expect reply == "ok\n".repeat(258) + "turn {round * 256 * 524 + 524}\n"
+  }
+
+  most
+}
+
+// Starts an advance that carries one frame and stops for `sender`'s first turn.
+fn begin_long_advance(advancer: StalledClient, sender: Str) {
+  join_lockstep(sender, ["send 1#0123456789ABCDEF", "wake 524"])
+  advancer.socket.add("advance 1000000000\n")
+  expect receive(sender) == "turn 524\n"
+}
+
+test "an advance waits for its own client to read, and a halt frees the clock even then" {
+  set_time_limit(300s)
+  with_server(() => {
+    advancer = StalledClient(["hello test", "filter 0:0"])
+    begin_long_advance(advancer, "a")
+    count = send_rounds_in_turns("a", rounds_to_stall) * 256 + 1
+    expect count < rounds_to_stall * 256
+    wait(10m)
+    join("other")
+    expect send("other", "who\ntime\n") == "ok\nok {count * 524}\n"
+    expect_refused("other", "advance 1", "clock_busy")
+    expect send("other", "halt\n") == "ok {count * 524}\n"
+
+    // The history now forgets the frames that came before the halt, and the next ones too.
+    expect send("a", "lockstep off\nadvance {256 * 524}\n").starts_with("ok\nok ")
+    send_rounds("a", 390 + rounds_to_stall)
+    (heard, farewell) = advancer.read_to_end().cut_text("error too_slow ")
+    expect heard == round_lines("a", 0, count) + "ok {count * 524}\n" and farewell?.count("\n") == 1
+  })
+}
+
+test "a halted advance gets its ok, though another has begun and stopped for a turn" {
+  with_server(() => {
+    advancer = StalledClient(["hello test", "filter 0:0"])
+    begin_long_advance(advancer, "a")
+    count = send_rounds_in_turns("a", rounds_to_stall) * 256 + 1
+    expect send("other", "hello other\nhalt\nadvance 1000000\n") == "ok\nok {count * 524}\n"
+    expect receive("a") == "turn {(count + 256) * 524}\n"
+
+    var heard = ""
+    while heard.count("\n") <= count + 256 { heard.add(advancer.read_some(1 << 16)) }
+    expect heard
+      == round_lines("a", 0, count) + "ok {count * 524}\n" + round_lines("a", count, count + 256)
+    expect send("a", "who\ndone\n") == "ok a\nok\n"
+    expect receive("other") == "ok {count * 524 + 1_000_000}\n"
+  })
+}
+
+test "an advance waits for no other listener" {
+  with_server(() => {
+    paused = StalledClient(["hello paused", "filter 0:0"])
+    advancer = StalledClient(["hello test"])
+    begin_long_advance(advancer, "a")
+    expect send_rounds_in_turns("a", rounds_to_stall) == rounds_to_stall
+    count = rounds_to_stall * 256 + 1
+    expect paused.ask("time") == round_lines("a", 0, count) + "ok {count * 524}\n"
   })
 }
 

@@ -19,6 +19,7 @@ pub type Command =
   | wake(Micros?)
   | done
   | who
+  | halt
   | time
   | load
   | waits
@@ -48,11 +49,13 @@ pub fn parse_command(line: [u8]) -> Command fails Refusal {
     ["wake", ..] => fail Refusal.bad_time
     ["done"] => :done
     ["who"] => :who
+    ["halt"] => :halt
     ["time"] => :time
     ["load"] => :load
     ["waits"] => :waits
     ["clashes"] => :clashes
-    ["done" | "who" | "time" | "load" | "waits" | "clashes", ..] => fail Refusal.extra_words
+    ["done" | "who" | "halt" | "time" | "load" | "waits" | "clashes", ..] =>
+      fail Refusal.extra_words
     else => fail Refusal.unknown_command
   }
 }

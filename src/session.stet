@@ -26,6 +26,9 @@ const max_lag_at_change = 8192
 // hello waits this long for a name that's taken.
 const name_wait = 500ms
 
+// Neither a shutdown nor a broken connection wakes an advance that's waiting for a turn.
+const turn_poll_interval = 500ms
+
 pub shared port SharedBus = SharedState<Bus>
 
 pub const options: listener.Options = listener.Options {
@@ -267,6 +270,10 @@ fn Session.obey(edit self, edit connection: listener.Connection, command: Comman
       })
     }
     :who => @answer(edit connection, bus => protocol.who_line(bus.lockstep.due))
+    :halt => @change(edit connection, bus => {
+      bus.halt()
+      protocol.time_line(bus.wire.now)
+    })
     :time => @answer(edit connection, bus => protocol.time_line(bus.wire.now))
     :load => @answer(edit connection, bus => protocol.load_line(reports.load(bus.wire)))
     :waits => @answer(edit connection, bus => protocol.wait_lines(reports.waits(bus)))
@@ -366,13 +373,22 @@ fn Session.advance(edit self, edit connection: listener.Connection, duration: Mi
   connection.send(reply.text)
 }
 
+// A failure here ends the session, and that halts its advance.
 fn wait_for_turns(edit connection: listener.Connection, advancer: Name) {
   connection.flush()
-  are_over = turns_ended.wait_until(forever, () => {
-    shared_state.read(SharedBus, bus => bus.lockstep.due.is_empty() or bus.advancer != advancer)
-  })
+  connection.mark_idle()
+  loop {
+    are_over = turns_ended.wait_until(turn_poll_interval, () => {
+      shared_state.read(SharedBus, bus => bus.lockstep.due.is_empty() or bus.advancer != advancer)
+    })
 
-  if not are_over { fail listener.EndReason.aborted }
+    // A shutdown disconnects the clients in lockstep, and the clock mustn't run on without them.
+    if listener.is_draining() or tasks.is_canceled() { fail listener.EndReason.draining }
+
+    // A client that has only closed its sending side may still be reading.
+    if Net.peek(connection.socket) is :broken { fail listener.EndReason.aborted }
+    if are_over { return }
+  }
 }
 
 // Returns none if the advance ended at its last stop. Others may have moved the clock since.
