@@ -16,6 +16,11 @@ pub type Action =
   | filter(Filters)
   | echo(Bool)
   | reconnect
+  | lockstep(Bool)
+  | wake_in(Ticks)
+  | wake_off
+  | done
+  | halt
 
 data ModelFrame {
   sender: Who,
@@ -31,18 +36,59 @@ fn ModelFrame.bits_left(self) -> Int { 67 + 8 * @size - @bits_sent }
 fn ModelFrame.is_on_wire(self) -> Bool { @bits_sent > 0 and @bits_left() > 0 }
 fn ModelFrame.text(self) -> Text { "0000000{@id}#{"5A".repeat(@size)}" }
 
-data Client { filters: Filters = [], echo: Bool = false, output: Text = "" }
+type Turn = not_due | due | taking
+
+data Client {
+  filters: Filters = [],
+  echo: Bool = false,
+  output: Text = "",
+  is_in_lockstep: Bool = false,
+  alarm: Int? = none,
+  turn: Turn = :not_due,
+}
 
 pub type Model {
   now: Int = 0,
   frames: List<ModelFrame> = [],  // Every frame that was ever offered, oldest first.
   clients: List<Client> = [Client {}, Client {}, Client {}],
+  advancer: Who? = none,
+  ticks_left: Int = 0,
 }
 
 pub fn Model.new() -> Model { Model {} }
 
+// Whether the client is waiting for the reply to its advance.
+pub fn Model.is_waiting(self, who: Who) -> Bool { @advancer == who }
+
 // Takes the action, and returns the line that asks the server to do the same.
 pub fn Model.act(edit self, who: Who, action: Action) -> Text {
+  line = @obey(who, action)
+  while @advancer is some(advancer) {
+    if @next_for_turn() is some(next) {
+      edit client = @clients[Int(next)]
+      if client.turn is :due { client.output.add("turn {@now}\n") }
+      client.turn = :taking
+      break
+    }
+
+    if @ticks_left == 0 {
+      @clients[Int(advancer)].output.add("ok {@now}\n")
+      @advancer = none
+    } else {
+      @ticks_left -= 1
+      @tick()
+    }
+  }
+
+  line
+}
+
+// The cases of Who are in the order of their names.
+fn Model.next_for_turn(self) -> Who? {
+  Who.all.first_where(who => @clients[Int(who)].turn is not :not_due)
+}
+
+fn Model.obey(edit self, who: Who, action: Action) -> Text {
   match action {
     :advance(ticks) => @advance(who, ticks)
     :advance_to_frame_end => {
@@ -66,7 +112,42 @@ pub fn Model.act(edit self, who: Who, action: Action) -> Text {
       @clients[Int(who)] = Client {}
       @accept(who, "hello {who.name}")
     }
+    :lockstep(is_on) => {
+      edit client = @clients[Int(who)]
+      client.is_in_lockstep = is_on
+      if not is_on {
+        client.alarm = none
+        client.turn = :not_due
+      }
+
+      @accept(who, if is_on { "lockstep on" } else { "lockstep off" })
+    }
+    :wake_in(ticks) => @wake(who, "wake {@now + ticks}", @now + ticks)
+    :wake_off => @wake(who, "wake off", none)
+    :done => {
+      if @clients[Int(who)].turn is not :taking { return @refuse(who, "done", "no_turn") }
+      @clients[Int(who)].turn = :not_due
+      @accept(who, "done")
+    }
+    :halt => {
+      @ticks_left = 0
+      @clients[Int(who)].output.add("ok {@now}\n")
+      "halt\n"
+    }
   }
+}
+
+fn Model.wake(edit self, who: Who, line: Str, alarm: Int?) -> Text {
+  if not @clients[Int(who)].is_in_lockstep { return @refuse(who, line, "not_in_lockstep") }
+  if alarm == @now { return @refuse(who, line, "bad_time") }
+  @clients[Int(who)].alarm = alarm
+  @accept(who, line)
+}
+
+// An error's explanation is left out.
+fn Model.refuse(edit self, who: Who, line: Str, code: Str) -> Text {
+  @clients[Int(who)].output.add("error {code}\n")
+  "{line}\n"
 }
 
 fn Model.accept(edit self, who: Who, line: Str) -> Text {
@@ -75,13 +156,20 @@ fn Model.accept(edit self, who: Who, line: Str) -> Text {
 }
 
 fn Model.advance(edit self, who: Who, ticks: Int) -> Text {
-  for _ in 0..ticks { @tick() }
-  @clients[Int(who)].output.add("ok {@now}\n")
-  "advance {ticks}\n"
+  line = "advance {ticks}"
+  if @clients[Int(who)].is_in_lockstep { return @refuse(who, line, "in_lockstep") }
+  if @advancer is not none { return @refuse(who, line, "clock_busy") }
+  @advancer = who
+  @ticks_left = ticks
+  "{line}\n"
 }
 
 fn Model.tick(edit self) {
   @now += 1
+  for edit client in @clients {
+    if client.alarm == @now { client.turn = :due }
+  }
+
   at = @holder_of_wire() else return
   @frames[at].bits_sent += 1
   for edit frame in @frames {
@@ -96,6 +184,7 @@ fn Model.tick(edit self) {
     if who == sent.sender and not client.echo { continue }
     if client.filters.any(((id, mask)) => (sent.id & mask) == (id & mask)) {
       client.output.add("frame {number} {@now} {sent.sender.name} {sent.text()}\n")
+      if client.is_in_lockstep { client.turn = :due }
     }
   }
 }
@@ -114,7 +203,7 @@ pub fn Model.take_output(edit self, who: Who) -> Text {
   replace(edit @clients[Int(who)].output, "")
 }
 
-// Returns the replies to `load`, `waits` and `clashes`.
+// Returns the replies to `who`, `load`, `waits` and `clashes`.
 pub fn Model.reports(self) -> Text {
   busy = @frames.sum(frame => frame.bits_sent)
   share = if @now == 0 { 0 } else { busy * 10_000 / @now }
@@ -137,5 +226,6 @@ pub fn Model.reports(self) -> Text {
     }
   }
 
-  "{load}{waits}ok\n{clashes}ok\n"
+  turn = if @next_for_turn() is some(who) { "ok {who.name}\n" } else { "ok\n" }
+  "{turn}{load}{waits}ok\n{clashes}ok\n"
 }
