@@ -69,6 +69,23 @@ pub fn StalledClient.read_to_end(self) -> Text {
   bytes.utf8_lossy()
 }
 
+// Plays a program in lockstep until it's canceled. `act` gives its commands for a turn's time.
+pub fn StalledClient.take_turns(self, act: fn(Int) -> Text) {
+  var unread = List<u8>()
+  while Net.read(@socket, edit unread, 1 << 16) is :ok(_) {
+    end = (unread.find_last('\n') else continue) + 1
+    for line in unread[..end].utf8_lossy().lines() {
+      if line.strip_prefix("turn ") is some(time) {
+        @socket.add(act(time.to_int() else panic("a turn has a time")) + "done\n")
+      } else {
+        expect line == "ok" or line.starts_with("frame ")
+      }
+    }
+
+    unread.remove_range(0, end)
+  }
+}
+
 fn ends_with_reply(output: Str) -> Bool {
   lines = output.strip_suffix("\n") else return false
   (before, after) = lines.cut_last('\n')

@@ -1078,6 +1078,71 @@ test "an advance waits for no other listener" {
   })
 }
 
+// Runs the scenario beside a tractor that sends its speed every 100 ms, and a sprayer that answers.
+// Each takes up to `dawdle_ms` of real time over a turn.
+fn with_tractor_and_sprayer(dawdle_ms: Size, scenario: fn()) {
+  with_server(() => {
+    tractor = StalledClient(["hello tractor", "lockstep on", "wake 100000"])
+    sprayer = StalledClient(["hello sprayer", speed_filter, "lockstep on"])
+    tasks.cancel_when(scenario, () => {
+      _ = tasks.all(
+        () => tractor.take_turns(now => {
+          dawdle(dawdle_ms)
+          "send {speed_frame}\nwake {now + 100_000}\n"
+        }),
+        () => sprayer.take_turns(_ => {
+          dawdle(dawdle_ms)
+          "send {answer_frame}\n"
+        }),
+      )
+    })
+  })
+}
+
+fn dawdle(most_ms: Size) {
+  if most_ms > 0 { _ = tasks.sleep(1ms * Random.below(most_ms)) }
+}
+
+fn speeds_and_answers(count: Int) -> Text {
+  var text = ""
+  for i in 0..count {
+    start = (i + 1) * 100_000
+    text.add("frame {2 * i} {start + 524} tractor {speed_frame}\n")
+    text.add("frame {2 * i + 1} {start + 824} sprayer {answer_frame}\n")
+  }
+
+  text
+}
+
+type Stop = Int where 0 <= it <= 1_050_000
+type Stops = List<Stop> where it.size <= 30
+
+fn expect_the_same_frames(stops: [Int], dawdle_ms: Size) {
+  with_tractor_and_sprayer(dawdle_ms, () => {
+    advancer = StalledClient(["hello test", "filter 0:0"])
+    var heard = "", now = 0
+    for stop in stops.sorted() + [1_050_000] {
+      output = advancer.ask("advance {stop - now}")
+      expect output.ends_with("ok {stop}\n")
+      heard.add(output.trim_suffix("ok {stop}\n"))
+      now = stop
+    }
+
+    expect heard == speeds_and_answers(10)
+    expect advancer.ask("load") == "ok 0.78% busy 8240 of 1050000 waiting 0\n"
+  })
+}
+
+test "the frames are the same however the time is split" (stops: Stops) {
+  expect_the_same_frames(stops, 5000)
+}
+
+test "the frames are the same if an advance ends at a turn or beside one, at any pace" {
+  (offset, dawdle_ms) = (each(-1..=1), each(0, 3, 600_000))
+  turns = List.filled_by(10, i => [0, 524, 824].map(delay => (i + 1) * 100_000 + delay))
+  expect_the_same_frames(turns.flat_map(times => times.map(time => time + offset)), dawdle_ms)
+}
+
 type Steps = List<(Who, Action)> where it.size <= 40
 
 fn without_explanations(output: Str) -> Text {
