@@ -46,6 +46,7 @@ unique type Session {
   name: Name,
   receiver: Receiver,
   next_frame: Size,  // The first frame of the history that hasn't been delivered or passed over.
+  is_in_lockstep: Bool = false,  // This saves other clients from asking the bus about turns.
   told_turn: Micros? = none,  // The time of the latest turn that the client has been sent.
 } cleanup leave(name)
 
@@ -165,7 +166,7 @@ fn Session.serve(edit self, edit connection: listener.Connection) {
     @deliver(edit connection, frames_ended())
     connection.mark_idle()
     input = connection.read_line_or(max_line_size, news_arrived, () => @has_news())
-    @tell_turn(edit connection)
+    if @is_in_lockstep { @tell_turn(edit connection) }
     line = input else continue
     if protocol.is_blank(line) { continue }
 
@@ -232,7 +233,7 @@ fn Session.obey(edit self, edit connection: listener.Connection, command: Comman
   match command {
     :hello(_) => fail Refusal.already_named
     :set(setting) => {
-      if shared_state.read(SharedBus, bus => bus.lockstep.has(name)) {
+      if @is_in_lockstep {
         // The bus's copy of the settings has to change between the same two frames as this one.
         _ = @commit(edit connection, bus => {
           bus.apply_in_lockstep(name, setting)
@@ -249,13 +250,15 @@ fn Session.obey(edit self, edit connection: listener.Connection, command: Comman
       bus.offer(name, frame)
       ok_line
     })
-    :advance(duration) => @advance(edit connection, duration)
+    :advance(duration) => @advance(edit connection, name, duration)
     :lockstep(is_on) => {
       receiver = @receiver
       @change(edit connection, bus => {
         if is_on { bus.join_lockstep(receiver) } else { bus.leave_lockstep(name) }
         ok_line
       })
+
+      @is_in_lockstep = is_on
     }
     :wake(alarm) => @change(edit connection, bus => {
       bus.set_alarm(name, alarm)
@@ -281,10 +284,10 @@ fn Session.obey(edit self, edit connection: listener.Connection, command: Comman
   }
 }
 
-data Reply { text: Text, frames_before: Size }
+data Reply { text: Text, frames_before: Size, is_mid_advance: Bool }
 
 fn Reply.new(bus: Bus, take text: Text) -> Reply {
-  Reply { text, frames_before: bus.history.count }
+  Reply { text, frames_before: bus.history.count, is_mid_advance: bus.is_advancing() }
 }
 
 fn Session.answer(edit self, edit connection: listener.Connection, question: pure fn(Bus) -> Text) {
@@ -357,15 +360,14 @@ fn Session.change(
 
 // The clock runs from one stop to the next only once the client has been sent the frames so far.
 // So it never falls behind its own advance, however many frames that carries.
-fn Session.advance(edit self, edit connection: listener.Connection, duration: Micros) {
-  name = @name
+fn Session.advance(edit self, edit connection: listener.Connection, name: Name, duration: Micros) {
   var reply = @commit(edit connection, bus => {
     bus.begin_advance(name, duration)
     bus.run_clock()
     protocol.time_line(bus.wire.now)
   })
 
-  while shared_state.read(SharedBus, bus => bus.is_advancing_for(name)) {
+  while reply.is_mid_advance {
     wait_for_turns(edit connection, name)
     reply = @resume_advance(edit connection) else break
   }
