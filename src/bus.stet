@@ -2,9 +2,9 @@
 import shared_state { SharedState, Table, Visitor }
 import ./frame { Frame }
 import ./history { History }
-import ./lockstep { Lockstep }
+import ./lockstep { Lockstep, Member, has_rung }
 import ./name { Name }
-import ./receiver { Receiver, Setting }
+import ./receiver { Receiver, Setting, asked_for }
 import ./refusal { Refusal }
 import ./tally { Tally, UseKey, key_of }
 import ./wire { Bitrate, Micros, Offer, Transmission, Wire, max_time, offers }
@@ -57,6 +57,37 @@ pub type Bus {
   // Nothing else moves the clock or touches the frames.
   claim every method except [offer, run_clock] { identical(@wire, old @wire) }
 
+  // The clock never passes the end of an advance, an alarm, or a turn that's due or unfinished.
+  claim @wire.now <= @advance_end
+  claim every _, member in @lockstep.members {
+    if member.alarm is some(time) { @wire.now < time }
+  }
+
+  claim every method {
+    if not (old @lockstep.due).is_empty() { @wire.now == old @wire.now }
+  }
+
+  // A turn falls due only as the clock moves on, so nobody has two at one time. It lasts until its
+  // client is done or leaves.
+  claim every method {
+    every name in @lockstep.due { (old @lockstep.due).has(name) or @wire.now > old @wire.now }
+  }
+
+  claim every method except [run_clock, end_turn, leave_lockstep, leave] {
+    @lockstep.due == old @lockstep.due
+  }
+
+  claim every method except [
+    run_clock,
+    set_alarm,
+    apply_in_lockstep,
+    join_lockstep,
+    leave_lockstep,
+    leave,
+  ] { identical(@lockstep.members, old @lockstep.members) }
+
+  claim every method except [begin_advance, halt, leave] { @advance_end == old @advance_end }
+
 pub fn Bus.new(bitrate: Bitrate) -> Bus { Bus { wire: Wire(bitrate) } }
 
 fn Bus.visit_tables(edit self, edit visitor: Visitor) {
@@ -92,24 +123,66 @@ pub fn Bus.leave(edit self, name: Name) {
     other == name or @is_connected(other) == (old self).is_connected(other)
   }
 
+  claim has_dropped(old @lockstep, @lockstep, name)
+  claim @advance_end == if old @advancer == name { @wire.now } else { old @advance_end }
+
   @connected.remove(name)
   @lockstep.leave(name)
   if @advancer == name { @halt() }
 }
 
-pub fn Bus.join_lockstep(edit self, receiver: Receiver) { @lockstep.join(receiver) }
+pub fn Bus.join_lockstep(edit self, receiver: Receiver) {
+  claim keeps_others(old @lockstep, @lockstep, receiver.name)
+  claim @lockstep.members.get(receiver.name)
+    == ((old @lockstep.members).get(receiver.name) else Member { receiver, alarm: none })
 
-pub fn Bus.leave_lockstep(edit self, name: Name) { @lockstep.leave(name) }
+  @lockstep.join(receiver)
+}
+
+pub fn Bus.leave_lockstep(edit self, name: Name) {
+  claim has_dropped(old @lockstep, @lockstep, name)
+
+  @lockstep.leave(name)
+}
 
 pub fn Bus.apply_in_lockstep(edit self, name: Name, setting: Setting) {
+  claim keeps_others(old @lockstep, @lockstep, name)
+  claim @lockstep.has(name) == (old @lockstep).has(name)
+  claim @lockstep.members.get(name)?.alarm == (old @lockstep.members).get(name)?.alarm
+
   @lockstep.apply(name, setting)
 }
 
 pub fn Bus.set_alarm(edit self, name: Name, alarm: Micros?) fails Refusal {
+  claim fails == (not (old @lockstep).has(name) or (alarm is some(time) and time <= @wire.now))
+  claim if fails { identical(self, old self) }
+  claim keeps_others(old @lockstep, @lockstep, name)
+  claim if succeeds {
+    (old @lockstep.members).get(name) is some(was)
+      and @lockstep.members.get(name) == Member { receiver: was.receiver, alarm }
+  }
+
   @lockstep.set_alarm(name, alarm, @wire.now)
 }
 
-pub fn Bus.end_turn(edit self, name: Name) fails Refusal { @lockstep.end_turn(name) }
+pub fn Bus.end_turn(edit self, name: Name) fails Refusal {
+  claim fails == ((old @lockstep.due).first() != name)
+  claim if fails { identical(self, old self) } else { [name] + @lockstep.due == old @lockstep.due }
+
+  @lockstep.end_turn(name)
+}
+
+spec fn keeps_others(earlier: Lockstep, later: Lockstep, name: Name) -> Bool {
+  every other: Name {
+    other == name or later.members.get(other) == earlier.members.get(other)
+  }
+}
+
+spec fn has_dropped(earlier: Lockstep, later: Lockstep, name: Name) -> Bool {
+  not later.members.has(name) and keeps_others(earlier, later, name) and every other: Name {
+    later.due.has(other) == (other != name and earlier.due.has(other))
+  }
+}
 
 pub fn Bus.offer(edit self, sender: Name, frame: Frame) fails Refusal {
   claim if fails { identical(self, old self) }
@@ -177,7 +250,11 @@ pub fn Bus.begin_advance(edit self, client: Name, duration: Micros) fails Refusa
 }
 
 // Any turns that are due are still taken.
-pub fn Bus.halt(edit self) { @advance_end = @wire.now }
+pub fn Bus.halt(edit self) {
+  claim @advance_end == @wire.now
+
+  @advance_end = @wire.now
+}
 
 // Runs the clock until a turn is due, or to the end of the advance.
 pub fn Bus.run_clock(edit self) {
@@ -186,6 +263,29 @@ pub fn Bus.run_clock(edit self) {
   claim never panics except [History.add, Table.put, Table.remove]
   claim terminates
   claim @wire.now == @advance_end or not @lockstep.due.is_empty()
+  claim if (old @lockstep.due).is_empty() {
+    has_rung(old @lockstep, @lockstep, @wire.now)
+  } else {
+    identical(self, old self)
+  }
+
+  // The clock never runs on past a frame that a client in lockstep hears.
+  claim every ended in @history.all[old @history.count..] {
+    every _, member in old @lockstep.members {
+      if asked_for(member.receiver, ended.offer) { ended.end == @wire.now }
+    }
+  }
+
+  // The clients that are due are just those that heard a frame, or whose alarm has rung.
+  claim if (old @lockstep.due).is_empty() {
+    every name: Name {
+      @lockstep.due.has(name)
+        == ((old @lockstep.members).get(name) is some(member)
+          and (member.alarm == @wire.now or any ended in @history.all[old @history.count..] {
+            asked_for(member.receiver, ended.offer)
+          }))
+    }
+  }
 
   claim @wire.offered == old @wire.offered
 
@@ -227,6 +327,10 @@ pub fn Bus.run_clock(edit self) {
     invariant (winners(old @wire, @wire).last()?.end else free_at(old @wire)) == free_at(@wire)
     invariant @tally.has_uses_of(@wire.offered)
     invariant @tally.has_waits_of(@history.all)
+    invariant heard is none and old @history.count <= @history.count
+    invariant every each in @history.all[old @history.count..] {
+      every _, member in @lockstep.members { not asked_for(member.receiver, each.offer) }
+    }
 
     @tally.note_end(ended)
     @history.add(ended)
@@ -236,7 +340,41 @@ pub fn Bus.run_clock(edit self) {
     }
   }
 
+  proof none_overtakes(winners(old @wire, @wire), @wire.waiting, old @wire.waiting)
+  prove if heard is not none { @wire.now > old @wire.now }
+  prove heard is not none or @wire.now == deadline
   @lockstep.begin_turns(@wire.now, heard)
+  prove if @wire.now == deadline and deadline != @advance_end {
+    any name, member in old @lockstep.members {
+      member.alarm == @wire.now and @lockstep.due.has(name)
+    }
+  }
+
+  prove if heard is some(offer) {
+    any name, member in old @lockstep.members {
+      asked_for(member.receiver, offer) and @lockstep.due.has(name)
+    }
+  }
+
+  prove if @lockstep.due.first() is some(first) {
+    @lockstep.due.has(first) and (old @lockstep.members).has(first) and @wire.now > old @wire.now
+  }
+
+  prove (old @wire.started).is_prefix_of(@wire.started)
+  prove every key: UseKey { @tally.ties(key) == (old @tally).ties(key) }
+}
+
+proof fn none_overtakes(won: [Transmission], left: [Offer], queue: [Offer]) {
+  require offers(won) + left == queue
+  require every i in 0..queue.size {
+    every j in i..queue.size { queue[i].frame.identifier <= queue[j].frame.identifier }
+  }
+
+  claim every i, winner in won {
+    every other in offers(won[i..]) + left {
+      winner.offer.frame.identifier <= other.frame.identifier
+    }
+  }
 }
 
 spec fn frame_total(bus: Bus) -> Int {

@@ -1,6 +1,6 @@
 // The clients that the clock waits for, and whose turn it is.
 import ./name { Name }
-import ./receiver { Receiver, Setting }
+import ./receiver { Receiver, Setting, asked_for }
 import ./refusal { Refusal }
 import ./wire { Micros, Offer }
 
@@ -8,12 +8,23 @@ import ./wire { Micros, Offer }
 // is. So its settings are kept here too.
 pub data Member { receiver: Receiver, alarm: Micros? = none }
 
+fn Member.is_due(self, now: Micros, ended: Offer?) -> Bool {
+  @alarm == now or (ended is some(offer) and @receiver.wants(offer))
+}
+
 pub type Lockstep {
   pub readonly members: Map<Name, Member> = Map(),
 
   // The members whose turns at the present time aren't over. The first has the turn.
   pub readonly due: List<Name> = [],
 }
+  claim every name, member in @members { member.receiver.name == name }
+  claim every name in @due { @members.has(name) }
+
+  // Turns go in byte order of name, and nobody is in line twice.
+  claim every i in 0..@due.size {
+    every j in 0..i { @due[j] < @due[i] }
+  }
 
 pub fn Lockstep.new() -> Lockstep { Lockstep {} }
 
@@ -42,6 +53,9 @@ pub fn Lockstep.set_alarm(edit self, name: Name, alarm: Micros?, now: Micros) fa
 
 // Returns the time of the first alarm, or `end` if none rings before that.
 pub fn Lockstep.first_alarm_or(self, end: Micros) -> Micros {
+  claim result <= end and every _, member in @members { result <= (member.alarm else end) }
+  claim result == end or any _, member in @members { member.alarm == result }
+
   var first = end
   for _, member in @members {
     if member.alarm is some(time) and time < first { first = time }
@@ -51,23 +65,42 @@ pub fn Lockstep.first_alarm_or(self, end: Micros) -> Micros {
 }
 
 pub fn Lockstep.has_listener(self, offer: Offer) -> Bool {
+  claim result == any _, member in @members { asked_for(member.receiver, offer) }
+
   @members.any((_, member) => member.receiver.wants(offer))
 }
 
 // Lines up the members that are due a turn, now that the clock has stopped. `ended` is the frame
 // that stopped it, if one did.
 pub fn Lockstep.begin_turns(edit self, now: Micros, ended: Offer?) {
-  var due = List<Name>()
-  for name, edit member in @members {
-    rings = member.alarm == now
-    if rings { member.alarm = none }
-    if rings or (ended is some(offer) and member.receiver.wants(offer)) { due.push(name) }
+  claim every name: Name {
+    @due.has(name)
+      == ((old @members).get(name) is some(member)
+        and (member.alarm == now or (ended is some(offer) and asked_for(member.receiver, offer))))
   }
 
-  @due = due.sorted()
+  claim has_rung(old self, self, now)
+
+  @due = @members.keys().filter(name => @members[name].is_due(now, ended)).sorted()
+  for _, edit member in @members {
+    if member.alarm == now { member.alarm = none }
+  }
 }
 
 pub fn Lockstep.end_turn(edit self, name: Name) fails Refusal {
   if not @is_turn_of(name) { fail Refusal.no_turn }
   @due.remove(0)
+}
+
+// Whether the alarms for `now` have been cleared, and the members are otherwise as they were.
+pub spec fn has_rung(earlier: Lockstep, later: Lockstep, now: Micros) -> Bool {
+  every name: Name {
+    if earlier.members.get(name) is some(was) {
+      later.members.get(name) is some(member)
+        and member.receiver == was.receiver
+        and member.alarm == if was.alarm == now { none } else { was.alarm }
+    } else {
+      not later.members.has(name)
+    }
+  }
 }

@@ -30,6 +30,8 @@ pub fn Receiver.apply(edit self, setting: Setting) {
 }
 
 pub fn Receiver.wants(self, offer: Offer) -> Bool {
+  claim result == asked_for(self, offer)
+
   is_own = offer.sender.value == @name
   (@wants_echo or not is_own) and @filters.any(filter => filter.matches(offer.frame.identifier))
 }
@@ -80,7 +82,7 @@ pub fn Receiver.hear(self, history: History, from: Size, to: Size) -> List<Deliv
   heard
 }
 
-spec fn asked_for(receiver: Receiver, offer: Offer) -> Bool {
+pub spec fn asked_for(receiver: Receiver, offer: Offer) -> Bool {
   if offer.sender.value == receiver.name and not receiver.wants_echo { return false }
   any filter in receiver.filters {
     (offer.frame.identifier & filter.mask) == (filter.pattern & filter.mask)

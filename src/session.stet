@@ -203,9 +203,15 @@ fn Session.obey(edit self, edit connection: listener.Connection, command: Comman
   // A setting is applied only once those frames have been delivered, and just as it was given.
   claim before Receiver.apply(_, setting) {
     command == :set(setting)
-      and (Session.commit returned _
+      and (old @is_in_lockstep
         or (last frames_ended returned count and last Session.deliver(count: count) returned _))
   }
+
+  // In lockstep, it's a commit that delivers them.
+  claim before Session.commit(session) { session.receiver == old @receiver }
+  claim if succeeds and command is :set(_) and old @is_in_lockstep { Session.commit returned _ }
+  claim if succeeds and command is :set(:filters(filters)) { @receiver.filters == filters }
+  claim if succeeds and command is :set(:echo(is_on)) { @receiver.wants_echo == is_on }
 
   claim if succeeds and command is :set(_) {
     Receiver.apply called and last listener.Connection.send(bytes: ok_line.bytes) returned _
@@ -218,10 +224,15 @@ fn Session.obey(edit self, edit connection: listener.Connection, command: Comman
     or command == :set(:echo(@receiver.wants_echo))
 
   // An error changes nothing. Once a command has changed the bus, only a broken connection can keep
-  // its ok from the client.
+  // its ok from the client, or a shutdown while an advance waits for a turn.
   claim if fails {
-    after shared_state.change returned _ { listener.Connection.send failed _ }
+    after shared_state.change returned _ {
+      listener.Connection.send failed _ or wait_for_turns failed _
+    }
   }
+
+  claim before Session.pass_on(_, _, heard, to) { is_next_stretch(heard, to, old @next_frame) }
+  claim if succeeds or fails Refusal(_) { has_reached(@next_frame, old @next_frame) }
 
   // A long report is never built before its memory has been reserved.
   claim before Session.answer() {
@@ -361,6 +372,24 @@ fn Session.change(
 // The clock runs from one stop to the next only once the client has been sent the frames so far.
 // So it never falls behind its own advance, however many frames that carries.
 fn Session.advance(edit self, edit connection: listener.Connection, name: Name, duration: Micros) {
+  claim @receiver == old @receiver
+  claim before Receiver.hear(receiver, _, _, _) { receiver == old @receiver }
+  claim before Session.pass_on(_, _, heard, to) { is_next_stretch(heard, to, old @next_frame) }
+  claim if succeeds or fails Refusal(_) { has_reached(@next_frame, old @next_frame) }
+  claim if fails {
+    after shared_state.change returned _ {
+      listener.Connection.send failed _ or wait_for_turns failed _
+    }
+  }
+
+  // The reply comes last.
+  claim if succeeds {
+    any Reply.new returned made {
+      @next_frame == made.frames_before
+        and last listener.Connection.send(bytes: made.text.bytes) returned _
+    }
+  }
+
   var reply = @commit(edit connection, bus => {
     bus.begin_advance(name, duration)
     bus.run_clock()
@@ -368,6 +397,9 @@ fn Session.advance(edit self, edit connection: listener.Connection, name: Name, 
   })
 
   while reply.is_mid_advance {
+    invariant has_reached(@next_frame, old @next_frame)
+    invariant Reply.new returned reply and @next_frame == reply.frames_before
+
     wait_for_turns(edit connection, name)
     reply = @resume_advance(edit connection) else break
   }
@@ -377,6 +409,12 @@ fn Session.advance(edit self, edit connection: listener.Connection, name: Name, 
 
 // A failure here ends the session, and that halts its advance.
 fn wait_for_turns(edit connection: listener.Connection, advancer: Name) {
+  claim if fails {
+    listener.Connection.flush failed _
+      or Net.peek returned :broken
+      or is_shutting_down returned true
+  }
+
   connection.flush()
   connection.mark_idle()
   loop {
@@ -385,13 +423,15 @@ fn wait_for_turns(edit connection: listener.Connection, advancer: Name) {
     })
 
     // A shutdown disconnects the clients in lockstep, and the clock mustn't run on without them.
-    if listener.is_draining() or tasks.is_canceled() { fail listener.EndReason.draining }
+    if is_shutting_down() { fail listener.EndReason.draining }
 
     // A client that has only closed its sending side may still be reading.
     if Net.peek(connection.socket) is :broken { fail listener.EndReason.aborted }
     if are_over { return }
   }
 }
+
+fn is_shutting_down() -> Bool { listener.is_draining() or tasks.is_canceled() }
 
 // Returns none if the advance ended at its last stop. Others may have moved the clock since.
 fn Session.resume_advance(edit self, edit connection: listener.Connection) -> Reply? {
