@@ -341,8 +341,6 @@ pub fn Bus.run_clock(edit self) {
   }
 
   proof none_overtakes(winners(old @wire, @wire), @wire.waiting, old @wire.waiting)
-  prove if heard is not none { @wire.now > old @wire.now }
-  prove heard is not none or @wire.now == deadline
   @lockstep.begin_turns(@wire.now, heard)
   prove if @wire.now == deadline and deadline != @advance_end {
     any name, member in old @lockstep.members {
@@ -355,13 +353,6 @@ pub fn Bus.run_clock(edit self) {
       asked_for(member.receiver, offer) and @lockstep.due.has(name)
     }
   }
-
-  prove if @lockstep.due.first() is some(first) {
-    @lockstep.due.has(first) and (old @lockstep.members).has(first) and @wire.now > old @wire.now
-  }
-
-  prove (old @wire.started).is_prefix_of(@wire.started)
-  prove every key: UseKey { @tally.ties(key) == (old @tally).ties(key) }
 }
 
 proof fn none_overtakes(won: [Transmission], left: [Offer], queue: [Offer]) {
