@@ -5,7 +5,7 @@ A TCP broker that behaves like the shared wire between a tractor and its impleme
     stet build
     tmp/main --listen 127.0.0.1:9000
 
-The wire runs at 250,000 bits a second. `--bitrate` takes any other rate that divides 1,000,000. There's no sign-in, so listen only where you trust every caller. Nothing is saved. If you limit the server's memory, give it at least 64 MB. Give it 128 MB if over 100 programs may be paused at once, and 2 MB more for each that may be paused with thousands of frames to read before the `ok` to its own `send` or `advance`.
+The wire runs at 250,000 bits a second. `--bitrate` takes any other rate that divides 1,000,000. There's no sign-in, so listen only where you trust every caller. Nothing is saved. If you limit the server's memory, give it at least 64 MB. Give it 128 MB if over 100 programs may be paused at once, and 2 MB more for each that may be paused with thousands of frames to read before the `ok` to its own `send`, `advance` or other change.
 
 ## An example
 Three terminals each run `nc 127.0.0.1 9000`. Lines with `>` are typed, and the rest come back.
@@ -48,6 +48,11 @@ Each command is a line, and a line that's empty or has only spaces and tabs is i
 | `echo on`, `echo off` | Says whether you hear your own frames, which still have to match a filter. It starts off. |
 | `send ID#DATA` | Offers a frame, with an identifier up to `1FFFFFFF` and 0 to 8 bytes. |
 | `advance TIME` | Moves the clock on by that much, and replies `ok NOW`. |
+| `lockstep on`, `lockstep off` | Joins or leaves lockstep, which is described below. You start out of it. |
+| `wake TIME`, `wake off` | In lockstep, sets, replaces or clears your one alarm, which rings once. TIME is a clock reading that's later than now. |
+| `done` | Ends your turn. |
+| `who` | Replies `ok NAME` for whoever has the turn, or just `ok`. |
+| `halt` | Brings the end of any unfinished advance forward to now, and replies `ok NOW`. Turns that are already due are still taken. |
 | `time` | Replies `ok NOW`. |
 | `load` | Replies `ok PERCENT% busy TIME of NOW waiting FRAMES`, counted from time 0 and rounded down. |
 | `waits` | Gives `wait ID worst TIME waiting FRAMES` for each identifier, lowest first. A wait runs from the offer until the frame wins the wire, or until now if it hasn't yet. |
@@ -70,22 +75,64 @@ When a frame ends, its listeners are sent `frame NUMBER END SENDER ID#DATA`. NUM
 | 1,024 bytes in a line | `line_too_long` |
 | 10^15 µs on the clock | `end_of_time` |
 
-A client with a name may stay silent for good, and may stop reading for as long as it likes, as a program at a breakpoint does. It keeps its name, and the clock doesn't wait for it. When it reads again it gets all that it's owed, in whole lines. If it has fallen past the limit, those lines have no gap, and end with `error too_slow`.
+A client with a name may stay silent for good, and may stop reading for as long as it likes, as a program at a breakpoint does. It keeps its name, and the clock waits for it only in its turn or its own advance. When it reads again it gets all that it's owed, in whole lines. If it has fallen past the limit, those lines have no gap, and end with `error too_slow`.
 
 There's one exception. While the server is short of memory, it drops a client that has a `waits` or `clashes` reply of over 64 KB still to read, and has read nothing for 2 seconds. That client gets no error, and its last line may be cut short. Reading at under about 200 KB a second can look like reading nothing.
 
 A client that takes a minute to begin its hello, or stops for a minute in the middle of a line, is disconnected with no error, and output that it hasn't read may be cut short.
 
-A `send` slows as the queue grows, to about half a millisecond on a full bus, and the server may then log a warning about copying a draft.
+A `send` slows as the queue grows, to about half a millisecond on a full bus, and so does each turn. The server may then log a warning about copying a draft, as it may with many clients in lockstep.
+
+## Lockstep
+The clock waits for a program that's in lockstep. If your programs act only in their turns, you get the same frames at the same times, however slowly they answer and however you split the time into advances.
+
+Here the tractor sends its speed every 100 ms, and the sprayer answers it. Each has said hello.
+
+    tractor > lockstep on
+    tractor   ok
+    tractor > wake 100000
+    tractor   ok
+    sprayer > filter 00FE4800:03FFFF00
+    sprayer   ok
+    sprayer > lockstep on
+    sprayer   ok
+    test    > filter 0:0
+    test      ok
+    test    > advance 150000
+    tractor   turn 100000
+    tractor > send 0CFE48F0#E803000000000000
+    tractor   ok
+    tractor > wake 200000
+    tractor   ok
+    tractor > done
+    tractor   ok
+    test      frame 0 100524 tractor 0CFE48F0#E803000000000000
+    sprayer   frame 0 100524 tractor 0CFE48F0#E803000000000000
+    sprayer   turn 100524
+    sprayer > send 18CB0080#0A
+    sprayer   ok
+    sprayer > done
+    sprayer   ok
+    test      frame 1 100824 sprayer 18CB0080#0A
+    test      ok 150000
+
+The answer ends 300 µs after the speed frame, however long you take to type it.
+
+- **You're due a turn when a frame that you hear ends, or your alarm rings.** Both at once make one turn. The clock stops before the next contest, so the frames that you send in the turn compete. An alarm may ring while a frame is on the wire.
+- **Clients that are due together go one at a time, in byte order of name.** You're sent `turn NOW` after your frames up to then, and never inside a reply. A turn has no time limit, and the `ok` to your `done` comes before anything later.
+- **Leaving lockstep or disconnecting ends your turn,** and drops your alarm and any turn due. Your frames stay.
+- **An advance replies once the clock has reached its end and the turns due then are over.** Its client's later commands wait for that, and another client's `advance` gets `clock_busy`. Every other command is answered at the time that the clock has reached. A client in lockstep would wait for itself, so its `advance` gets `in_lockstep`.
+- **An advance may carry any number of frames.** It waits for its own client to read them, so read as it goes. It waits for no other listener. If the server finds that client's connection broken, that's a `halt`.
 
 ## What's proved, and what's tested
 Proved, for every input and any length of run:
-- **The contest.** An advance starts the very frames that leave the queue, lowest identifier first. Each starts as soon as the wire is free and holds it for just its own length, and the wire never rests while a frame waits. Frames with one identifier keep their order.
+- **The contest.** From each stop of the clock to the next, an advance starts the very frames that leave the queue, lowest identifier first. Each starts as soon as the wire is free and holds it for just its own length, and the wire never rests while a frame waits. Frames with one identifier keep their order.
 - **No interruption.** Nothing changes a frame or its times once it has won the wire, and no two frames overlap.
 - **No loss.** Every accepted frame has won the wire once or is still waiting, and no other frame has. An offer is refused at each of its three limits and only there, and then leaves the bus as it was.
 - **One order.** The one history holds just the frames that have ended, in the wire's order, and keeps the latest 100,000. A new connection starts at its end, with no filters and echo off, and works through it without skipping or repeating. It gets an error, and not a gap, just when it's further behind than that.
 - **Masks and echo.** From each stretch of the history, a connection is sent just the frames that match its masks, and its own only if echo is on. A new setting is applied only after the frames that were counted with its command have been delivered, and no other command changes one.
-- **An error changes nothing.** Once a `send` or an `advance` has taken effect, only a failed write can keep its reply from the client.
+- **An error changes nothing.** Once a command has changed the bus, only a broken connection can keep its reply from the client, or a shutdown during an advance's turns. That the history still holds an advance's frames after a turn is checked on every call.
+- **Turns.** The clock never moves while a turn is due or unfinished. It never passes an alarm, a frame that a client in lockstep hears, or the end of its advance, and it stops short of that end only for a turn. Just the clients that heard a frame or whose alarm rang are then due, once each and in order of name. A turn lasts until its client is done or leaves, and nobody has two at one time. Telling the client of its turn is only tested.
 - **The load** is the sum of the times that frames have spent on the wire, and is never over 100%.
 - **Worst waits.** Every identifier that was offered has one row, and no other has. It gives the longest wait of any of its frames, whether ended, on the wire or still waiting, and how many are waiting.
 - **Clashes.** An identifier has a row just if two senders have offered it, and the row names each of its senders once, and nobody else. A tie is counted just when another sender's frame with that identifier is waiting, and the row adds up its senders' ties.
@@ -96,9 +143,11 @@ The proofs stop at parsed commands and at the values that replies are made from.
 - That each command reaches the right rule or report, and counts the frames that had ended as it took effect. So it's tests that show, with a listener that's behind, that an `ok` follows those frames and that they're heard under the old settings.
 - That a listener is woken when a frame ends, that a name is freed when its connection ends, the timeouts, and clients that act at the same time (src/main.tests).
 - That blank lines are ignored, and that a paused client is kept, holds nobody up and gets its last lines however its connection ends (src/main.tests).
+- That the clock goes by a client's latest masks and echo setting in lockstep, that `turn` is sent once and in its place, and that an advance goes on after its turns, waits for its own client and is halted by a broken connection or a shutdown (src/main.tests).
+- That programs in lockstep get the same frames at any pace, and however the time is split (src/main.tests).
 - The whole server, against a plain model that ticks one microsecond at a time (src/model.tests).
-- The built program with 256 listeners on a full bus, the longest reports, a listener that stalls, last lines that are read late, and reports that are left unread in 64 MB (test/run.stet).
+- The built program with 256 listeners on a full bus, the longest reports, a listener that stalls, last lines that are read late, reports that are left unread in 64 MB, 255 clients in lockstep, and an advance of 120,000 frames (test/run.stet).
 
-Most claims are about calls that return. Working out the load is also proved never to panic, and so is an advance, except in adding to the history. Elsewhere, any sum or lookup that the compiler can't prove safe is checked at run time. A panic there would end just that connection, and undo any change that it was partway through.
+Most claims are about calls that return. Working out the load is also proved never to panic, and so is running the clock, except in adding to the history. Elsewhere, any sum or lookup that the compiler can't prove safe is checked at run time. A panic there would end just that connection, and undo any change that it was partway through.
 
 NOTES.md has the choices that were made where the spec is silent.
