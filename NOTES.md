@@ -8,25 +8,29 @@ None.
 2. A frame that's on the wire is never interrupted.
 3. All listeners see their frames in one common order. A listener gets every frame that its masks match, once, and no others. It's disconnected before it would miss one.
 4. I get my own frames only when I ask to.
-5. A frame that was accepted is never lost or sent twice, and one that was refused leaves no trace.
+5. An accepted frame that I haven't withdrawn is never lost or sent twice, and one that was refused leaves no trace.
 6. The reports hide nothing. The load is the time that the wire was really busy, a frame that never wins still shows in the worst waits, and every identifier that two senders used shows as a clash.
 7. However long my program is paused, it hears every frame that its masks match, once and in the common order, or is told `too_slow` before it would miss one.
 8. A paused program holds up no other client, and the server's memory doesn't grow with the length of the pause. That assumes the memory that README.md asks for. The one exception is an advance, which waits for a turn and for its own client to read.
 9. The clock never passes a turn that's due or unfinished, and no turn is skipped or given twice.
 10. If my programs act only in their turns, I get the same frames at the same times, however slowly they answer and however I split the time into advances.
 11. Stopping for turns changes no rule of the wire, the listeners or the reports.
+12. A frame that I'm told was withdrawn is never heard.
+13. Only I can withdraw my frames.
 
 ## Other rules
 - A clash is an identifier that more than one sender has used. Ties are counted beside it, and no frame is destroyed.
 - Any client that's out of lockstep may move the clock, and nothing else does.
 - The wire is ISOBUS, with 29-bit identifiers and no stuff bits. A frame's "number" in the spec is its identifier.
 - The frames of a sender that disconnects stay in the contest.
+- A frame has gone out once it has won the wire. So `withdraw` neither takes back nor counts one that's still on the wire (rule 2).
+- A withdrawn frame counts in `waits`, with its wait up to the withdrawal (rule 6). Its use of the identifier, and any tie, stay in `clashes`, and its pair still counts toward the 50,000.
 - The limit of 50,000 pairs of an identifier and a sender is for the server's whole run. Only a restart frees them.
 - The server needs at least 64 MB of memory.
 - A sender is its name. A program that reconnects under the same name still owns its waiting frames, and doesn't clash with itself.
 - A hello waits half a second for a name that's taken before it's refused, so a program can close and reconnect at once.
 - A listener's masks and echo setting apply to a frame as they stand when the frame ends. They last only as long as the connection.
-- A `send`, `advance`, `lockstep`, `wake`, `done` or `halt` that takes effect gets its `ok`, even if its client is told `too_slow` straight afterward. A client that's more than 8,192 frames behind has to catch up to within that before one is obeyed. In lockstep, the same goes for `filter` and `echo`.
+- A `send`, `withdraw`, `advance`, `lockstep`, `wake`, `done` or `halt` that takes effect gets its `ok`, even if its client is told `too_slow` straight afterward. A client that's more than 8,192 frames behind has to catch up to within that before one is obeyed. In lockstep, the same goes for `filter` and `echo`.
 - A line that's cut off by the end of its connection is never obeyed.
 - A line that's empty, or has only spaces and tabs, gets no reply and changes nothing. So before a hello, it neither restarts the minute that the client has, nor secures its place on a full server.
 - When a named client's connection is to end, its name is freed once the last line is written, but the connection counts toward the 256 until the client's system has taken that line. After `too_slow` it counts until the client closes it, or has been silent for 5 seconds when a newcomer needs its place. Whatever the client sends meanwhile is ignored.
