@@ -1,6 +1,6 @@
 // The state that all connections share, and its rules. Nothing here waits or touches the network.
 import shared_state { SharedState, Table, Visitor }
-import ./frame { Frame }
+import ./frame { Frame, Identifier }
 import ./history { History }
 import ./lockstep { Lockstep, Member, has_rung }
 import ./name { Name }
@@ -229,6 +229,11 @@ pub fn Bus.offer(edit self, sender: Name, frame: Frame) fails Refusal {
   )
   @tally.note_offer(frame.identifier, sender, is_tie)
   @wire.offer(frame, sender)
+}
+
+// Returns how many frames were taken back.
+pub fn Bus.withdraw(edit self, sender: Name, identifier: Identifier) -> Size {
+  @wire.withdraw(identifier, sender).size
 }
 
 pub fn Bus.is_advancing(self) -> Bool { @wire.now < @advance_end or not @lockstep.due.is_empty() }

@@ -14,6 +14,7 @@ pub type Command =
   | hello(Name)
   | set(Setting)
   | send(Frame)
+  | withdraw(Identifier)
   | advance(Micros)
   | lockstep(Bool)
   | wake(Micros?)
@@ -39,6 +40,8 @@ pub fn parse_command(line: [u8]) -> Command fails Refusal {
     ["echo", ..] => fail Refusal.bad_echo
     ["send", frame] => :send(parse_frame(frame) else fail Refusal.bad_frame)
     ["send", ..] => fail Refusal.bad_frame
+    ["withdraw", id] => :withdraw(parse_identifier(id) else fail Refusal.bad_identifier)
+    ["withdraw", ..] => fail Refusal.bad_identifier
     ["advance", duration] => :advance(parse_micros(duration) else fail Refusal.bad_duration)
     ["advance", ..] => fail Refusal.bad_duration
     ["lockstep", "on"] => :lockstep(true)
@@ -99,6 +102,8 @@ pub fn frame_lines(heard: [Delivery]) -> Text { heard.map(frame_line).join("") }
 pub const ok_line = "ok\n"
 
 pub fn time_line(now: Micros) -> Text { "ok {now}\n" }
+
+pub fn count_line(count: Size) -> Text { "ok {count}\n" }
 
 pub fn turn_line(now: Micros) -> Text { "turn {now}\n" }
 

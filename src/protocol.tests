@@ -25,6 +25,12 @@ test "a frame is read with every bit as it was written" (identifier: Identifier,
   }
 }
 
+test "an identifier to withdraw is read with every bit as it was written" (identifier: Identifier) {
+  for text in [plain_hex(identifier, 8), plain_hex(identifier, 12).lower_ascii()] {
+    expect parse_command("withdraw {text}") == :withdraw(identifier)
+  }
+}
+
 test "filters are read with every bit as it was written" (filters: Filters) {
   words = filters.map(filter => " {plain_hex(filter.pattern, 8)}:{plain_hex(filter.mask, 8)}")
   expect parse_command("filter{words.join("")}") == :set(:filters(filters))

@@ -6,6 +6,7 @@ pub table Refusal      | explanation: Str {
   hello_first          | "begin with hello NAME"
   bad_name             | "a name is 1 to 32 letters, digits, dots, hyphens and underscores"
   bad_frame            | "a frame is ID#DATA in hex, with an ID up to 1FFFFFFF and at most 8 bytes"
+  bad_identifier       | "give one identifier in hex, up to 1FFFFFFF"
   bad_filter           | "give up to 32 filters, each ID:MASK in hex, with both up to 1FFFFFFF"
   bad_echo             | "echo is on or off"
   bad_duration         | "a duration is a whole number of microseconds, up to 10^15"

@@ -261,6 +261,8 @@ fn Session.obey(edit self, edit connection: listener.Connection, command: Comman
       bus.offer(name, frame)
       ok_line
     })
+    :withdraw(identifier) =>
+      @change(edit connection, bus => { protocol.count_line(bus.withdraw(name, identifier)) })
     :advance(duration) => @advance(edit connection, name, duration)
     :lockstep(is_on) => {
       receiver = @receiver

@@ -15,6 +15,10 @@ pub type Bitrate = Int
 // The sender's name is shared, so that copying an offer doesn't allocate.
 pub data Offer { frame: Frame, sender: Frozen<Name>, offered_at: Micros }
 
+fn Offer.is_use_of(self, identifier: Identifier, sender: Name) -> Bool {
+  @frame.identifier == identifier and @sender.value == sender
+}
+
 // A frame that has won the wire. Its end may lie beyond the last time that the clock can show.
 pub data Transmission { offer: Offer, start: Micros, end: Int }
 
@@ -103,6 +107,14 @@ proof fn goes_behind_its_like(waiting: [Offer], at: Int, offer: Offer, id: Ident
   require every other in waiting[at..] { other.frame.identifier > offer.frame.identifier }
   claim with_id(waiting[..at] + [offer] + waiting[at..], id)
     == with_id(waiting, id) + with_id([offer], id)
+}
+
+// Takes the sender's frames with this identifier out of the contest, and returns them. It's too
+// late for one that's on the wire.
+pub fn Wire.withdraw(edit self, identifier: Identifier, sender: Name) -> List<Offer> {
+  taken = @waiting.filter(offer => offer.is_use_of(identifier, sender))
+  @waiting.retain(offer => not offer.is_use_of(identifier, sender))
+  taken
 }
 
 // Runs the clock until a frame ends, and returns that frame. If none ends by the deadline, the
