@@ -231,9 +231,12 @@ pub fn Bus.offer(edit self, sender: Name, frame: Frame) fails Refusal {
   @wire.offer(frame, sender)
 }
 
-// Returns how many frames were taken back.
+// Returns how many frames were taken back. Their waits still count, or a program that gives up on
+// its starved frames would hide that they were starved.
 pub fn Bus.withdraw(edit self, sender: Name, identifier: Identifier) -> Size {
-  @wire.withdraw(identifier, sender).size
+  taken = @wire.withdraw(identifier, sender)
+  for offer in taken { @tally.note_wait(offer, @wire.now - offer.offered_at) }
+  taken.size
 }
 
 pub fn Bus.is_advancing(self) -> Bool { @wire.now < @advance_end or not @lockstep.due.is_empty() }
@@ -337,7 +340,7 @@ pub fn Bus.run_clock(edit self) {
       every _, member in @lockstep.members { not asked_for(member.receiver, each.offer) }
     }
 
-    @tally.note_end(ended)
+    @tally.note_wait(ended.offer, ended.wait())
     @history.add(ended)
     if @lockstep.has_listener(ended.offer) {
       heard = ended.offer

@@ -31,4 +31,9 @@ test "when the reports are full, only a new use of an identifier is refused" {
   expect bus.offer("b", empty_frame(0)) fails :too_many_identifiers
   bus.offer("a", empty_frame(0))
   expect bus.wire.waiting.size == 1
+
+  // A withdrawal needs no room there, and frees none.
+  expect bus.withdraw("b", 0) == 0
+  expect bus.withdraw("a", 0) == 1
+  expect bus.offer("b", empty_frame(0)) fails :too_many_identifiers
 }

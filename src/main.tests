@@ -1283,6 +1283,32 @@ test "when withdrawals race with advances, each frame is either withdrawn or hea
   })
 }
 
+test "a withdrawn frame shows in the worst waits, with its wait up to the withdrawal" {
+  with_server(() => {
+    send_ok("tractor", ["hello tractor", "send {speed_frame}"])
+    send_ok("tank", ["hello tank", "send 1CFF0081#64"])
+    expect send("tank", "advance 300\nsend 1CFF0081#63\nadvance 100\nwithdraw 1CFF0081\n")
+      == "ok 300\nok\nok 400\nok 2\n"
+    report = "wait 0CFE48F0 worst 0 waiting 0\nwait 1CFF0081 worst 400 waiting 0\nok\n"
+    expect send("tank", "waits\n") == report
+
+    // The next reading has a wait of its own, which is only 124.
+    expect send("tank", "send 1CFF0081#62\nadvance 1000\nwaits\n") == "ok\nok 1400\n{report}"
+  })
+}
+
+test "a withdrawal erases no clash and makes none, and a withdrawn frame makes no later tie" {
+  with_server(() => {
+    send_ok("a", ["hello a", "send 5#"])
+    send_ok("b", ["hello b", "send 5#"])
+    expect send("a", "withdraw 5\n") == "ok 1\n"
+    expect send("b", "send 5#\nwithdraw 5\n") == "ok\nok 2\n"
+    expect send("c", "hello c\nwithdraw 5\nwithdraw 6\n") == "ok\nok 0\nok 0\n"
+    expect send("c", "clashes\nwaits\n")
+      == "clash 00000005 ties 1 senders a b\nok\nwait 00000005 worst 0 waiting 0\nok\n"
+  })
+}
+
 type Steps = List<(Who, Action)> where it.size <= 40
 
 fn without_explanations(output: Str) -> Text {

@@ -11,7 +11,7 @@ const max_uses = 50_000
 
 // One sender's use of one identifier.
 pub data Use {
-  worst_wait: Micros = 0,  // Among the frames that have ended.
+  worst_wait: Micros = 0,  // Among the frames that have ended or been withdrawn.
   ties: Size = 0,  // Frames offered while another sender's with this identifier was waiting.
 }
 
@@ -70,15 +70,15 @@ pub fn Tally.note_offer(edit self, identifier: Identifier, sender: Name, is_tie:
   if is_tie { use.ties += 1 }
 }
 
-pub fn Tally.note_end(edit self, ended: Transmission) {
-  claim (old @uses).get(key_of(ended.offer)) is some(was)
-    and @uses.get(key_of(ended.offer)) is some(use)
-    and use.worst_wait == max(was.worst_wait, waited(ended))
+pub fn Tally.note_wait(edit self, offer: Offer, wait: Micros) {
+  claim (old @uses).get(key_of(offer)) is some(was)
+    and @uses.get(key_of(offer)) is some(use)
+    and use.worst_wait == max(was.worst_wait, wait)
     and use.ties == was.ties
   claim every other: UseKey {
-    other == key_of(ended.offer) or @uses.get(other) == (old @uses).get(other)
+    other == key_of(offer) or @uses.get(other) == (old @uses).get(other)
   }
 
-  edit use = @uses.at_to_edit((ended.offer.frame.identifier, ended.offer.sender.value))
-  use.worst_wait = max(use.worst_wait, ended.wait())
+  edit use = @uses.at_to_edit((offer.frame.identifier, offer.sender.value))
+  use.worst_wait = max(use.worst_wait, wait)
 }
