@@ -1392,3 +1392,22 @@ test "the server agrees with the model over a long run in lockstep" {
 
   expect_to_agree_with_model(steps)
 }
+
+// Nor do they often find a frame to withdraw. Here the baler takes a turn for each that it hears.
+test "the server agrees with the model over a long run of withdrawals" {
+  var rng = random.new(each(0..4))
+  var steps: List<(Who, Action)> = [(:baler, :filter([(0, 1)])), (:baler, :lockstep(true))]
+  for _ in 0..300 {
+    anyone = Who.all[rng.below(3)]
+    steps.push(match rng.below(16) {
+      0..=5 => (anyone, :send(rng.below(4), rng.below(9)))
+      6..=9 => (anyone, :withdraw(rng.below(4)))
+      10 | 11 => (:sprayer, :advance(rng.below(301)))
+      12 => (:sprayer, :advance_to_frame_end)
+      13 => (:tractor, :reconnect)
+      else => (:baler, :done)
+    })
+  }
+
+  expect_to_agree_with_model(steps)
+}

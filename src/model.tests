@@ -11,6 +11,7 @@ type Ticks = Int where 0 <= it <= 300
 
 pub type Action =
   | send(SmallId, DataSize)
+  | withdraw(SmallId)
   | advance(Ticks)
   | advance_to_frame_end
   | filter(Filters)
@@ -29,9 +30,10 @@ data ModelFrame {
   is_tie: Bool,
   waited: Int = 0,
   bits_sent: Int = 0,
+  is_withdrawn: Bool = false,
 }
 
-fn ModelFrame.is_waiting(self) -> Bool { @bits_sent == 0 }
+fn ModelFrame.is_waiting(self) -> Bool { @bits_sent == 0 and not @is_withdrawn }
 fn ModelFrame.bits_left(self) -> Int { 67 + 8 * @size - @bits_sent }
 fn ModelFrame.is_on_wire(self) -> Bool { @bits_sent > 0 and @bits_left() > 0 }
 fn ModelFrame.text(self) -> Text { "0000000{@id}#{"5A".repeat(@size)}" }
@@ -99,6 +101,18 @@ fn Model.obey(edit self, who: Who, action: Action) -> Text {
       frame = ModelFrame { sender: who, id, size, is_tie }
       @frames.push(frame)
       @accept(who, "send {frame.text()}")
+    }
+    :withdraw(id) => {
+      var count = 0
+      for edit frame in @frames {
+        if frame.sender == who and frame.id == id and frame.is_waiting() {
+          frame.is_withdrawn = true
+          count += 1
+        }
+      }
+
+      @clients[Int(who)].output.add("ok {count}\n")
+      "withdraw {id}\n"
     }
     :filter(filters) => {
       @clients[Int(who)].filters = filters
