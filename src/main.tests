@@ -420,9 +420,15 @@ test "a command either takes effect and gets its ok, or gets too_slow and leaves
 
     late_sender = StalledClient(["hello late_sender", "filter 0:0"])
     late_advancer = StalledClient(["hello late_advancer", "filter 0:0"])
+    late_withdrawer = StalledClient(["hello late_withdrawer", "filter 0:0", "send 8#"])
     send_rounds("a0", 390 + rounds_to_stall)
     reports = send("a0", "load\nwaits\n")
-    for output in [late_sender.ask("send 7#AA"), late_advancer.ask("advance 1000")] {
+    outputs = [
+      late_sender.ask("send 7#AA"),
+      late_advancer.ask("advance 1000"),
+      late_withdrawer.ask("withdraw 8"),
+    ]
+    for output in outputs {
       expect output.lines().last() is some(last) and last.starts_with("error too_slow ")
     }
 

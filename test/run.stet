@@ -12,6 +12,7 @@ const full_frame_micros = 524
 
 fn main() {
   with_server("a full bus", check_full_bus)
+  with_server("withdrawals from a full bus", check_withdrawals)
   with_server("the most identifiers", check_most_identifiers)
   with_server("the most clashes", check_most_clashes)
   with_server("a stalled listener", check_stalled_listener)
@@ -44,6 +45,24 @@ fn check_full_bus(port: net.Port) {
 
   check(clients[0].ask("advance 5000000\n", 8193) == "{expected}ok 5000000\n", "wrong frames")
   for client in clients[1..] { check(client.read_lines(8192) == expected, "wrong frames") }
+}
+
+// 32 senders fill the bus under one identifier, and all but the last withdraw their whole queues.
+fn check_withdrawals(port: net.Port) {
+  clients = List.filled_by(32, i => join(port, i))
+  for client in clients { client.expect_ok(sends(256, _ => 7)) }
+  for client in clients[..31] {
+    check(client.ask("withdraw 7\n") == "ok 256\n", "wrong count")
+  }
+
+  var expected = ""
+  for number in 0..256 {
+    end = (number + 1) * full_frame_micros
+    expected.add("frame {number} {end} {name(31)} 00000007#{full_data}\n")
+  }
+
+  clients[0].expect_ok("filter 0:0\n")
+  check(clients[0].ask("advance 5000000\n", 257) == "{expected}ok 5000000\n", "wrong frames")
 }
 
 // Many clients ask for the longest `waits` at once.
