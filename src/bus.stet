@@ -7,7 +7,10 @@ import ./name { Name }
 import ./receiver { Receiver, Setting, asked_for }
 import ./refusal { Refusal }
 import ./tally { Tally, UseKey, key_of }
-import ./wire { Bitrate, Micros, Offer, Transmission, Wire, max_time, offers }
+import ./wire {
+  Bitrate, Micros, Offer, Transmission, Wire, frames_except, frames_of, max_time, offers,
+  withdrawals,
+}
 
 // One sender can queue the longest message of ISOBUS's transport protocol, and 32 can do so at
 // once. Every change copies the waiting frames, so raising these limits slows a crowded bus.
@@ -42,7 +45,7 @@ pub type Bus {
   claim every offer in @wire.waiting { @tally.uses.has(key_of(offer)) }
   claim if @wire.current is some(sending) { @tally.uses.has(key_of(sending.offer)) }
   claim @tally.has_uses_of(@wire.offered)
-  claim @tally.has_waits_of(@history.all)
+  claim @tally.has_waits_of(@history.all, @wire.withdrawn)
   claim every method except [offer] {
     every key: UseKey { @tally.ties(key) == (old @tally).ties(key) }
   }
@@ -55,7 +58,8 @@ pub type Bus {
   claim every method { @wire.bitrate == old @wire.bitrate }
 
   // Nothing else moves the clock or touches the frames.
-  claim every method except [offer, run_clock] { identical(@wire, old @wire) }
+  claim every method except [offer, withdraw, run_clock] { identical(@wire, old @wire) }
+  claim every method except [withdraw] { @wire.withdrawn == old @wire.withdrawn }
 
   // The clock never passes the end of an advance, an alarm, or a turn that's due or unfinished.
   claim @wire.now <= @advance_end
@@ -234,8 +238,32 @@ pub fn Bus.offer(edit self, sender: Name, frame: Frame) fails Refusal {
 // Returns how many frames were taken back. Their waits still count, or a program that gives up on
 // its starved frames would hide that they were starved.
 pub fn Bus.withdraw(edit self, sender: Name, identifier: Identifier) -> Size {
+  // It takes just the sender's waiting frames with that identifier, and the rest keep their order.
+  spec own = frames_of(old @wire.waiting, identifier, sender)
+  claim @wire.withdrawn == old @wire.withdrawn + withdrawals(own, @wire.now)
+  claim @wire.waiting == frames_except(old @wire.waiting, identifier, sender)
+  claim result == own.size and result == old @wire.waiting.size - @wire.waiting.size
+
+  // Nobody else loses a frame, and the one on the wire isn't interrupted.
+  claim every offer in old @wire.waiting {
+    offer.sender.value == sender
+      or @wire.waiting.count_of(offer) == (old @wire.waiting).count_of(offer)
+  }
+
+  claim @wire.current == old @wire.current and @wire.now == old @wire.now
+  claim @wire.started == old @wire.started and @wire.offered == old @wire.offered
+
   taken = @wire.withdraw(identifier, sender)
-  for offer in taken { @tally.note_wait(offer, @wire.now - offer.offered_at) }
+  for at, offer in taken {
+    invariant @tally.has_uses_of(@wire.offered)
+    invariant @tally.has_waits_of(
+      @history.all,
+      old @wire.withdrawn + withdrawals(taken[..at], @wire.now),
+    )
+
+    @tally.note_wait(offer, @wire.now - offer.offered_at)
+  }
+
   taken.size
 }
 
@@ -334,7 +362,7 @@ pub fn Bus.run_clock(edit self) {
     invariant are_back_to_back(winners(old @wire, @wire), free_at(old @wire), @wire.bitrate)
     invariant (winners(old @wire, @wire).last()?.end else free_at(old @wire)) == free_at(@wire)
     invariant @tally.has_uses_of(@wire.offered)
-    invariant @tally.has_waits_of(@history.all)
+    invariant @tally.has_waits_of(@history.all, @wire.withdrawn)
     invariant heard is none and old @history.count <= @history.count
     invariant every each in @history.all[old @history.count..] {
       every _, member in @lockstep.members { not asked_for(member.receiver, each.offer) }

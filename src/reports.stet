@@ -50,6 +50,12 @@ pub fn waits(bus: Bus) -> List<Wait> {
       }
   }
 
+  claim every row in result {
+    every each in bus.wire.withdrawn {
+      if each.offer.frame.identifier == row.identifier { each.wait <= row.worst }
+    }
+  }
+
   // Some frame really has waited that long.
   claim every row in result {
     row.worst == 0 or has_waited(bus.wire, row.identifier, row.worst)
@@ -76,6 +82,10 @@ pub fn waits(bus: Bus) -> List<Wait> {
       rows.get(sent.offer.frame.identifier) is some(row) and waited(sent) <= row.worst
     }
 
+    invariant every each in wire.withdrawn {
+      rows.get(each.offer.frame.identifier) is some(row) and each.wait <= row.worst
+    }
+
     invariant every each in wire.waiting[..at] {
       rows.get(each.frame.identifier) is some(row) and wire.now - each.offered_at <= row.worst
     }
@@ -93,6 +103,7 @@ pub fn waits(bus: Bus) -> List<Wait> {
 
 spec fn has_waited(wire: Wire, id: Identifier, time: Int) -> Bool {
   (any sent in wire.started { sent.offer.frame.identifier == id and waited(sent) == time })
+    or (any each in wire.withdrawn { each.offer.frame.identifier == id and each.wait == time })
     or any offer in wire.waiting {
       offer.frame.identifier == id and wire.now - offer.offered_at == time
     }

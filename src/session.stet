@@ -234,6 +234,11 @@ fn Session.obey(edit self, edit connection: listener.Connection, command: Comman
   claim before Session.pass_on(_, _, heard, to) { is_next_stretch(heard, to, old @next_frame) }
   claim if succeeds or fails Refusal(_) { has_reached(@next_frame, old @next_frame) }
 
+  // A client withdraws only under its own name, and only what it asked to.
+  claim before Bus.withdraw(_, sender, identifier) {
+    sender == old @name and command == :withdraw(identifier)
+  }
+
   // A long report is never built before its memory has been reserved.
   claim before Session.answer() {
     if command is :waits | :clashes { listener.Connection.reserve_memory returned _ }

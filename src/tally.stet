@@ -3,7 +3,7 @@ import shared_state { Table, Visitor }
 import ./frame { Identifier }
 import ./name { Name }
 import ./refusal { Refusal }
-import ./wire { Micros, Offer, Transmission }
+import ./wire { Micros, Offer, Transmission, Withdrawal }
 
 // A real machine uses a few hundred. Nothing is ever dropped to make room, since a report would
 // then hide it.
@@ -29,13 +29,17 @@ pub spec fn Tally.has_uses_of(self, offered: [Offer]) -> Bool {
 }
 
 // Whether each use's worst wait is the longest among its frames here, or 0 if it has none.
-pub spec fn Tally.has_waits_of(self, ended: [Transmission]) -> Bool {
+pub spec fn Tally.has_waits_of(self, ended: [Transmission], withdrawn: [Withdrawal]) -> Bool {
   (every each in ended {
     @uses.get(key_of(each.offer)) is some(use) and use.worst_wait >= waited(each)
   })
+    and (every each in withdrawn {
+      @uses.get(key_of(each.offer)) is some(use) and use.worst_wait >= each.wait
+    })
     and every key: UseKey {
       if @uses.get(key) is some(use) and use.worst_wait > 0 {
-        any each in ended { key_of(each.offer) == key and waited(each) == use.worst_wait }
+        (any each in ended { key_of(each.offer) == key and waited(each) == use.worst_wait })
+          or any each in withdrawn { key_of(each.offer) == key and each.wait == use.worst_wait }
       }
     }
 }

@@ -25,6 +25,9 @@ pub data Transmission { offer: Offer, start: Micros, end: Int }
 // How long the frame waited before it won the wire.
 pub fn Transmission.wait(self) -> Micros { @start - @offer.offered_at }
 
+// A frame that its sender took back, and how long it had waited by then.
+pub spec data Withdrawal { offer: Offer, wait: Int }
+
 pub type Wire {
   pub readonly bitrate: Bitrate,
   pub readonly now: Micros = 0,
@@ -34,9 +37,10 @@ pub type Wire {
   // The next winner is first. Frames with one identifier are in the order that they were offered.
   pub readonly waiting: List<Offer> = [],
 
-  // Every frame that has ever been offered, and every one that has won the wire, oldest first.
+  // Every frame that has ever been offered, has won the wire or has been withdrawn, oldest first.
   pub readonly offered: ProofOnly<List<Offer>> = proof_only([]),
   pub readonly started: ProofOnly<List<Transmission>> = proof_only([]),
+  pub readonly withdrawn: ProofOnly<List<Withdrawal>> = proof_only([]),
 }
   claim @busy <= @now
   claim if @current is some(sending) { sending.start < @now < sending.end }
@@ -59,16 +63,39 @@ pub type Wire {
     == @started.sum(each => each.end - each.start)
       - if @current is some(sending) { sending.end - @now } else { 0 }
 
-  // Each frame that was offered has won the wire once or is waiting, and there are no others. Those
-  // with one identifier go in the order that they were offered.
+  // Each frame that was offered has won the wire once, is waiting or was withdrawn, and there are
+  // no others. None is in two of those places, so a withdrawn frame never wins.
+  claim every offer: Offer {
+    offers(@started).count_of(offer)
+        + @waiting.count_of(offer)
+        + taken_back(@withdrawn).count_of(offer)
+      == @offered.count_of(offer)
+  }
+
+  // Those with one identifier go in the order that they were offered.
   claim every id: Identifier {
-    with_id(offers(@started), id) + with_id(@waiting, id) == with_id(@offered, id)
+    is_subsequence(with_id(offers(@started), id) + with_id(@waiting, id), @offered)
   }
 
 pub spec fn offers(sent: [Transmission]) -> [Offer] { sent.map(each => each.offer) }
 
+spec fn taken_back(withdrawn: [Withdrawal]) -> [Offer] { withdrawn.map(each => each.offer) }
+
+pub spec fn withdrawals(taken: [Offer], now: Int) -> [Withdrawal] {
+  taken.map(offer => Withdrawal { offer, wait: now - offer.offered_at })
+}
+
 spec fn with_id(all: [Offer], id: Identifier) -> [Offer] {
   all.filter(offer => offer.frame.identifier == id)
+}
+
+// Whether `part` is `whole` with any number of its items left out.
+spec fn is_subsequence(part: [Offer], whole: [Offer]) -> Bool {
+  wanted = part.last() else return true
+  latest = whole.last() else return false
+  earlier = whole[..whole.size - 1]
+  is_subsequence(part, earlier)
+    or (wanted == latest and is_subsequence(part[..part.size - 1], earlier))
 }
 
 pub fn Wire.new(bitrate: Bitrate) -> Wire { Wire { bitrate } }
@@ -77,7 +104,7 @@ pub fn Wire.new(bitrate: Bitrate) -> Wire { Wire { bitrate } }
 // offered at one time compete, whichever of them reached the server first.
 pub fn Wire.offer(edit self, frame: Frame, sender: Name) {
   claim @now == old @now and @current == old @current and @bitrate == old @bitrate
-  claim @busy == old @busy and @started == old @started
+  claim @busy == old @busy and @started == old @started and @withdrawn == old @withdrawn
 
   // The frame goes behind those with its identifier or a lower one, and the rest keep their order.
   spec place = (old @waiting).count(other => other.frame.identifier <= frame.identifier)
@@ -112,9 +139,78 @@ proof fn goes_behind_its_like(waiting: [Offer], at: Int, offer: Offer, id: Ident
 // Takes the sender's frames with this identifier out of the contest, and returns them. It's too
 // late for one that's on the wire.
 pub fn Wire.withdraw(edit self, identifier: Identifier, sender: Name) -> List<Offer> {
+  claim @now == old @now and @current == old @current and @bitrate == old @bitrate
+  claim @busy == old @busy and @started == old @started and @offered == old @offered
+  claim result == frames_of(old @waiting, identifier, sender)
+  claim @waiting == frames_except(old @waiting, identifier, sender)
+  claim result.size + @waiting.size == old @waiting.size
+  claim @withdrawn == old @withdrawn + withdrawals(result, @now)
+
+  prove every id: Identifier {
+    is_subsequence(
+      with_id(offers(@started), id) + with_id(frames_except(@waiting, identifier, sender), id),
+      @offered,
+    )
+  } by {
+    rest_keep_order(
+      with_id(offers(@started), id),
+      with_id(@waiting, id),
+      @offered,
+      identifier,
+      sender,
+    )
+    filters_commute(@waiting, id, identifier, sender)
+  }
+
   taken = @waiting.filter(offer => offer.is_use_of(identifier, sender))
+  prove taken_back(@withdrawn + withdrawals(taken, @now)) == taken_back(@withdrawn) + taken
+  prove every offer: Offer {
+    taken.count_of(offer) + frames_except(@waiting, identifier, sender).count_of(offer)
+      == @waiting.count_of(offer)
+  } by {
+    is_taken_or_left(@waiting, identifier, sender, offer)
+  }
+
+  @withdrawn = proof_only(@withdrawn + withdrawals(taken, @now))
   @waiting.retain(offer => not offer.is_use_of(identifier, sender))
   taken
+}
+
+pub spec fn frames_of(all: [Offer], id: Identifier, sender: Name) -> [Offer] {
+  all.filter(offer => offer.frame.identifier == id and offer.sender.value == sender)
+}
+
+pub spec fn frames_except(all: [Offer], id: Identifier, sender: Name) -> [Offer] {
+  all.filter(offer => offer.frame.identifier != id or offer.sender.value != sender)
+}
+
+proof fn is_taken_or_left(all: [Offer], id: Identifier, sender: Name, offer: Offer) {
+  claim frames_of(all, id, sender).count_of(offer) + frames_except(all, id, sender).count_of(offer)
+    == all.count_of(offer)
+}
+
+proof fn filters_commute(all: [Offer], id: Identifier, identifier: Identifier, sender: Name) {
+  claim with_id(frames_except(all, identifier, sender), id)
+    == frames_except(with_id(all, id), identifier, sender)
+}
+
+proof fn rest_keep_order(
+  sent: [Offer],
+  queue: [Offer],
+  offered: [Offer],
+  id: Identifier,
+  sender: Name,
+) {
+  require is_subsequence(sent + queue, offered)
+  claim is_subsequence(sent + frames_except(queue, id, sender), offered)
+
+  if queue.is_empty() or offered.is_empty() { return }
+  earlier = offered[..offered.size - 1]
+  if is_subsequence(sent + queue, earlier) {
+    rest_keep_order(sent, queue, earlier, id, sender)
+  } else {
+    rest_keep_order(sent, queue[..queue.size - 1], earlier, id, sender)
+  }
 }
 
 // Runs the clock until a frame ends, and returns that frame. If none ends by the deadline, the
@@ -122,7 +218,7 @@ pub fn Wire.withdraw(edit self, identifier: Identifier, sender: Name) -> List<Of
 // answer to one that has just ended, still takes part.
 pub fn Wire.run_until(edit self, deadline: Micros) -> Transmission? {
   require @now <= deadline
-  claim @bitrate == old @bitrate and @offered == old @offered
+  claim @bitrate == old @bitrate and @offered == old @offered and @withdrawn == old @withdrawn
   claim if result is some(ended) {
     old @now < @now <= deadline and @now == ended.end and @current is none
   } else {
