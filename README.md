@@ -47,6 +47,7 @@ Each command is a line, and a line that's empty or has only spaces and tabs is i
 | `filter ID:MASK …` | Replaces your filters with up to 32 new ones. You hear a frame if its identifier agrees with some ID at every bit that's set in its MASK. You start with none, and hear nothing. `filter 0:0` hears everything. |
 | `echo on`, `echo off` | Says whether you hear your own frames, which still have to match a filter. It starts off. |
 | `send ID#DATA` | Offers a frame, with an identifier up to `1FFFFFFF` and 0 to 8 bytes. |
+| `withdraw ID` | Takes back all your waiting frames with just that identifier, and replies `ok COUNT`, which may be 0. Nobody hears them, and their places in the queue are free at once. It's too late for a frame that's already on the wire. |
 | `advance TIME` | Moves the clock on by that much, and replies `ok NOW`. |
 | `lockstep on`, `lockstep off` | Joins or leaves lockstep, which is described below. You start out of it. |
 | `wake TIME`, `wake off` | In lockstep, sets, replaces or clears your one alarm, which rings once. TIME is a clock reading that's later than now. |
@@ -55,8 +56,8 @@ Each command is a line, and a line that's empty or has only spaces and tabs is i
 | `halt` | Brings the end of any unfinished advance forward to now, and replies `ok NOW`. Turns that are already due are still taken. |
 | `time` | Replies `ok NOW`. |
 | `load` | Replies `ok PERCENT% busy TIME of NOW waiting FRAMES`, counted from time 0 and rounded down. |
-| `waits` | Gives `wait ID worst TIME waiting FRAMES` for each identifier, lowest first. A wait runs from the offer until the frame wins the wire, or until now if it hasn't yet. |
-| `clashes` | Gives `clash ID ties COUNT senders NAME …` for each identifier that more than one sender has offered. A tie is a frame that was offered while another sender's frame with that identifier was waiting. |
+| `waits` | Gives `wait ID worst TIME waiting FRAMES` for each identifier, lowest first. A wait runs from the offer until the frame wins the wire or is withdrawn, or until now if it's still waiting. |
+| `clashes` | Gives `clash ID ties COUNT senders NAME …` for each identifier that more than one sender has offered, even in frames that were then withdrawn. A tie is a frame that was offered while another sender's frame with that identifier was waiting. |
 
 When a frame ends, its listeners are sent `frame NUMBER END SENDER ID#DATA`. NUMBER counts all the frames on the wire from 0, and is the same for everyone.
 
@@ -81,7 +82,7 @@ There's one exception. While the server is short of memory, it drops a client th
 
 A client that takes a minute to begin its hello, or stops for a minute in the middle of a line, is disconnected with no error, and output that it hasn't read may be cut short.
 
-A `send` slows as the queue grows, to about half a millisecond on a full bus, and so does each turn. The server may then log a warning about copying a draft, as it may with many clients in lockstep.
+A `send` slows as the queue grows, to about half a millisecond on a full bus, and so does each turn. A `withdraw` there takes up to about a millisecond. The server may then log a warning about copying a draft, as it may with many clients in lockstep.
 
 ## Lockstep
 The clock waits for a program that's in lockstep. If your programs act only in their turns, you get the same frames at the same times, however slowly they answer and however you split the time into advances.
@@ -128,13 +129,14 @@ The answer ends 300 µs after the speed frame, however long you take to type it.
 Proved, for every input and any length of run:
 - **The contest.** From each stop of the clock to the next, an advance starts the very frames that leave the queue, lowest identifier first. Each starts as soon as the wire is free and holds it for just its own length, and the wire never rests while a frame waits. Frames with one identifier keep their order.
 - **No interruption.** Nothing changes a frame or its times once it has won the wire, and no two frames overlap.
-- **No loss.** Every accepted frame has won the wire once or is still waiting, and no other frame has. An offer is refused at each of its three limits and only there, and then leaves the bus as it was.
+- **No loss.** Every accepted frame has won the wire once, is still waiting or was withdrawn, and no other frame has won it or is waiting. An offer is refused at each of its three limits and only there, and then leaves the bus as it was.
+- **Withdrawing.** A withdrawn frame never wins the wire, so it's never in the history that listeners hear. A `withdraw` takes just the waiting frames with that identifier and its connection's name, and counts just those. The rest keep their order.
 - **One order.** The one history holds just the frames that have ended, in the wire's order, and keeps the latest 100,000. A new connection starts at its end, with no filters and echo off, and works through it without skipping or repeating. It gets an error, and not a gap, just when it's further behind than that.
 - **Masks and echo.** From each stretch of the history, a connection is sent just the frames that match its masks, and its own only if echo is on. A new setting is applied only after the frames that were counted with its command have been delivered, and no other command changes one.
 - **An error changes nothing.** Once a command has changed the bus, only a broken connection can keep its reply from the client, or a shutdown during an advance's turns. That the history still holds an advance's frames after a turn is checked on every call.
 - **Turns.** The clock never moves while a turn is due or unfinished. It never passes an alarm, a frame that a client in lockstep hears, or the end of its advance, and it stops short of that end only for a turn. Just the clients that heard a frame or whose alarm rang are then due, once each and in order of name. A turn lasts until its client is done or leaves, and nobody has two at one time. Telling the client of its turn is only tested.
 - **The load** is the sum of the times that frames have spent on the wire, and is never over 100%.
-- **Worst waits.** Every identifier that was offered has one row, and no other has. It gives the longest wait of any of its frames, whether ended, on the wire or still waiting, and how many are waiting.
+- **Worst waits.** Every identifier that was offered has one row, and no other has. It gives the longest wait of any of its frames, whether ended, on the wire, withdrawn or still waiting, and how many are waiting.
 - **Clashes.** An identifier has a row just if two senders have offered it, and the row names each of its senders once, and nobody else. A tie is counted just when another sender's frame with that identifier is waiting, and the row adds up its senders' ties.
 - **Names.** The bus refuses a name just while it's taken, and freeing one frees no other.
 
@@ -146,7 +148,7 @@ The proofs stop at parsed commands and at the values that replies are made from.
 - That the clock goes by a client's latest masks and echo setting in lockstep, that `turn` is sent once and in its place, and that an advance goes on after its turns, waits for its own client and is halted by a broken connection or a shutdown (src/main.tests).
 - That programs in lockstep get the same frames at any pace, and however the time is split (src/main.tests).
 - The whole server, against a plain model that ticks one microsecond at a time (src/model.tests).
-- The built program with 256 listeners on a full bus, the longest reports, a listener that stalls, last lines that are read late, reports that are left unread in 64 MB, 255 clients in lockstep, and an advance of 120,000 frames (test/run.stet).
+- The built program with 256 listeners on a full bus, withdrawals from a full bus, the longest reports, a listener that stalls, last lines that are read late, reports that are left unread in 64 MB, 255 clients in lockstep, and an advance of 120,000 frames (test/run.stet).
 
 Most claims are about calls that return. Working out the load is also proved never to panic, and so is running the clock, except in adding to the history. Elsewhere, any sum or lookup that the compiler can't prove safe is checked at run time. A panic there would end just that connection, and undo any change that it was partway through.
 
