@@ -1,14 +1,10 @@
-// Runs the built server at its limits, on real sockets. PROGRAM is its path, and PORT is a free
-// port.
-import error
-import exec
+// Runs the built server at its limits, on real sockets.
 import net
-import settings
 import tasks
-import unix
-
-const full_data = "0123456789ABCDEF"
-const full_frame_micros = 524
+import ./harness {
+  Client, check, connect, full_data, full_frame_micros, join, least_memory, name, sends,
+  with_server,
+}
 
 fn main() {
   with_server("a full bus", check_full_bus)
@@ -17,10 +13,8 @@ fn main() {
   with_server("the most clashes", check_most_clashes)
   with_server("a stalled listener", check_stalled_listener)
   with_server("last lines that are read late", check_late_reading)
-  small = [exec.EnvVar { name: "STET_MEMORY", value: "64M" }]
-  with_server("unread reports in 64 MB", check_unread_reports, small)
   with_server("the most clients in lockstep", check_most_in_lockstep)
-  with_server("a long advance in 64 MB", check_long_advance, small)
+  with_server("a long advance in 64 MB", check_long_advance, least_memory())
   with_server("an advance whose client has gone", check_abandoned_advance)
 }
 
@@ -136,41 +130,6 @@ fn check_late_reading(port: net.Port) {
   }
 }
 
-// Paused clients leave more long reports unread than fit in memory. Others still get theirs, and
-// neither a slow reader nor a paused client with only frames or short reports is dropped.
-fn check_unread_reports(port: net.Port) {
-  (sender, rival, listener) = (join(port, 0), join(port, 1), join(port, 2))
-  for round in 0..198 { sender.send_and_advance(250, i => round * 250 + i) }
-  listener.expect_ok("filter 0:0\n")
-  for round in 0..200 { rival.send_and_advance(250, i => round % 2 * 250 + i) }
-  waits = sender.ask("waits\n", 49_501)
-  clashes = sender.ask("clashes\n", 501)
-
-  rival.socket.add("clashes\n".repeat(40))
-  paused = List.filled_by(8, i => join(port, 3 + i))
-  for client in paused {
-    client.socket.add("waits\n")
-    _ = tasks.sleep(200ms)
-  }
-
-  check(sender.ask("waits\n", 49_501) == waits, "the paused clients held up a report")
-
-  // This reader takes about five seconds, and memory runs short again meanwhile.
-  later = List.filled_by(12, i => join(port, 11 + i))
-  sender.socket.add("waits\n")
-  var read_slowly = "", pieces = 0
-  while not read_slowly.ends_with("ok\n") {
-    read_slowly.add(sender.read_lines(1))
-    if later.get(pieces) is some(client) { client.socket.add("waits\n") }
-    pieces += 1
-    _ = tasks.sleep(150ms)
-  }
-
-  check(read_slowly == waits, "the slow reader got the wrong waits")
-  check(rival.read_lines(40 * 501) == clashes.repeat(40), "short reports were lost")
-  check(listener.read_lines(50_000).count("frame ") == 50_000, "frames were lost")
-}
-
 // 255 clients with 32 filters each take a turn for every frame, in the order of their names.
 fn check_most_in_lockstep(port: net.Port) {
   clients = List.filled_by(256, i => join(port, 255 - i))
@@ -247,75 +206,4 @@ fn check_abandoned_advance(port: net.Port) {
   _ = tasks.sleep(100ms)
   program.expect_ok("wake 2000\ndone\n")
   check(join(port, 1).ask("advance 1\n") == "ok 1001\n", "the advance wasn't halted")
-}
-
-fn with_server(title: Str, run: fn(net.Port) fails error.Error, variables: [exec.EnvVar] = []) {
-  program = Env.get("PROGRAM") else panic("PROGRAM isn't set")
-  port = settings.port("PORT") else panic("PORT isn't set")
-  command = exec.any_program(program, ["--listen", "127.0.0.1:{port}"])
-  start = exec.Start { output: :pipe, error: :inherit, settings: variables }
-  :started(server) = exec.start(command, start) else panic("the server didn't start")
-  check(Exec.stream(server, :output)?.next() is not none, "the server didn't start")
-
-  started = Clock.monotonic()
-  run(port)
-  Console.print("{title}: {Clock.monotonic() - started}")
-
-  // On Windows, :term is a kill.
-  stopped = exec.stop(server, :term, 10s)
-  check(stopped is :exited(0) or Process.system() is :windows, "the server didn't stop cleanly")
-}
-
-fn check(holds: Bool, complaint: Str) {
-  if not holds { panic("{complaint}") }
-}
-
-// Each name is as long as a name may be.
-fn name(index: Int) -> Text { index.zero_pad(32) }
-
-fn sends(count: Size, identifier: fn(Int) -> Int) -> Text {
-  List.filled_by(count, i => "send {identifier(i).hex(8)}#{full_data}\n").join("")
-}
-
-type Client { socket: net.Conn }
-
-fn connect(port: net.Port) -> net.Conn { net.connect("127.0.0.1", port) }
-
-fn join(port: net.Port, index: Int) -> Client {
-  client = Client { socket: connect(port) }
-  client.expect_ok("hello {name(index)}\n")
-  client
-}
-
-// Returns more than `count` lines if more have arrived, so that a comparison fails.
-fn Client.read_lines(self, count: Int) -> Text {
-  var bytes = List<u8>(), lines = 0
-  while lines < count {
-    piece = @socket.next() else panic("the server closed the connection")
-    lines += piece.count(byte => byte == '\n')
-    bytes.extend(piece)
-  }
-
-  bytes.utf8_lossy()
-}
-
-fn Client.read_all(self) -> Text {
-  var bytes = List<u8>()
-  while @socket.next() is some(piece) { bytes.extend(piece) }
-  bytes.utf8_lossy()
-}
-
-fn Client.ask(self, commands: Str, reply_lines: Int = 1) -> Text {
-  @socket.add(commands)
-  @read_lines(reply_lines)
-}
-
-fn Client.expect_ok(self, commands: Str) {
-  count = commands.count("\n")
-  check(@ask(commands, count) == "ok\n".repeat(count), "a command was refused")
-}
-
-fn Client.send_and_advance(self, count: Size, identifier: fn(Int) -> Int) {
-  @expect_ok(sends(count, identifier))
-  check(@ask("advance {count * full_frame_micros}\n").starts_with("ok "), "an advance was refused")
 }

@@ -1,0 +1,83 @@
+// Starts the built server for the scripts, and talks to it on real sockets. PROGRAM is its path,
+// and PORT is a free port.
+import error
+import exec
+import net
+import settings
+import unix
+
+pub const full_data = "0123456789ABCDEF"
+pub const full_frame_micros = 524
+
+pub fn least_memory() -> List<exec.EnvVar> { [exec.EnvVar { name: "STET_MEMORY", value: "64M" }] }
+
+pub fn with_server(title: Str, run: fn(net.Port) fails error.Error, variables: [exec.EnvVar] = []) {
+  program = Env.get("PROGRAM") else panic("PROGRAM isn't set")
+  port = settings.port("PORT") else panic("PORT isn't set")
+  command = exec.any_program(program, ["--listen", "127.0.0.1:{port}"])
+  start = exec.Start { output: :pipe, error: :inherit, settings: variables }
+  :started(server) = exec.start(command, start) else panic("the server didn't start")
+  check(Exec.stream(server, :output)?.next() is not none, "the server didn't start")
+
+  started = Clock.monotonic()
+  run(port)
+  Console.print("{title}: {Clock.monotonic() - started}")
+
+  // On Windows, :term is a kill.
+  stopped = exec.stop(server, :term, 10s)
+  check(stopped is :exited(0) or Process.system() is :windows, "the server didn't stop cleanly")
+}
+
+pub fn check(holds: Bool, complaint: Str) {
+  if not holds { panic("{complaint}") }
+}
+
+// Each name is as long as a name may be.
+pub fn name(index: Int) -> Text { index.zero_pad(32) }
+
+pub fn sends(count: Size, identifier: fn(Int) -> Int) -> Text {
+  List.filled_by(count, i => "send {identifier(i).hex(8)}#{full_data}\n").join("")
+}
+
+pub type Client { pub socket: net.Conn }
+
+pub fn connect(port: net.Port) -> net.Conn { net.connect("127.0.0.1", port) }
+
+pub fn join(port: net.Port, index: Int) -> Client {
+  client = Client { socket: connect(port) }
+  client.expect_ok("hello {name(index)}\n")
+  client
+}
+
+// Returns more than `count` lines if more have arrived, so that a comparison fails.
+pub fn Client.read_lines(self, count: Int) -> Text {
+  var bytes = List<u8>(), lines = 0
+  while lines < count {
+    piece = @socket.next() else panic("the server closed the connection")
+    lines += piece.count(byte => byte == '\n')
+    bytes.extend(piece)
+  }
+
+  bytes.utf8_lossy()
+}
+
+pub fn Client.read_all(self) -> Text {
+  var bytes = List<u8>()
+  while @socket.next() is some(piece) { bytes.extend(piece) }
+  bytes.utf8_lossy()
+}
+
+pub fn Client.ask(self, commands: Str, reply_lines: Int = 1) -> Text {
+  @socket.add(commands)
+  @read_lines(reply_lines)
+}
+
+pub fn Client.expect_ok(self, commands: Str) {
+  count = commands.count("\n")
+  check(@ask(commands, count) == "ok\n".repeat(count), "a command was refused")
+}
+
+pub fn Client.send_and_advance(self, count: Size, identifier: fn(Int) -> Int) {
+  @expect_ok(sends(count, identifier))
+  check(@ask("advance {count * full_frame_micros}\n").starts_with("ok "), "an advance was refused")
+}

@@ -1,0 +1,43 @@
+// Asks the built server for long reports while it's short of memory.
+import net
+import tasks
+import ./harness { check, join, least_memory, with_server }
+
+fn main() {
+  with_server("unread reports in 64 MB", check_unread_reports, least_memory())
+}
+
+// Paused clients leave more long reports unread than fit in memory. Others still get theirs, and
+// neither a slow reader nor a paused client with only frames or short reports is dropped.
+fn check_unread_reports(port: net.Port) {
+  (sender, rival, listener) = (join(port, 0), join(port, 1), join(port, 2))
+  for round in 0..198 { sender.send_and_advance(250, i => round * 250 + i) }
+  listener.expect_ok("filter 0:0\n")
+  for round in 0..200 { rival.send_and_advance(250, i => round % 2 * 250 + i) }
+  waits = sender.ask("waits\n", 49_501)
+  clashes = sender.ask("clashes\n", 501)
+
+  rival.socket.add("clashes\n".repeat(40))
+  paused = List.filled_by(8, i => join(port, 3 + i))
+  for client in paused {
+    client.socket.add("waits\n")
+    _ = tasks.sleep(200ms)
+  }
+
+  check(sender.ask("waits\n", 49_501) == waits, "the paused clients held up a report")
+
+  // This reader takes about five seconds, and memory runs short again meanwhile.
+  later = List.filled_by(12, i => join(port, 11 + i))
+  sender.socket.add("waits\n")
+  var read_slowly = "", pieces = 0
+  while not read_slowly.ends_with("ok\n") {
+    read_slowly.add(sender.read_lines(1))
+    if later.get(pieces) is some(client) { client.socket.add("waits\n") }
+    pieces += 1
+    _ = tasks.sleep(150ms)
+  }
+
+  check(read_slowly == waits, "the slow reader got the wrong waits")
+  check(rival.read_lines(40 * 501) == clashes.repeat(40), "short reports were lost")
+  check(listener.read_lines(50_000).count("frame ") == 50_000, "frames were lost")
+}
