@@ -38,7 +38,7 @@ None.
 - A client that's too far behind to be written to is kept, even in the middle of a line. It's dropped only if the line is still unfinished once it has caught up.
 - With less memory than README.md asks for, paused clients are still kept, and others' `waits` and `clashes` may end in `server_full`.
 - A client that closes just its sending side gets the replies to what it had sent, and is then disconnected. It can't go on listening.
-- `waits` and `clashes` each wait for 16 MB of memory if the server is short of it, and end the connection with `server_full` if that doesn't come free in about 30 seconds.
+- `waits` and `clashes` each wait for 16 MB of memory if the server is short of it, and end the connection with `server_full` if that doesn't come free. They wait at least 30 seconds for it, even if their client has closed its sending side. A client that has closed altogether looks the same, so it keeps its name until the wait ends.
 - A command's words are checked first. So a malformed `advance` gets `bad_duration` even in lockstep, and a `wake` that's malformed or over 10^15 gets `bad_time` even out of it. After that, `not_in_lockstep` comes before a time that has passed, and `in_lockstep` comes before `clock_busy`, which comes before `end_of_time`.
 - `lockstep on` in lockstep, and `lockstep off` out of it, get `ok` and change nothing.
 - Who is due a turn is settled as the clock stops. A later `wake`, `filter`, `echo` or `lockstep on` neither adds a turn at that time nor takes one away.

@@ -149,7 +149,7 @@ The proofs stop at parsed commands and at the values that replies are made from.
 - That programs in lockstep get the same frames at any pace, and however the time is split (src/main.tests).
 - The whole server, against a plain model that ticks one microsecond at a time (src/model.tests).
 - The built program with 256 listeners on a full bus, withdrawals from a full bus, the longest reports, a listener that stalls, last lines that are read late, 255 clients in lockstep, and an advance of 120,000 frames (test/run.stet).
-- The built program in 64 MB, with reports that are left unread (test/report_memory.stet).
+- The built program in 64 MB, with reports that are left unread, and 200 clients that wait behind them for memory (test/report_memory.stet).
 
 Most claims are about calls that return. Working out the load is also proved never to panic, and so is running the clock, except in adding to the history. Elsewhere, any sum or lookup that the compiler can't prove safe is checked at run time. A panic there would end just that connection, and undo any change that it was partway through.
 

@@ -5,6 +5,7 @@ import ./harness { check, join, least_memory, with_server }
 
 fn main() {
   with_server("unread reports in 64 MB", check_unread_reports, least_memory())
+  with_server("a crowd that waits in 64 MB", check_crowd_waiting_for_memory, least_memory())
 }
 
 // Paused clients leave more long reports unread than fit in memory. Others still get theirs, and
@@ -40,4 +41,21 @@ fn check_unread_reports(port: net.Port) {
   check(read_slowly == waits, "the slow reader got the wrong waits")
   check(rival.read_lines(40 * 501) == clashes.repeat(40), "short reports were lost")
   check(listener.read_lines(50_000).count("frame ") == 50_000, "frames were lost")
+}
+
+// So many clients wait behind unread reports that they hold the missing memory between them. None
+// is turned away for that, since the paused clients are about to give up theirs.
+fn check_crowd_waiting_for_memory(port: net.Port) {
+  clients = List.filled_by(207, i => join(port, i))
+  for round in 0..200 { clients[0].send_and_advance(250, i => round * 250 + i) }
+  for paused in clients[1..7] {
+    paused.socket.add("waits\n")
+    _ = tasks.sleep(100ms)
+  }
+
+  for client in clients[7..] { client.socket.add("clashes\n") }
+  Net.shutdown(clients[7].socket)  // Closing just its sending side doesn't cost a client its reply.
+  for client in clients[7..] {
+    check(client.read_lines(1) == "ok\n", "a waiter was turned away")
+  }
 }
