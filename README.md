@@ -5,7 +5,7 @@ A TCP broker that behaves like the shared wire between a tractor and its impleme
     stet build
     tmp/main --listen 127.0.0.1:9000
 
-The wire runs at 250,000 bits a second. `--bitrate` takes any other rate that divides 1,000,000. There's no sign-in, so listen only where you trust every caller. Nothing is saved. If you limit the server's memory, give it at least 64 MB. Give it 128 MB if over 100 programs may be paused at once, and 2 MB more for each that may be paused with thousands of frames to read before the `ok` to its own `send`, `advance` or other change.
+The wire runs at 250,000 bits a second. `--bitrate` takes any other rate that divides 1,000,000. There's no sign-in, so listen only where you trust every caller. Nothing is saved. If you limit the server's memory, give it at least 64 MB. Give it 128 MB if over 100 programs may be paused at once (or over 50, with the bus and the connections both near their limits), and 2 MB more for each that may be paused with thousands of frames to read before the `ok` to its own `send`, `advance` or other change.
 
 ## An example
 Three terminals each run `nc 127.0.0.1 9000`. Lines with `>` are typed, and the rest come back.
