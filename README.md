@@ -127,22 +127,24 @@ The answer ends 300 µs after the speed frame, however long you take to type it.
 
 ## What's proved, and what's tested
 Proved, for every input and any length of run:
-- **The contest.** From each stop of the clock to the next, an advance starts the very frames that leave the queue, lowest identifier first. Each starts as soon as the wire is free and holds it for just its own length, and the wire never rests while a frame waits. Frames with one identifier keep their order.
+- **The contest.** As the clock runs, the lowest waiting identifier always goes next, and frames with one identifier keep their order. Each frame starts as soon as the wire is free, and holds it for just its own length.
 - **No interruption.** Nothing changes a frame or its times once it has won the wire, and no two frames overlap.
-- **No loss.** Every accepted frame has won the wire once, is still waiting or was withdrawn, and no other frame has won it or is waiting. An offer is refused at each of its three limits and only there, and then leaves the bus as it was.
-- **Withdrawing.** A withdrawn frame never wins the wire, so it's never in the history that listeners hear. A `withdraw` takes just the waiting frames with that identifier and its connection's name, and counts just those. The rest keep their order.
-- **One order.** The one history holds just the frames that have ended, in the wire's order, and keeps the latest 100,000. A new connection starts at its end, with no filters and echo off, and works through it without skipping or repeating. It gets an error, and not a gap, just when it's further behind than that.
-- **Masks and echo.** From each stretch of the history, a connection is sent just the frames that match its masks, and its own only if echo is on. A new setting is applied only after the frames that were counted with its command have been delivered, and no other command changes one.
-- **An error changes nothing.** Once a command has changed the bus, only a broken connection can keep its reply from the client, or a shutdown during an advance's turns. That the history still holds an advance's frames after a turn is checked on every call.
-- **Turns.** The clock never moves while a turn is due or unfinished. It never passes an alarm, a frame that a client in lockstep hears, or the end of its advance, and it stops short of that end only for a turn. Just the clients that heard a frame or whose alarm rang are then due, once each and in order of name. A turn lasts until its client is done or leaves, and nobody has two at one time. Telling the client of its turn is only tested.
+- **No loss.** Every accepted frame has won the wire once, is still waiting or was withdrawn, and no frame is made up. A frame is refused just at the limits of 256 for a sender, 8,192 in all and 50,000 pairs.
+- **Withdrawing.** A withdrawn frame never wins the wire, so nobody hears it. A `withdraw` takes and counts just the waiting frames that have that identifier and were sent under your name. The rest keep their order.
+- **One order.** All listeners read one history of the latest 100,000 frames that have ended, in the wire's order. You start at its end, with no filters and echo off, and never skip or repeat a frame. Your frames stop, with no gap, if you fall further behind than it reaches. Telling you `too_slow` then is only tested.
+- **Masks and echo.** You're sent just the frames that match your masks, and your own only if echo is on. No command but `filter` and `echo` changes those settings, and they do so only after you've been sent the earlier frames.
+- **An error changes nothing.** A command that's refused, or gets `too_slow` in place of its reply, leaves the bus as it was. That a command which does change the bus gets its `ok` is only tested.
+- **Turns.** The clock never moves while a turn is due or unfinished. It stops at each alarm, at the end of each frame that a client in lockstep hears, at the end of its advance, and nowhere else. Just the clients that heard that frame or whose alarm rang are then due, once each and in order of name. A turn lasts until its client is done or leaves, and nobody has two at one time. Telling the client of its turn is only tested.
 - **The load** is the sum of the times that frames have spent on the wire, and is never over 100%.
 - **Worst waits.** Every identifier that was offered has one row, and no other has. It gives the longest wait of any of its frames, whether ended, on the wire, withdrawn or still waiting, and how many are waiting.
 - **Clashes.** An identifier has a row just if two senders have offered it, and the row names each of its senders once, and nobody else. A tie is counted just when another sender's frame with that identifier is waiting, and the row adds up its senders' ties.
 - **Names.** The bus refuses a name just while it's taken, and freeing one frees no other.
 
-The proofs stop at parsed commands and at the values that replies are made from. They take Stet's library as given, including its shared state and its sockets. These are only tested:
+The proofs don't cover running out of memory. That can end a connection with no reply, even after its command has taken effect. REVIEWS.md has three cases in which a client that keeps reading is disconnected in 64 MB.
+
+The proofs begin once a command has been read, and end before a reply is put into words. They take Stet's library as given, including its shared state and its sockets. These are only tested:
 - Reading and writing lines, over the full range of identifiers, masks and times (src/protocol.tests), and which error code is given.
-- That each command reaches the right rule or report, and counts the frames that had ended as it took effect. So it's tests that show, with a listener that's behind, that an `ok` follows those frames and that they're heard under the old settings.
+- That each command reaches the right rule or report, and which frames count as earlier than it. So only tests show that a listener that's behind gets all the frames that had ended before its `ok`, and under its old settings.
 - That a listener is woken when a frame ends, that a name is freed when its connection ends, the timeouts, and clients that act at the same time (src/main.tests).
 - That blank lines are ignored, and that a paused client is kept, holds nobody up and gets its last lines however its connection ends (src/main.tests).
 - That the clock goes by a client's latest masks and echo setting in lockstep, that `turn` is sent once and in its place, and that an advance goes on after its turns, waits for its own client and is halted by a broken connection or a shutdown (src/main.tests).
@@ -151,6 +153,6 @@ The proofs stop at parsed commands and at the values that replies are made from.
 - The built program with 256 listeners on a full bus, withdrawals from a full bus, the longest reports, a listener that stalls, last lines that are read late, 255 clients in lockstep, and an advance of 120,000 frames (test/run.stet).
 - The built program in 64 MB, with reports that are left unread, and 200 clients that wait behind them for memory (test/report_memory.stet).
 
-Most claims are about calls that return. Working out the load is also proved never to panic, and so is running the clock, except in adding to the history. Elsewhere, any sum or lookup that the compiler can't prove safe is checked at run time. A panic there would end just that connection, and undo any change that it was partway through.
+Working out the load is proved never to crash, and so is running the clock, except in adding to the history. Elsewhere, any sum or lookup that the compiler can't prove safe is checked on every call. So is the rule that an advance's own client can't fall too far behind between turns. A check that failed would end just that connection, and undo any change that it was partway through.
 
 NOTES.md has the choices that were made where the spec is silent.
