@@ -1,5 +1,46 @@
 # Reviews
 
+## 2027-01-07, a second review, at 986c0cc
+I found three more bugs. Like the first review's, each needs a limit on memory that README.md says is enough. But here nobody is paused or has more than a few frames to read, and the first bug also appears in 128 MB. With no limit on memory, I found none.
+
+### Bugs, worst first
+Each begins on a fresh `STET_MEMORY=64M tmp/main`, and every client reads its replies at once. A round is `test` sending 250 frames of 8 bytes and `advance 131000`. To crowd the bus, 31 clients each send `send 1FFFFFFF#` 250 times, which leaves it under its limit.
+
+**1. On a crowded bus, programs in lockstep are cut off as they take turns, and the advance may still reply `ok`.**
+- Input: `test` runs 400 rounds. 100 clients each send `filter 1:1FFFFFFF` and `lockstep on`, and 31 of them crowd the bus. `test` sends `send 1#` 20 times, and `advance 5360`. Each client answers each `turn` at once, with just `done`.
+- Right answer: each hears 20 frames and gets 20 turns. By rules 3 and 9 in NOTES.md, a listener gets every frame and no turn is skipped. Nobody is paused, so README.md asks for only 64 MB.
+- What it did: in four runs of four, 14 clients lost their connections with no error, and only 1,734 of the 2,000 turns were given. `test` got a plain `ok 52405360`, so it can't tell that programs were missing.
+- With 150 or 255 clients it needs no rounds first. 24 to 134 were dropped, and so was `test`, with no reply (six runs of six). With 255 clients and the rounds, a half-full bus was enough. **In 128 MB,** 255 clients on a crowded bus lost `test` in three runs of three, and 39 others in the two that had the rounds.
+- It didn't happen with 80 clients, or with 255 in 192 MB or with no limit.
+
+**2. On a crowded bus, a quick run of `hello`, `send` or `withdraw` from different clients gets the later ones reset.**
+- Input: 31 clients crowd the bus and disconnect. New clients then connect one after another. Each says hello, reads its `ok` and stays. The clock never moves, and nobody has a filter.
+- Right answer: each gets `ok`, up to the 256 connections that README.md allows.
+- What it did: the 122nd was reset with no reply, not even `server_full`. After 400 rounds it was the 81st. Each happened in three runs of three. A hello worked again 20 seconds later.
+- Clients that are already there fare the same. After 400 rounds, 100 said hello, the bus was crowded, and each in turn sent `send 9#` and read its reply. 21 were reset with no error, in every run, and their frames weren't accepted. With `withdraw 9`, 12 were reset.
+- It didn't happen with `time`, or with 0.1 seconds between the sends. 250 hellos all worked in 128 MB.
+
+**3. With many programs in lockstep, nobody can get `waits` or `clashes`, though nobody is paused.**
+- Input: `test` runs 196 rounds over 49,000 different identifiers. 250 clients each set 32 filters that match none of the frames and send `lockstep on`, and 31 of them crowd the bus. `test` runs 400 more rounds under one identifier, and sends `clashes`.
+- Right answer: its one `clash` row and `ok`. NOTES.md allows `server_full` when memory is short, but README.md says that 64 MB is enough unless over 50 programs are paused.
+- What it did: in five runs of six, `test` waited 30 seconds, got `error server_full` and was disconnected. A new client's `waits` then got the same, so the run's reports couldn't be had. In three of those runs, the server had first been left idle for a minute.
+- It didn't happen with 100 clients. Nor did a like run of `waits` fail in 128 MB, or with the clients out of lockstep.
+
+### For the owner to decide
+I saw each of these with no limit on memory. Each could fairly be meant, and could hurt a user.
+- **`too_slow` counts frames that the client would never hear.** A paused listener whose mask matched 20,000 of 200,000 frames got 7,975 of them, and then `too_slow`. A client with no filter at all, paused with a long `waits` unread while 100,250 frames passed, was told that it "would have missed frames" and disconnected.
+- **A byte that isn't UTF-8 ends the connection, even in the argument of a known command.** `withdraw 5` followed by the byte E9 got `unknown_command`, where the ticket gives `bad_identifier` for a malformed ID and keeps the connection. So did a `send` whose data was the raw bytes E8 03, though 01 03 got `bad_frame`.
+
+### What else I tried, and found right
+All of it ran against the built program, on real sockets.
+- Eight programs in lockstep that send, withdraw and change their masks in their turns, beside four clients that advance, halt, join lockstep and are killed at random. In eight runs of about 17,000 turns, the frames and turns were just those of one quiet advance.
+- A listener's own commands during full-speed traffic from up to 30 senders. They were answered within 11 ms.
+- Up to 250 clients asking for the longest reports at once, in 64 MB and with no limit, and reports polled during traffic. With no limit, a paused client kept its unread report through 250 others' `clashes`.
+- The minute allowed in the middle of a line: lines that always straddle two writes, half a line finished before or after a 75-second pause with up to 75,000 frames unread, and the server itself stopped for 75 seconds.
+- SIGTERM during a script of thousands of short advances. The clock never ran past a program's alarm without it.
+- The time for a turn with up to 255 clients and 32 filters each, which stayed under a millisecond, and 5,000 connections that came and went on a crowded bus.
+- Bad bitrates and addresses, IPv6, a second server on the same port, an HTTP request, and a script that closes without reading its replies.
+
 ## 2027-01-07, at ce99c49
 I found three bugs. Each needs a limit on the server's memory, at a size that README.md says is enough. I found none in the contest, the masks, lockstep, withdrawing or the reports' figures.
 
