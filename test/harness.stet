@@ -4,10 +4,12 @@ import error
 import exec
 import net
 import settings
+import tasks
 import unix
 
 pub const full_data = "0123456789ABCDEF"
 pub const full_frame_micros = 524
+const max_silence = 60s
 
 pub fn least_memory() -> List<exec.EnvVar> { [exec.EnvVar { name: "STET_MEMORY", value: "64M" }] }
 
@@ -43,9 +45,11 @@ pub type Client { pub socket: net.Conn }
 
 pub fn connect(port: net.Port) -> net.Conn { net.connect("127.0.0.1", port) }
 
-pub fn join(port: net.Port, index: Int) -> Client {
+pub fn join(port: net.Port, index: Int) -> Client { join_as(port, name(index)) }
+
+pub fn join_as(port: net.Port, own_name: Str) -> Client {
   client = Client { socket: connect(port) }
-  client.expect_ok("hello {name(index)}\n")
+  client.expect_ok("hello {own_name}\n")
   client
 }
 
@@ -53,7 +57,8 @@ pub fn join(port: net.Port, index: Int) -> Client {
 pub fn Client.read_lines(self, count: Int) -> Text {
   var bytes = List<u8>(), lines = 0
   while lines < count {
-    piece = @socket.next() else panic("the server closed the connection")
+    piece = tasks.limit_waits(max_silence, () => @socket.next())
+      else panic("the server closed the connection")
     lines += piece.count(byte => byte == '\n')
     bytes.extend(piece)
   }
@@ -80,4 +85,14 @@ pub fn Client.expect_ok(self, commands: Str) {
 pub fn Client.send_and_advance(self, count: Size, identifier: fn(Int) -> Int) {
   @expect_ok(sends(count, identifier))
   check(@ask("advance {count * full_frame_micros}\n").starts_with("ok "), "an advance was refused")
+}
+
+// A round is 250 frames, and just the time that they take. 400 of them fill the history.
+pub fn Client.run_rounds(self, count: Int) {
+  for _ in 0..count { @send_and_advance(250, _ => 5) }
+}
+
+// Leaves 7,750 frames waiting, which any other identifier overtakes.
+pub fn crowd_the_bus(clients: [Client]) {
+  for client in clients[..31] { client.expect_ok("send 1FFFFFFF#\n".repeat(250)) }
 }
