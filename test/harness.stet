@@ -92,6 +92,10 @@ pub fn Client.run_rounds(self, count: Int) {
   for _ in 0..count { @send_and_advance(250, _ => 5) }
 }
 
+pub fn Client.use_identifiers(self, rounds: Int, first: Int = 0) {
+  for round in 0..rounds { @send_and_advance(250, i => first + round * 250 + i) }
+}
+
 // Leaves 7,750 frames waiting, which any other identifier overtakes.
 pub fn crowd_the_bus(clients: [Client]) {
   for client in clients[..31] { client.expect_ok("send 1FFFFFFF#\n".repeat(250)) }
