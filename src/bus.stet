@@ -95,7 +95,6 @@ pub type Bus {
 pub fn Bus.new(bitrate: Bitrate) -> Bus { Bus { wire: Wire(bitrate) } }
 
 fn Bus.visit_tables(edit self, edit visitor: Visitor) {
-  @history.visit_tables(edit visitor)
   @tally.visit_tables(edit visitor)
   @connected.visit(edit visitor)
 }
