@@ -1,5 +1,4 @@
 // The state that all connections share, and its rules. Nothing here waits or touches the network.
-import shared_state { SharedState, Table, Visitor }
 import ./frame { Frame, Identifier }
 import ./history { History }
 import ./lockstep { Lockstep, Member, has_rung }
@@ -13,7 +12,7 @@ import ./wire {
 }
 
 // One sender can queue the longest message of ISOBUS's transport protocol, and 32 can do so at
-// once. Every change copies the waiting frames, so raising these limits slows a crowded bus.
+// once. Every send looks through the waiting frames, so raising these limits slows a crowded bus.
 const max_waiting_per_sender = 256
 const max_waiting = 32 * max_waiting_per_sender
 
@@ -25,7 +24,7 @@ pub type Bus {
   pub readonly history: History = History(history_size),
   pub readonly tally: Tally = Tally(),
   pub readonly lockstep: Lockstep = Lockstep(),
-  connected: Table<Name, ()> = Table(),
+  connected: Set<Name> = Set(),
 
   // The client that asked for the latest advance, and where that ends.
   pub readonly advancer: Name? = none,
@@ -94,15 +93,6 @@ pub type Bus {
 
 pub fn Bus.new(bitrate: Bitrate) -> Bus { Bus { wire: Wire(bitrate) } }
 
-fn Bus.visit_tables(edit self, edit visitor: Visitor) {
-  @tally.visit_tables(edit visitor)
-  @connected.visit(edit visitor)
-}
-
-pub fn new_shared(bitrate: Bitrate) -> SharedState<Bus> {
-  shared_state.new(Bus(bitrate), Bus.visit_tables)
-}
-
 pub fn Bus.is_connected(self, name: Name) -> Bool { @connected.has(name) }
 
 // Returns the number of the first frame that the newcomer may hear.
@@ -115,7 +105,7 @@ pub fn Bus.join(edit self, name: Name) -> Size fails Refusal {
   claim if succeeds { result == @history.count }
 
   if @is_connected(name) { fail Refusal.name_taken }
-  @connected.put(name, ())
+  @connected.add(name)
   @history.count
 }
 
@@ -129,7 +119,7 @@ pub fn Bus.leave(edit self, name: Name) {
   claim has_dropped(old @lockstep, @lockstep, name)
   claim @advance_end == if old @advancer == name { @wire.now } else { old @advance_end }
 
-  @connected.remove(name)
+  @connected.swap_remove(name)
   @lockstep.leave(name)
   if @advancer == name { @halt() }
 }
@@ -220,8 +210,7 @@ pub fn Bus.offer(edit self, sender: Name, frame: Frame) fails Refusal {
   claim fails
     == ((old @wire.waiting).count(offer => offer.sender.value == sender) >= 256
       or old @wire.waiting.size >= 8192
-      or (old @tally.uses.size() >= 50_000
-        and not (old @tally.uses).has((frame.identifier, sender))))
+      or (old @tally.uses.size >= 50_000 and not (old @tally.uses).has((frame.identifier, sender))))
 
   queued = @wire.waiting.count(offer => offer.sender.value == sender)
   if queued >= max_waiting_per_sender { fail Refusal.queue_full }
@@ -293,9 +282,7 @@ pub fn Bus.halt(edit self) {
 
 // Runs the clock until a turn is due, or to the end of the advance.
 pub fn Bus.run_clock(edit self) {
-  // A panic would undo the advance, and so would every retry, which would stop the clock for good.
-  // Only the library's tables and the count of frames are let off.
-  claim never panics except [History.add, Table.put, Table.remove]
+  claim never panics except [History.add]  // Only the count of frames is let off.
   claim terminates
   claim @wire.now == @advance_end or not @lockstep.due.is_empty()
   claim if (old @lockstep.due).is_empty() {

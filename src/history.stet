@@ -1,5 +1,7 @@
 // The frames that have crossed the wire, numbered from 0. Every listener reads this one record at
 // its own pace, which is what gives them all one order.
+must only panic explicitly
+
 import ./wire { Transmission }
 
 const page_size = 256

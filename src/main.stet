@@ -4,8 +4,8 @@ import cli
 import net
 import tasks
 import server/listener
-import ./bus
-import ./session { SharedBus }
+import ./hub { Hub, SharedBus }
+import ./session
 import ./wire { Bitrate }
 
 data Options is cli.Cli {
@@ -15,7 +15,7 @@ data Options is cli.Cli {
 
 fn main() {
   Options { listen: address, bitrate } = cli.read<Options>("tractor-bus")
-  with SharedBus = bus.new_shared(bitrate) {
+  with SharedBus = Hub(bitrate) {
     has_listened = listener.serve(
       address.host,
       address.port,

@@ -124,22 +124,7 @@ fn worst_of_ended(tally: Tally) -> Map<Identifier, Wait> {
   }
 
   var rows = Map<Identifier, Wait>()
-  spec var seen: List<UseKey> = []
-  tally.uses.each((key, use) => {
-    invariant every each in seen {
-      tally.uses.get(each) is some(its)
-        and rows.get(each.0) is some(row)
-        and row.worst >= its.worst_wait
-    }
-
-    note_wait(edit rows, key.0, use.worst_wait)
-    spec seen = seen + [key]
-  })
-
-  prove every key: UseKey {
-    if tally.uses.has(key) { seen.has(key) }
-  }
-
+  for key, use in tally.uses { note_wait(edit rows, key.0, use.worst_wait) }
   rows
 }
 
@@ -233,22 +218,7 @@ fn users_by_identifier(tally: Tally) -> Map<Identifier, List<User>> {
   claim every id, users in result { are_in_tally(users, id, tally) }
 
   var all = Map<Identifier, List<User>>()
-  spec var seen: List<UseKey> = []
-  tally.uses.each((key, use) => {
-    invariant every each in seen {
-      all.get(each.0) is some(users) and any user in users { user.0 == each.1 }
-    }
-
-    invariant every id, users in all { are_in_tally(users, id, tally) }
-
-    all.get_or_insert(key.0, []).push((key.1, use.ties))
-    spec seen = seen + [key]
-  })
-
-  prove every key: UseKey {
-    if tally.uses.has(key) { seen.has(key) }
-  }
-
+  for key, use in tally.uses { all.get_or_insert(key.0, []).push((key.1, use.ties)) }
   all
 }
 
@@ -266,7 +236,7 @@ fn clash_among(users: [User], identifier: Identifier, tally: Tally) -> Clash? {
 
   if users.size < 2 { return none }
   var sorted = users.sorted()
-  sorted.dedup()  // A table visits each key once, but has no claim that says so.
+  sorted.dedup()  // A map has each key once, but the proof doesn't follow that to here.
   if sorted.size < 2 { return none }
   Clash { identifier, senders: sorted.map(user => user.0), ties: sorted.sum(user => user.1) }
 }

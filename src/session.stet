@@ -1,22 +1,17 @@
 // Handles one connection, from its hello to its end.
 import net
-import shared_state { SharedState, Tx }
 import tasks
 import server/listener
-import ./bus { Bus }
 import ./closing
+import ./hub { Answer, Change, Outcome, Question, SharedBus, name_freed, news_arrived, turns_ended }
 import ./name { Name }
 import ./protocol { Command, max_line_size, ok_line }
-import ./receiver { Delivery, FellBehind, Receiver }
+import ./receiver { Delivery, FellBehind, Receiver, Setting }
 import ./refusal { Refusal }
 import ./report_memory { long_reply_size }
-import ./reports
 import ./wire { Micros }
 
 const frames_per_write = 256
-const news_arrived = tasks.Notify.new()  // A frame has ended, or a turn has begun.
-const turns_ended = tasks.Notify.new()
-const name_freed = tasks.Notify.new()
 
 // A client that's further behind than this catches up before it changes the bus, since the frames
 // that come before that reply are all held in memory at once.
@@ -28,8 +23,6 @@ const name_wait = 500ms
 
 // Neither a shutdown nor a broken connection wakes an advance that's waiting for a turn.
 const turn_poll_interval = 500ms
-
-pub shared port SharedBus = SharedState<Bus>
 
 pub const options: listener.Options = listener.Options {
   max_connections: 256,
@@ -48,29 +41,7 @@ unique type Session {
   next_frame: Size,  // The first frame of the history that hasn't been delivered or passed over.
   is_in_lockstep: Bool = false,  // This saves other clients from asking the bus about turns.
   told_turn: Micros? = none,  // The time of the latest turn that the client has been sent.
-} cleanup leave(name)
-
-fn leave(name: Name) {
-  shared_state.change(SharedBus, (bus, tx) => {
-    progress = Progress(bus)
-    bus.leave(name)
-    wake_waiters(edit tx, progress, Progress(bus))
-    tx.wake_all(name_freed)
-  })
-}
-
-// What other connections may be waiting to see change.
-data Progress { frames_ended: Size, turns_due: Size }
-
-fn Progress.new(bus: Bus) -> Progress {
-  Progress { frames_ended: bus.history.count, turns_due: bus.lockstep.due.size }
-}
-
-fn wake_waiters(edit tx: Tx, earlier: Progress, later: Progress) {
-  if later == earlier { return }
-  if later.frames_ended > earlier.frames_ended or later.turns_due > 0 { tx.wake_all(news_arrived) }
-  if earlier.turns_due > 0 and later.turns_due == 0 { tx.wake_all(turns_ended) }
-}
+} cleanup SharedBus.leave(name)
 
 pub fn handle_connection(edit connection: listener.Connection) {
   first_line = read_first_line(edit connection)
@@ -118,7 +89,7 @@ fn read_first_line(edit connection: listener.Connection) -> List<u8> {
 fn join(line: [u8]) -> Session fails Refusal {
   // A newcomer starts at the present, with no filters and echo off.
   claim if succeeds {
-    last Bus.join(name: result.name) returned present and result.next_frame == present
+    last SharedBus.join(name: result.name) returned present and result.next_frame == present
   }
 
   claim if succeeds {
@@ -128,15 +99,12 @@ fn join(line: [u8]) -> Session fails Refusal {
   }
 
   :hello(name) = protocol.parse_command(line) else fail Refusal.hello_first
-  _ = name_freed.wait_until(name_wait, () => {
-    shared_state.read(SharedBus, bus => not bus.is_connected(name))
-  })
-
-  next_frame = shared_state.change(SharedBus, (bus, _) => bus.join(name))
+  _ = name_freed.wait_until(name_wait, () => not SharedBus.is_connected(name))
+  next_frame = SharedBus.join(name)
   Session { name, receiver: Receiver { name }, next_frame }
 }
 
-fn frames_ended() -> Size { shared_state.read(SharedBus, bus => bus.history.count) }
+fn frames_ended() -> Size { SharedBus.frames_ended() }
 
 // Whether the latest stretch of the history that was passed on ended at `number`, or else there has
 // been none and that's where the reading starts.
@@ -180,18 +148,18 @@ fn Session.serve(edit self, edit connection: listener.Connection) {
 }
 
 fn Session.has_news(self) -> Bool {
-  shared_state.read(SharedBus, bus => bus.history.count > @next_frame or @is_owed_turn(bus))
+  frames_ended() > @next_frame or (@is_in_lockstep and @owed_turn() is not none)
 }
 
 // A client never has two turns at one time, so the time says which turn it is.
-fn Session.is_owed_turn(self, bus: Bus) -> Bool {
-  bus.lockstep.is_turn_of(@name) and @told_turn != bus.wire.now
+fn Session.owed_turn(self) -> Micros? {
+  now = SharedBus.turn_of(@name)
+  if now == @told_turn { none } else { now }
 }
 
 // Only this connection can end its turn, so the clock stands still however long the writes take.
 fn Session.tell_turn(edit self, edit connection: listener.Connection) {
-  now = shared_state.read(SharedBus, bus => if @is_owed_turn(bus) { bus.wire.now } else { none })
-    else return
+  now = @owed_turn() else return
   @deliver(edit connection, frames_ended())
   @told_turn = now
   connection.send(protocol.turn_line(now))
@@ -201,7 +169,7 @@ fn Session.tell_turn(edit self, edit connection: listener.Connection) {
 // old settings. So a client that has read a reply knows that it has heard everything up to then.
 fn Session.obey(edit self, edit connection: listener.Connection, command: Command) {
   // A setting is applied only once those frames have been delivered, and just as it was given.
-  claim before Receiver.apply(_, setting) {
+  claim before Session.apply(_, setting) {
     command == :set(setting)
       and (old @is_in_lockstep
         or (last frames_ended returned count and last Session.deliver(count: count) returned _))
@@ -214,7 +182,7 @@ fn Session.obey(edit self, edit connection: listener.Connection, command: Comman
   claim if succeeds and command is :set(:echo(is_on)) { @receiver.wants_echo == is_on }
 
   claim if succeeds and command is :set(_) {
-    Receiver.apply called and last listener.Connection.send(bytes: ok_line.bytes) returned _
+    Session.apply called and last listener.Connection.send(bytes: ok_line.bytes) returned _
   }
 
   // No command changes what the client hears, unless it asks for just that.
@@ -226,7 +194,7 @@ fn Session.obey(edit self, edit connection: listener.Connection, command: Comman
   // An error changes nothing. Once a command has changed the bus, only a broken connection can keep
   // its ok from the client, or a shutdown while an advance waits for a turn.
   claim if fails {
-    after shared_state.change returned _ {
+    after SharedBus.change returned _ {
       listener.Connection.send failed _ or wait_for_turns failed _
     }
   }
@@ -234,9 +202,11 @@ fn Session.obey(edit self, edit connection: listener.Connection, command: Comman
   claim before Session.pass_on(_, _, heard, to) { is_next_stretch(heard, to, old @next_frame) }
   claim if succeeds or fails Refusal(_) { has_reached(@next_frame, old @next_frame) }
 
-  // A client withdraws only under its own name, and only what it asked to.
-  claim before Bus.withdraw(_, sender, identifier) {
-    sender == old @name and command == :withdraw(identifier)
+  // A client changes the bus only under its own name, and withdraws or sets only what it asked to.
+  claim before SharedBus.change(sender, change, _) {
+    sender == old @name
+      and (if change is :withdraw(identifier) { command == :withdraw(identifier) })
+      and if change is :set(setting) { command == :set(setting) }
   }
 
   // A long report is never built before its memory has been reserved.
@@ -245,79 +215,49 @@ fn Session.obey(edit self, edit connection: listener.Connection, command: Comman
   }
 
   if command is :waits | :clashes { report_memory.reserve(edit connection) }
-  name = @name
   match command {
     :hello(_) => fail Refusal.already_named
     :set(setting) => {
       if @is_in_lockstep {
         // The bus's copy of the settings has to change between the same two frames as this one.
-        _ = @commit(edit connection, bus => {
-          bus.apply_in_lockstep(name, setting)
-          ok_line
-        })
+        _ = @commit(edit connection, :set(setting))
       } else {
         @deliver(edit connection, frames_ended())
       }
 
-      @receiver.apply(setting)
+      @apply(setting)
       connection.send(ok_line)
     }
-    :send(frame) => @change(edit connection, bus => {
-      bus.offer(name, frame)
-      ok_line
-    })
-    :withdraw(identifier) =>
-      @change(edit connection, bus => { protocol.count_line(bus.withdraw(name, identifier)) })
-    :advance(duration) => @advance(edit connection, name, duration)
+    :send(frame) => @change(edit connection, :offer(frame))
+    :withdraw(identifier) => @change(edit connection, :withdraw(identifier))
+    :advance(duration) => @advance(edit connection, duration)
     :lockstep(is_on) => {
-      receiver = @receiver
-      @change(edit connection, bus => {
-        if is_on { bus.join_lockstep(receiver) } else { bus.leave_lockstep(name) }
-        ok_line
-      })
-
+      @change(edit connection, if is_on { :join_lockstep(@receiver) } else { :leave_lockstep })
       @is_in_lockstep = is_on
     }
-    :wake(alarm) => @change(edit connection, bus => {
-      bus.set_alarm(name, alarm)
-      ok_line
-    })
-    :done => {
-      told_turn = @told_turn
-      @change(edit connection, bus => {
-        if told_turn != bus.wire.now { fail Refusal.no_turn }
-        bus.end_turn(name)
-        ok_line
-      })
-    }
-    :who => @answer(edit connection, bus => protocol.who_line(bus.lockstep.due))
-    :halt => @change(edit connection, bus => {
-      bus.halt()
-      protocol.time_line(bus.wire.now)
-    })
-    :time => @answer(edit connection, bus => protocol.time_line(bus.wire.now))
-    :load => @answer(edit connection, bus => protocol.load_line(reports.load(bus.wire)))
-    :waits => @answer(edit connection, bus => protocol.wait_lines(reports.waits(bus)))
-    :clashes => @answer(edit connection, bus => protocol.clash_lines(reports.clashes(bus)))
+    :wake(alarm) => @change(edit connection, :set_alarm(alarm))
+    :done => @change(edit connection, :end_turn(@told_turn))
+    :halt => @change(edit connection, :halt)
+    :who => @answer(edit connection, :who)
+    :time => @answer(edit connection, :time)
+    :load => @answer(edit connection, :load)
+    :waits => @answer(edit connection, :waits)
+    :clashes => @answer(edit connection, :clashes)
   }
 }
 
-data Reply { text: Text, frames_before: Size, is_mid_advance: Bool }
+fn Session.apply(edit self, setting: Setting) { @receiver.apply(setting) }
 
-fn Reply.new(bus: Bus, take text: Text) -> Reply {
-  Reply { text, frames_before: bus.history.count, is_mid_advance: bus.is_advancing() }
-}
-
-fn Session.answer(edit self, edit connection: listener.Connection, question: pure fn(Bus) -> Text) {
+fn Session.answer(edit self, edit connection: listener.Connection, question: Question) {
   // The reply comes last.
   claim if succeeds {
-    last Reply.new returned reply
+    last SharedBus.answer returned reply
       and @next_frame == max(old @next_frame, reply.frames_before)
       and last Session.send_reply(reply: reply) returned _
       and after Session.send_reply returned _ { listener.Connection.send never called }
   }
 
-  reply = shared_state.read(SharedBus, bus => Reply(bus, question(bus)))
+  reply = SharedBus.answer(question)
   if reply.text.size <= long_reply_size { return @send_reply(edit connection, reply) }
 
   socket = connection.socket
@@ -327,7 +267,7 @@ fn Session.answer(edit self, edit connection: listener.Connection, question: pur
   )
 }
 
-fn Session.send_reply(edit self, edit connection: listener.Connection, reply: Reply) {
+fn Session.send_reply(edit self, edit connection: listener.Connection, reply: Answer) {
   claim @receiver == old @receiver
   claim if succeeds { @next_frame == max(old @next_frame, reply.frames_before) }
 
@@ -360,58 +300,49 @@ fn send_in_pieces(edit connection: listener.Connection, bytes: [u8]) {
   }
 }
 
-fn Session.change(
-  edit self,
-  edit connection: listener.Connection,
-  act: pure fn(edit Bus) -> Text fails Refusal,
-) {
+fn Session.change(edit self, edit connection: listener.Connection, change: Change) {
   // The reply comes last.
   claim if succeeds {
-    last Reply.new returned reply
-      and @next_frame == reply.frames_before
-      and last listener.Connection.send(bytes: reply.text.bytes) returned _
+    last SharedBus.change returned outcome
+      and @next_frame == outcome.unheard.count
+      and last listener.Connection.send(bytes: outcome.reply.bytes) returned _
   }
 
-  reply = @commit(edit connection, act)
-  connection.send(reply.text)
+  connection.send(@commit(edit connection, change).reply)
 }
 
 // The clock runs from one stop to the next only once the client has been sent the frames so far.
 // So it never falls behind its own advance, however many frames that carries.
-fn Session.advance(edit self, edit connection: listener.Connection, name: Name, duration: Micros) {
+fn Session.advance(edit self, edit connection: listener.Connection, duration: Micros) {
   claim @receiver == old @receiver
   claim before Receiver.hear(receiver, _, _, _) { receiver == old @receiver }
   claim before Session.pass_on(_, _, heard, to) { is_next_stretch(heard, to, old @next_frame) }
   claim if succeeds or fails Refusal(_) { has_reached(@next_frame, old @next_frame) }
   claim if fails {
-    after shared_state.change returned _ {
+    after SharedBus.change returned _ {
       listener.Connection.send failed _ or wait_for_turns failed _
     }
   }
 
   // The reply comes last.
   claim if succeeds {
-    any Reply.new returned made {
-      @next_frame == made.frames_before
-        and last listener.Connection.send(bytes: made.text.bytes) returned _
+    any Session.catch_up(_, _, made) returned _ {
+      @next_frame == made.unheard.count
+        and last listener.Connection.send(bytes: made.reply.bytes) returned _
     }
   }
 
-  var reply = @commit(edit connection, bus => {
-    bus.begin_advance(name, duration)
-    bus.run_clock()
-    protocol.time_line(bus.wire.now)
-  })
-
-  while reply.is_mid_advance {
+  var outcome = @commit(edit connection, :advance(duration))
+  while outcome.is_mid_advance {
     invariant has_reached(@next_frame, old @next_frame)
-    invariant Reply.new returned reply and @next_frame == reply.frames_before
+    invariant Session.catch_up(outcome: outcome) returned _ and @next_frame == outcome.unheard.count
 
-    wait_for_turns(edit connection, name)
-    reply = @resume_advance(edit connection) else break
+    wait_for_turns(edit connection, @name)
+    outcome = SharedBus.resume_advance(@name, @next_frame) else break
+    @catch_up(edit connection, outcome)
   }
 
-  connection.send(reply.text)
+  connection.send(outcome.reply)
 }
 
 // A failure here ends the session, and that halts its advance.
@@ -426,7 +357,7 @@ fn wait_for_turns(edit connection: listener.Connection, advancer: Name) {
   connection.mark_idle()
   loop {
     are_over = turns_ended.wait_until(turn_poll_interval, () => {
-      shared_state.read(SharedBus, bus => bus.lockstep.due.is_empty() or bus.advancer != advancer)
+      not SharedBus.is_waiting_for_turns(advancer)
     })
 
     // A shutdown disconnects the clients in lockstep, and the clock mustn't run on without them.
@@ -440,38 +371,14 @@ fn wait_for_turns(edit connection: listener.Connection, advancer: Name) {
 
 fn is_shutting_down() -> Bool { listener.is_draining() or tasks.is_canceled() }
 
-// Returns none if the advance ended at its last stop. Others may have moved the clock since.
-fn Session.resume_advance(edit self, edit connection: listener.Connection) -> Reply? {
-  (heard, reply) = try shared_state.change(SharedBus, (bus, tx) => {
-    if not bus.is_advancing_for(@name) { return none }
-    progress = Progress(bus)
-    bus.run_clock()
-    wake_waiters(edit tx, progress, Progress(bus))
-    picked = @receiver.hear(bus.history, @next_frame, bus.history.count) catch _ {
-      panic("the client was up to date at the last stop, and nobody else has run the clock")
-    }
-
-    (picked, Reply(bus, protocol.time_line(bus.wire.now)))
-  })
-
-  @pass_on(edit connection, heard, reply.frames_before)
-  reply
-}
-
-// Makes a change, and sends the frames that come before its reply. Those are picked as part of the
-// change. Afterward, the history could forget them, and the client would get an error for a command
-// that had taken effect.
-fn Session.commit(
-  edit self,
-  edit connection: listener.Connection,
-  act: pure fn(edit Bus) -> Text fails Refusal,
-) -> Reply {
+// Makes a change, and sends the frames that come before its reply.
+fn Session.commit(edit self, edit connection: listener.Connection, change: Change) -> Outcome {
   claim before Receiver.hear(receiver, _, _, _) { receiver == old @receiver }
   claim before Session.pass_on(_, _, heard, to) { is_next_stretch(heard, to, old @next_frame) }
   claim if succeeds or fails Refusal(_) { has_reached(@next_frame, old @next_frame) }
 
   claim if succeeds {
-    last Reply.new returned result and @next_frame == result.frames_before
+    last SharedBus.change returned result and @next_frame == result.unheard.count
   }
 
   while frames_ended() - @next_frame > max_lag_at_change {
@@ -480,15 +387,19 @@ fn Session.commit(
     @deliver(edit connection, frames_ended())
   }
 
-  (heard, reply) = shared_state.change(SharedBus, (bus, tx) => {
-    progress = Progress(bus)
-    text = act(edit bus)
-    wake_waiters(edit tx, progress, Progress(bus))
-    (@receiver.hear(bus.history, @next_frame, bus.history.count), Reply(bus, text))
-  })
+  outcome = SharedBus.change(@name, change, @next_frame)
+  @catch_up(edit connection, outcome)
+  outcome
+}
 
-  @pass_on(edit connection, heard, reply.frames_before)
-  reply
+// Sends the frames that come before the reply to a change.
+fn Session.catch_up(edit self, edit connection: listener.Connection, outcome: Outcome) {
+  count = outcome.unheard.count
+  heard = @receiver.hear(outcome.unheard, @next_frame, count) catch _ {
+    panic("the client had all but caught up, and one run of the clock can't fill the history")
+  }
+
+  @pass_on(edit connection, heard, count)
 }
 
 // Sends what the client should hear of the history's first `count` frames.
@@ -517,7 +428,7 @@ fn Session.deliver(edit self, edit connection: listener.Connection, count: Size)
     invariant has_reached(@next_frame, old @next_frame)
 
     to = min(@next_frame + frames_per_write, count)
-    heard = shared_state.read(SharedBus, bus => @receiver.hear(bus.history, @next_frame, to))
+    heard = @receiver.hear(SharedBus.history_since(@next_frame), @next_frame, to)
     @pass_on(edit connection, heard, to)
   }
 }

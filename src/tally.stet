@@ -1,5 +1,6 @@
 // What has happened to each sender's frames under each identifier, for the reports.
-import shared_state { Table, Visitor }
+must only panic explicitly
+
 import ./frame { Identifier }
 import ./name { Name }
 import ./refusal { Refusal }
@@ -17,7 +18,7 @@ pub data Use {
 
 pub type UseKey = (Identifier, Name)
 
-pub type Tally { pub readonly uses: Table<UseKey, Use> = Table() }
+pub type Tally { pub readonly uses: Map<UseKey, Use> = Map() }
 
 // Whether there's a use for each identifier and sender among these offers, and for no others.
 pub spec fn Tally.has_uses_of(self, offered: [Offer]) -> Bool {
@@ -52,11 +53,9 @@ pub spec fn waited(sent: Transmission) -> Int { sent.start - sent.offer.offered_
 
 pub fn Tally.new() -> Tally { Tally {} }
 
-pub fn Tally.visit_tables(edit self, edit visitor: Visitor) { @uses.visit(edit visitor) }
-
 pub fn Tally.note_offer(edit self, identifier: Identifier, sender: Name, is_tie: Bool)
     fails Refusal {
-  claim fails == (old @uses.size() >= 50_000 and not (old @uses).has((identifier, sender)))
+  claim fails == (old @uses.size >= 50_000 and not (old @uses).has((identifier, sender)))
   claim if fails { identical(self, old self) } else { @uses.has((identifier, sender)) }
   claim if succeeds {
     @uses.get((identifier, sender)) is some(use)
@@ -69,12 +68,13 @@ pub fn Tally.note_offer(edit self, identifier: Identifier, sender: Name, is_tie:
   }
 
   key = (identifier, sender)
-  if @uses.size() >= max_uses and not @uses.has(key) { fail Refusal.too_many_identifiers }
+  if @uses.size >= max_uses and not @uses.has(key) { fail Refusal.too_many_identifiers }
   edit use = @uses.get_or_insert(key, Use {})
   if is_tie { use.ties += 1 }
 }
 
 pub fn Tally.note_wait(edit self, offer: Offer, wait: Micros) {
+  proved require @uses.has(key_of(offer))
   claim (old @uses).get(key_of(offer)) is some(was)
     and @uses.get(key_of(offer)) is some(use)
     and use.worst_wait == max(was.worst_wait, wait)
@@ -83,6 +83,6 @@ pub fn Tally.note_wait(edit self, offer: Offer, wait: Micros) {
     other == key_of(offer) or @uses.get(other) == (old @uses).get(other)
   }
 
-  edit use = @uses.at_to_edit((offer.frame.identifier, offer.sender.value))
+  edit use = @uses[(offer.frame.identifier, offer.sender.value)]
   use.worst_wait = max(use.worst_wait, wait)
 }

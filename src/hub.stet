@@ -1,0 +1,158 @@
+// The one bus that all connections share, and all that they can ask of it.
+//
+// It's changed in place. A copy that a connection made for its change would stay with that
+// connection for seconds afterward, and 256 copies of a crowded bus don't fit in memory. But a
+// panic in a change would end the server, so each is proved not to panic. That lets off the two
+// functions that add to a count, whose other guards are proved in their own modules.
+import tasks
+import ./bus { Bus }
+import ./frame { Frame, Identifier }
+import ./history { History }
+import ./name { Name }
+import ./protocol { ok_line }
+import ./receiver { Receiver, Setting }
+import ./refusal { Refusal }
+import ./reports
+import ./tally { Tally }
+import ./wire { Bitrate, Micros }
+
+pub const news_arrived = tasks.Notify.new()  // A frame has ended, or a turn has begun.
+pub const turns_ended = tasks.Notify.new()
+pub const name_freed = tasks.Notify.new()
+
+pub shared port SharedBus = Hub
+
+pub port type Hub { bus: Bus }
+
+pub fn Hub.new(bitrate: Bitrate) -> Hub { Hub { bus: Bus(bitrate) } }
+
+pub fn Hub.is_connected(self, name: Name) -> Bool { @bus.is_connected(name) }
+
+pub fn Hub.frames_ended(self) -> Size { @bus.history.count }
+
+pub fn Hub.history_since(self, from: Size) -> History { @bus.history.since(from) }
+
+// Returns the time, if it's this client's turn.
+pub fn Hub.turn_of(self, name: Name) -> Micros? {
+  if @bus.lockstep.is_turn_of(name) { @bus.wire.now } else { none }
+}
+
+pub fn Hub.is_waiting_for_turns(self, advancer: Name) -> Bool {
+  not @bus.lockstep.due.is_empty() and @bus.advancer == advancer
+}
+
+pub type Question = who | time | load | waits | clashes
+
+pub data Answer { text: Text, frames_before: Size }
+
+pub fn Hub.answer(self, question: Question) -> Answer {
+  claim result.frames_before == @bus.history.count
+
+  text = match question {
+    :who => protocol.who_line(@bus.lockstep.due)
+    :time => protocol.time_line(@bus.wire.now)
+    :load => protocol.load_line(reports.load(@bus.wire))
+    :waits => protocol.wait_lines(reports.waits(@bus))
+    :clashes => protocol.clash_lines(reports.clashes(@bus))
+  }
+
+  Answer { text, frames_before: @bus.history.count }
+}
+
+// Returns the number of the first frame that the newcomer may hear.
+pub fn Hub.join(edit self, name: Name) -> Size fails Refusal {
+  claim never panics
+  claim if succeeds { Bus.join(name: name) returned result }
+
+  @bus.join(name)
+}
+
+pub fn Hub.leave(edit self, name: Name) {
+  claim never panics
+
+  progress = Progress(@bus)
+  @bus.leave(name)
+  wake_waiters(progress, Progress(@bus))
+  name_freed.wake_all()
+}
+
+pub type Change =
+  | offer(Frame)
+  | withdraw(Identifier)
+  | advance(Micros)
+  | join_lockstep(Receiver)
+  | leave_lockstep
+  | set(Setting)
+  | set_alarm(Micros?)
+  | end_turn(Micros?)  // The time of the latest turn that the client has been sent.
+  | halt
+
+// `unheard` has the frames that come before the reply. The bus's own history could forget those
+// first, and the client would get an error for a command that had taken effect.
+pub data Outcome { reply: Text, unheard: History, is_mid_advance: Bool }
+
+fn Outcome.new(bus: Bus, take reply: Text, next_frame: Size) -> Outcome {
+  Outcome { reply, unheard: bus.history.since(next_frame), is_mid_advance: bus.is_advancing() }
+}
+
+// `next_frame` is the first that the client hasn't been sent.
+pub fn Hub.change(edit self, name: Name, change: Change, next_frame: Size) -> Outcome
+    fails Refusal {
+  claim never panics except [History.add, Tally.note_offer]
+  claim if fails { identical(@bus, old @bus) }
+  claim before Receiver.apply(_, setting) { change == :set(setting) }
+  claim before Bus.withdraw(_, sender, identifier) {
+    sender == name and change == :withdraw(identifier)
+  }
+
+  progress = Progress(@bus)
+  var reply = copy ok_line
+  match change {
+    :offer(frame) => @bus.offer(name, frame)
+    :withdraw(identifier) => reply = protocol.count_line(@bus.withdraw(name, identifier))
+    :advance(duration) => {
+      @bus.begin_advance(name, duration)
+      @bus.run_clock()
+      reply = protocol.time_line(@bus.wire.now)
+    }
+    :join_lockstep(receiver) => @bus.join_lockstep(receiver)
+    :leave_lockstep => @bus.leave_lockstep(name)
+    :set(setting) => @bus.apply_in_lockstep(name, setting)
+    :set_alarm(alarm) => @bus.set_alarm(name, alarm)
+    :end_turn(told_turn) => {
+      if told_turn != @bus.wire.now { fail Refusal.no_turn }
+      @bus.end_turn(name)
+    }
+    :halt => {
+      @bus.halt()
+      reply = protocol.time_line(@bus.wire.now)
+    }
+  }
+
+  wake_waiters(progress, Progress(@bus))
+  Outcome(@bus, reply, next_frame)
+}
+
+// Returns none if the advance ended at its last stop. Others may have moved the clock since.
+pub fn Hub.resume_advance(edit self, name: Name, next_frame: Size) -> Outcome? {
+  claim never panics except [History.add]
+
+  if not @bus.is_advancing_for(name) { return none }
+  progress = Progress(@bus)
+  @bus.run_clock()
+  wake_waiters(progress, Progress(@bus))
+  Outcome(@bus, protocol.time_line(@bus.wire.now), next_frame)
+}
+
+// What other connections may be waiting to see change.
+data Progress { frames_ended: Size, turns_due: Size }
+
+fn Progress.new(bus: Bus) -> Progress {
+  Progress { frames_ended: bus.history.count, turns_due: bus.lockstep.due.size }
+}
+
+fn wake_waiters(earlier: Progress, later: Progress) {
+  if later == earlier { return }
+  if later.frames_ended > earlier.frames_ended or later.turns_due > 0 { news_arrived.wake_all() }
+  if earlier.turns_due > 0 and later.turns_due == 0 { turns_ended.wake_all() }
+}
