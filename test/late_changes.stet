@@ -1,0 +1,61 @@
+// Has many clients change the bus while they're thousands of frames behind, in the least memory
+// that README.md asks for.
+import net
+import ./harness {
+  Client, check, full_data, full_frame_micros, join, least_memory, name, sends, with_server,
+}
+
+const bus_size = 8192
+
+fn main() {
+  with_server("100 sends behind an advance", port => check_sends(port, 100), least_memory())
+  with_server("256 sends behind an advance", port => check_sends(port, 256), least_memory())
+}
+
+fn check_sends(port: net.Port, count: Size) {
+  clients = join_listeners(port, count)
+  fill_the_bus(clients)
+  clients[0].socket.add("advance 9000000\n")
+  for client in clients[1..] { client.socket.add("send 8#\n") }
+
+  frames = frame_lines(100_000)
+  check(clients[0].read_lines(bus_size + 1) == "{frames}ok 61400000\n", "wrong frames")
+  var accepted = 0
+  for i in 1..count {
+    output = clients[i].read_lines(bus_size + 1)
+    if output == "{frames}ok\n" {
+      accepted += 1
+    } else {
+      // A send that overtakes the advance finds the bus full, or first its own queue.
+      (refusal, rest) = output.cut('\n')
+      code = if i < 32 { "queue_full" } else { "bus_full" }
+      check(refusal.starts_with("error {code} ") and rest == frames, "wrong frames")
+    }
+  }
+
+  load = "ok 92.33% busy 56692608 of 61400000 waiting {accepted}\n"
+  check(clients[0].ask("load\n") == load, "wrong load")
+}
+
+// The history is full by the time that they listen.
+fn join_listeners(port: net.Port, count: Size) -> List<Client> {
+  clients = List.filled_by(count, i => join(port, i))
+  clients[0].run_rounds(400)
+  for client in clients { client.expect_ok("filter 0:0\necho on\n") }
+  clients
+}
+
+fn fill_the_bus(clients: [Client]) {
+  for client in clients[..32] { client.expect_ok(sends(256, _ => 7)) }
+}
+
+// The lines for one full bus, on a wire that hasn't rested yet.
+fn frame_lines(first: Int) -> Text {
+  var text = ""
+  for i in 0..bus_size {
+    end = (first + i + 1) * full_frame_micros
+    text.add("frame {first + i} {end} {name(i / 256)} 00000007#{full_data}\n")
+  }
+
+  text
+}
