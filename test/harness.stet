@@ -4,6 +4,7 @@ import error
 import exec
 import net
 import settings
+import sockets { Sockets }
 import tasks
 import unix
 
@@ -64,6 +65,12 @@ pub fn Client.read_lines(self, count: Int) -> Text {
   }
 
   bytes.utf8_lossy()
+}
+
+// The system would otherwise let it grow as the client reads, until it held all that's sent.
+pub fn Client.fix_buffer_size(self) {
+  outcome = Sockets.set_option(@socket, :receive_buffer, :number(64 << 10))
+  check(outcome is :done, "the buffer couldn't be set")
 }
 
 pub fn Client.read_all(self) -> Text {
