@@ -14,7 +14,7 @@ import ./wire { Micros }
 const frames_per_write = 256
 
 // A client that's further behind than this catches up before it changes the bus, since the frames
-// that come before that reply are all held in memory at once.
+// that come before that reply are kept for it, even once the history has moved on.
 const max_lag_at_change = 8192
 
 // When a program reconnects, its hello can be read before the close of its old connection is. So a
@@ -395,11 +395,16 @@ fn Session.commit(edit self, edit connection: listener.Connection, change: Chang
 // Sends the frames that come before the reply to a change.
 fn Session.catch_up(edit self, edit connection: listener.Connection, outcome: Outcome) {
   count = outcome.unheard.count
-  heard = @receiver.hear(outcome.unheard, @next_frame, count) catch _ {
-    panic("the client had all but caught up, and one run of the clock can't fill the history")
-  }
+  while @next_frame != count {
+    invariant has_reached(@next_frame, old @next_frame)
 
-  @pass_on(edit connection, heard, count)
+    to = min(@next_frame + frames_per_write, count)
+    heard = @receiver.hear(outcome.unheard, @next_frame, to) catch _ {
+      panic("the client had all but caught up, and one run of the clock can't fill the history")
+    }
+
+    @pass_on(edit connection, heard, to)
+  }
 }
 
 // Sends what the client should hear of the history's first `count` frames.
