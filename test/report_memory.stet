@@ -1,9 +1,14 @@
 // Asks the built server for long reports while it's short of memory.
 import net
 import tasks
-import ./harness { check, join, least_memory, with_server }
+import ./harness {
+  Client, check, full_data, full_frame_micros, join, join_as, least_memory, sends, with_server,
+}
 
 fn main() {
+  with_server("a listener beside 5 paused", check_listener_beside_paused, least_memory())
+  with_server("a report beside 100 paused", check_report_beside_paused, least_memory())
+  with_server("a report at all the limits", check_report_at_all_limits, least_memory())
   with_server("unread reports in 64 MB", check_unread_reports, least_memory())
   with_server("a crowd that waits in 64 MB", check_crowd_waiting_for_memory, least_memory())
 }
@@ -58,4 +63,57 @@ fn check_crowd_waiting_for_memory(port: net.Port) {
   for client in clients[7..] {
     check(client.read_lines(1) == "ok\n", "a waiter was turned away")
   }
+}
+
+// Five clients leave long reports unread. One that asks for a short one still hears every frame.
+fn check_listener_beside_paused(port: net.Port) {
+  (sender, listener) = (fill_reports(port), join_as(port, "v"))
+  listener.expect_ok("filter 0:0\n")
+  paused = List.filled_by(5, i => join(port, i))
+  for client in paused { client.socket.add("waits\n") }
+  _ = tasks.sleep(200ms)
+  listener.socket.add("clashes\n")
+  (output, _) = tasks.all(() => listener.read_lines(200_001), () => sender.run_rounds(800))
+  (before, after) = output.cut_text("ok\n")
+  check(after is some(rest) and before + rest == round_lines(100_000, 300_000), "wrong frames")
+  _ = take paused
+}
+
+fn check_report_beside_paused(port: net.Port) {
+  (_sender, asker) = (fill_reports(port), join_as(port, "v"))
+  asker.expect_ok("filter 0:0\n")
+  paused = List.filled_by(100, i => join(port, i))
+  for client in paused { client.socket.add("waits\n") }
+  _ = tasks.sleep(200ms)
+  check(tasks.within(10s, () => asker.ask("clashes\n")) is :whole("ok\n"), "it was held up")
+  _ = take paused
+}
+
+// 100 listeners are paused, with the bus, the reports and the connections at or near their limits.
+fn check_report_at_all_limits(port: net.Port) {
+  (sender, clients) = (join_as(port, "test"), List.filled_by(255, i => join(port, i)))
+  sender.use_identifiers(196, first: 0x64)
+  sender.run_rounds(204)
+  for client in clients[..100] { client.expect_ok("filter 0:0\n") }
+  sender.run_rounds(120)
+  for client in clients[100..132] { client.expect_ok(sends(256, _ => 7)) }
+  report = sender.ask("waits\n", 49_003)
+  check(report.count("wait ") == 49_002 and report.ends_with("\nok\n"), "wrong waits")
+}
+
+// Returns the client `t`, once it has used all the identifiers and filled the history.
+fn fill_reports(port: net.Port) -> Client {
+  sender = join_as(port, "t")
+  sender.use_identifiers(200)
+  sender.run_rounds(200)
+  sender
+}
+
+fn round_lines(from: Int, to: Int) -> Text {
+  var text = ""
+  for number in from..to {
+    text.add("frame {number} {(number + 1) * full_frame_micros} t 00000005#{full_data}\n")
+  }
+
+  text
 }
