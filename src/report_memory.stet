@@ -1,42 +1,42 @@
 // Shares out the memory for long reports. A paused client may keep one unread for good, unless
 // another client is waiting for that memory.
 import net
+import runtime
 import tasks
 import server/listener
+import ./hub { news_arrived }
 
 pub const max_bytes = 16 << 20        // Enough to build the longest list of waits or clashes.
 pub const long_reply_size = 64 << 10  // A reply that's no larger never costs its client anything.
 const max_stall = 2s
 const max_wait = 30s
-const poll_interval = 250ms
+const patience = 250ms  // A shorter shortage may be just the last report that was built.
+const poll_interval = 20ms
 const memory_wanted = tasks.Notify.new()
 
-pub fn reserve(edit connection: listener.Connection) {
-  claim if succeeds {
-    listener.Connection.reserve_memory(bytes: max_bytes) returned _
-  }
-
-  tasks.cancel_when(
-    () => keep_asking(edit connection),
-    () => {
-      while tasks.sleep(poll_interval) is :woke { memory_wanted.wake_all() }
-    },
-  )
+// A report is built with no wait, so only one at a time needs this room. Past three quarters of the
+// limit, the runtime would end the connection that was building it.
+pub fn has_room() -> Bool {
+  limit = runtime.read(:memory_limit) else return true
+  used = runtime.read(:memory) else return true
+  used <= limit / 4 * 3 - max_bytes
 }
 
-// If the waiters themselves hold as much memory as is missing, the listener gives up on some after
-// just a second. That's too soon for a paused client to have been dropped.
-fn keep_asking(edit connection: listener.Connection) {
-  deadline = Clock.monotonic() + max_wait
-  loop {
-    connection.reserve_memory(max_bytes) catch :full {
-      is_hopeless = Clock.monotonic() >= deadline or Net.peek(connection.socket) is :broken
-      if is_hopeless or tasks.sleep(poll_interval) is not :woke { fail listener.EndReason.full }
-      continue
-    }
-
-    return
+// Waits a little for memory to come free, or until `has_frames` holds. `waited` adds up the time
+// over the calls for one report.
+pub fn wait_for_room(
+  socket: net.ConnId,
+  edit waited: Duration,
+  has_frames: nonblocking fn() -> Bool,
+) {
+  if waited >= max_wait or Net.peek(socket) is :broken or tasks.is_canceled() {
+    fail listener.EndReason.full
   }
+
+  if waited >= patience { memory_wanted.wake_all() }
+  start = Clock.monotonic()
+  _ = news_arrived.wait_until(poll_interval, has_frames)
+  waited += Clock.monotonic() - start
 }
 
 // Returns once memory is wanted and no write to the socket has begun for `max_stall` or more.

@@ -147,8 +147,10 @@ fn Session.serve(edit self, edit connection: listener.Connection) {
   }
 }
 
+fn Session.has_frames(self) -> Bool { frames_ended() > @next_frame }
+
 fn Session.has_news(self) -> Bool {
-  frames_ended() > @next_frame or (@is_in_lockstep and @owed_turn() is not none)
+  @has_frames() or (@is_in_lockstep and @owed_turn() is not none)
 }
 
 // A client never has two turns at one time, so the time says which turn it is.
@@ -209,12 +211,12 @@ fn Session.obey(edit self, edit connection: listener.Connection, command: Comman
       and if change is :set(setting) { command == :set(setting) }
   }
 
-  // A long report is never built before its memory has been reserved.
+  // A long report is built only when there was room for it.
   claim before Session.answer() {
-    if command is :waits | :clashes { listener.Connection.reserve_memory returned _ }
+    if command is :waits | :clashes { last report_memory.has_room returned true }
   }
 
-  if command is :waits | :clashes { report_memory.reserve(edit connection) }
+  if command is :waits | :clashes { @wait_for_memory(edit connection) }
   match command {
     :hello(_) => fail Refusal.already_named
     :set(setting) => {
@@ -247,6 +249,18 @@ fn Session.obey(edit self, edit connection: listener.Connection, command: Comman
 }
 
 fn Session.apply(edit self, setting: Setting) { @receiver.apply(setting) }
+
+// The client goes on hearing frames, or the wait could leave it too far behind.
+fn Session.wait_for_memory(edit self, edit connection: listener.Connection) {
+  var waited = 0s
+  while not report_memory.has_room() {
+    invariant has_reached(@next_frame, old @next_frame)
+
+    @deliver(edit connection, frames_ended())
+    connection.flush()
+    report_memory.wait_for_room(connection.socket, edit waited, () => @has_frames())
+  }
+}
 
 fn Session.answer(edit self, edit connection: listener.Connection, question: Question) {
   // The reply comes last.
