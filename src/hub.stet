@@ -9,6 +9,7 @@ import ./bus { Bus }
 import ./frame { Frame, Identifier }
 import ./history { History }
 import ./name { Name }
+import ./pages { Page, Shelf, joined }
 import ./protocol { ok_line }
 import ./receiver { Receiver, Setting }
 import ./refusal { Refusal }
@@ -22,7 +23,7 @@ pub const name_freed = tasks.Notify.new()
 
 pub shared port SharedBus = Hub
 
-pub port type Hub { bus: Bus }
+pub port type Hub { bus: Bus, waits: Shelf = Shelf(), clashes: Shelf = Shelf() }
 
 pub fn Hub.new(bitrate: Bitrate) -> Hub { Hub { bus: Bus(bitrate) } }
 
@@ -57,6 +58,15 @@ pub fn Hub.answer(self, question: Question) -> Answer {
   }
 
   Answer { text, frames_before: @bus.history.count }
+}
+
+// Puts the answer to `waits` or `clashes` into pages, which other clients' answers share. The list
+// is frozen too, since the runtime spends memory on each frozen value that a connection holds.
+pub fn Hub.share(edit self, question: Question, report: [u8]) -> Frozen<List<Page>> {
+  claim never panics
+  claim joined(result.value) == report
+
+  Frozen.of(if question is :waits { @waits.share(report) } else { @clashes.share(report) })
 }
 
 // Returns the number of the first frame that the newcomer may hear.

@@ -3,15 +3,17 @@ import net
 import tasks
 import server/listener
 import ./closing
-import ./hub { Answer, Change, Outcome, Question, SharedBus, name_freed, news_arrived, turns_ended }
+import ./hub { Change, Outcome, Question, SharedBus, name_freed, news_arrived, turns_ended }
 import ./name { Name }
+import ./pages { Page, joined }
 import ./protocol { Command, max_line_size, ok_line }
 import ./receiver { Delivery, FellBehind, Receiver, Setting }
 import ./refusal { Refusal }
-import ./report_memory { long_reply_size }
+import ./report_memory
 import ./wire { Micros }
 
 const frames_per_write = 256
+const pages_per_write = 8
 
 // A client that's further behind than this catches up before it changes the bus, since the frames
 // that come before that reply are kept for it, even once the history has moved on.
@@ -212,11 +214,10 @@ fn Session.obey(edit self, edit connection: listener.Connection, command: Comman
   }
 
   // A long report is built only when there was room for it.
-  claim before Session.answer() {
-    if command is :waits | :clashes { last report_memory.has_room returned true }
+  claim before SharedBus.answer(question) {
+    if question is :waits | :clashes { last report_memory.has_room returned true }
   }
 
-  if command is :waits | :clashes { @wait_for_memory(edit connection) }
   match command {
     :hello(_) => fail Refusal.already_named
     :set(setting) => {
@@ -243,8 +244,8 @@ fn Session.obey(edit self, edit connection: listener.Connection, command: Comman
     :who => @answer(edit connection, :who)
     :time => @answer(edit connection, :time)
     :load => @answer(edit connection, :load)
-    :waits => @answer(edit connection, :waits)
-    :clashes => @answer(edit connection, :clashes)
+    :waits => @report(edit connection, :waits)
+    :clashes => @report(edit connection, :clashes)
   }
 }
 
@@ -267,50 +268,80 @@ fn Session.answer(edit self, edit connection: listener.Connection, question: Que
   claim if succeeds {
     last SharedBus.answer returned reply
       and @next_frame == max(old @next_frame, reply.frames_before)
-      and last Session.send_reply(reply: reply) returned _
-      and after Session.send_reply returned _ { listener.Connection.send never called }
+      and last listener.Connection.send(bytes: reply.text.bytes) returned _
   }
 
   reply = SharedBus.answer(question)
-  if reply.text.size <= long_reply_size { return @send_reply(edit connection, reply) }
+  @deliver(edit connection, reply.frames_before)
+  connection.send(reply.text)
+}
+
+// Answers a question whose answer may be long.
+fn Session.report(edit self, edit connection: listener.Connection, question: Question) {
+  // The reply comes last.
+  claim if succeeds {
+    last SharedBus.answer returned reply
+      and last SharedBus.share(report: reply.text.bytes) returned report
+      and @next_frame >= reply.frames_before
+      and last Session.send_report(
+        report: report.value,
+        frames_before: reply.frames_before,
+      ) returned _
+      and after Session.send_report returned _ { listener.Connection.send never called }
+  }
+
+  @wait_for_memory(edit connection)
+  reply = SharedBus.answer(question)
+  report = SharedBus.share(question, reply.text.bytes)
+  (frames_before, is_long) = (reply.frames_before, reply.text.size > report_memory.long_reply_size)
+  _ = take reply  // The writes may wait for as long as the client is paused.
+  if not is_long {
+    return @send_report(edit connection, report.value, frames_before)
+  }
 
   socket = connection.socket
   tasks.cancel_when(
-    () => @send_reply(edit connection, reply),
+    () => @send_report(edit connection, report.value, frames_before),
     () => report_memory.wait_until_in_the_way(socket),
   )
 }
 
-fn Session.send_reply(edit self, edit connection: listener.Connection, reply: Answer) {
+fn Session.send_report(
+  edit self,
+  edit connection: listener.Connection,
+  report: [Page],
+  frames_before: Size,
+) {
   claim @receiver == old @receiver
-  claim if succeeds { @next_frame == max(old @next_frame, reply.frames_before) }
+  claim if succeeds { @next_frame == max(old @next_frame, frames_before) }
 
   // The reply comes last.
   claim if succeeds {
-    last send_in_pieces(bytes: reply.text.bytes) returned _
+    last send_in_pieces(report: report) returned _
       and after send_in_pieces returned _ { listener.Connection.send never called }
   }
 
-  @deliver(edit connection, reply.frames_before)
-  send_in_pieces(edit connection, reply.text.bytes)
+  @deliver(edit connection, frames_before)
+  send_in_pieces(edit connection, report)
 }
 
-// One long write wouldn't show whether the client is still reading.
-fn send_in_pieces(edit connection: listener.Connection, bytes: [u8]) {
-  // Each piece is the next part of the bytes, and there are enough to cover them all.
+// One long write would copy the whole report, and wouldn't show whether the client is still
+// reading.
+fn send_in_pieces(edit connection: listener.Connection, report: [Page]) {
+  // Each piece is the next part of the report, and there are enough to cover it all.
   claim before listener.Connection.send(_, piece) {
-    start = listener.Connection.send.calls.size * long_reply_size
-    piece == bytes[start..min(start + long_reply_size, bytes.size)]
+    start = listener.Connection.send.calls.size * pages_per_write
+    piece == joined(report[start..min(start + pages_per_write, report.size)])
   }
 
   claim if succeeds {
-    listener.Connection.send.calls.size * long_reply_size >= bytes.size
+    listener.Connection.send.calls.size * pages_per_write >= report.size
   }
 
-  for start in 0..bytes.size by long_reply_size {
-    invariant start == listener.Connection.send.calls.size * long_reply_size
+  for start in 0..report.size by pages_per_write {
+    invariant start == listener.Connection.send.calls.size * pages_per_write
 
-    connection.send(bytes[start..min(start + long_reply_size, bytes.size)])
+    connection.send(pages.join(report[start..min(start + pages_per_write, report.size)]))
   }
 }
 

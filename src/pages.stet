@@ -1,0 +1,70 @@
+// Cuts reports into pages, which they share wherever they're the same. So a report that's left
+// unread costs little more than the rows that have since changed.
+import xxh
+
+const min_page_size = 512
+const max_page_size = 8192
+
+pub type Page = Frozen<List<u8>>
+
+pub spec fn joined(pages: [Page]) -> [u8] { pages.flat_map(page => page.value) }
+
+pub fn join(pages: [Page]) -> List<u8> {
+  claim result == joined(pages)
+
+  var bytes = List<u8>()
+  for at, page in pages {
+    invariant bytes == joined(pages[..at])
+
+    bytes.extend(page.value)
+  }
+
+  bytes
+}
+
+// The pages of the latest report of one kind, by their hashes.
+pub type Shelf { pages: Map<u64, Page> = Map() }
+
+pub fn Shelf.new() -> Shelf { Shelf {} }
+
+// Returns the report's pages, which then replace those on the shelf.
+pub fn Shelf.share(edit self, report: [u8]) -> List<Page> {
+  claim never panics
+  claim joined(result) == report
+
+  earlier = replace(edit @pages, Map())
+  var pages = List<Page>(), start = 0
+  while start < report.size {
+    invariant 0 <= start <= report.size and pages.size <= start and @pages.size <= start
+    invariant joined(pages) == report[..start]
+
+    bytes = report[start..][..first_page_size(report[start..])]
+    hash = xxh.xxh64(bytes)
+    page = if earlier.get(hash) is some(same) and same.value == bytes {
+      same
+    } else {
+      Frozen.of(copy bytes)
+    }
+
+    @pages[hash] = page
+    pages.push(page)
+    start += bytes.size
+  }
+
+  pages
+}
+
+// A page ends before a row whose identifier happens to pass a test, as about one in 43 does. So a
+// row that's added or lengthened doesn't move the ends of all the later pages.
+fn first_page_size(text: [u8]) -> Size {
+  claim min(text.size, 1) <= result <= text.size
+
+  most = min(text.size, max_page_size)
+  for at in min_page_size..most {
+    if text[at - 1] == '\n' and text.be64(at + "clash ".size) is some(digits) and digits % 43 == 0 {
+      return at
+    }
+  }
+
+  most
+}
