@@ -24,13 +24,16 @@ pub type Bus {
   pub readonly history: History = History(history_size),
   pub readonly tally: Tally = Tally(),
   pub readonly lockstep: Lockstep = Lockstep(),
-  connected: Set<Name> = Set(),
+
+  // Each name has one copy, which all the frames that its connection offers share.
+  connected: Map<Name, Frozen<Name>> = Map(),
 
   // The client that asked for the latest advance, and where that ends.
   pub readonly advancer: Name? = none,
   pub readonly advance_end: Micros = 0,
 }
   claim @wire.waiting.size <= max_waiting
+  claim every name, shared in @connected { shared.value == name }
 
   // A listener may fall this far behind, as README.md promises.
   claim @history.capacity == 100_000
@@ -105,7 +108,7 @@ pub fn Bus.join(edit self, name: Name) -> Size fails Refusal {
   claim if succeeds { result == @history.count }
 
   if @is_connected(name) { fail Refusal.name_taken }
-  @connected.add(name)
+  @connected[name] = Frozen.of(name)
   @history.count
 }
 
@@ -220,7 +223,7 @@ pub fn Bus.offer(edit self, sender: Name, frame: Frame) fails Refusal {
     offer => offer.frame.identifier == frame.identifier and offer.sender.value != sender
   )
   @tally.note_offer(frame.identifier, sender, is_tie)
-  @wire.offer(frame, sender)
+  @wire.offer(frame, @connected.get(sender) else Frozen.of(sender))
 }
 
 // Returns how many frames were taken back. Their waits still count, or a program that gives up on

@@ -102,7 +102,7 @@ pub fn Wire.new(bitrate: Bitrate) -> Wire { Wire { bitrate } }
 
 // Enters a frame in the contest. Nothing starts until the clock moves, so all the frames that are
 // offered at one time compete, whichever of them reached the server first.
-pub fn Wire.offer(edit self, frame: Frame, sender: Name) {
+pub fn Wire.offer(edit self, frame: Frame, sender: Frozen<Name>) {
   claim @now == old @now and @current == old @current and @bitrate == old @bitrate
   claim @busy == old @busy and @started == old @started and @withdrawn == old @withdrawn
 
@@ -116,7 +116,7 @@ pub fn Wire.offer(edit self, frame: Frame, sender: Name) {
   claim @offered == old @offered + [@waiting[place]]
 
   at = @waiting.partition_point(other => other.frame.identifier <= frame.identifier)
-  offer = Offer { frame, sender: Frozen.of(sender), offered_at: @now }
+  offer = Offer { frame, sender, offered_at: @now }
   prove every id: Identifier {
     with_id(@waiting[..at] + [offer] + @waiting[at..], id)
       == with_id(@waiting, id) + with_id([offer], id)

@@ -4,7 +4,7 @@ import ./frame { Identifier }
 fn fast_wire() -> Wire { Wire(1_000_000) }
 
 fn Wire.offer_empty(edit self, identifier: Identifier, sender: Name = "tractor") {
-  @offer(Frame.of(identifier, []) else panic("no data always fits"), sender)
+  @offer(Frame.of(identifier, []) else panic("no data always fits"), Frozen.of(sender))
 }
 
 // Describes each frame that ends by the deadline.
@@ -51,7 +51,7 @@ test "a frame that's offered just as the wire comes free takes part in the conte
 test "a full frame takes 524 µs on ISOBUS" {
   var wire = Wire(250_000)
   expect wire.run(100).is_empty()
-  wire.offer(Frame.of(1, [u8(0); 8]) else panic("eight bytes fit"), "tractor")
+  wire.offer(Frame.of(1, [u8(0); 8]) else panic("eight bytes fit"), Frozen.of("tractor"))
   expect wire.run(1000) == ["1 tractor 100-624"]
 }
 
