@@ -20,6 +20,7 @@ import ./wire { Bitrate, Micros }
 pub const news_arrived = tasks.Notify.new()  // A frame has ended, or a turn has begun.
 pub const turns_ended = tasks.Notify.new()
 pub const name_freed = tasks.Notify.new()
+pub const report_built = tasks.Notify.new()
 
 pub shared port SharedBus = Hub
 
@@ -66,6 +67,7 @@ pub fn Hub.share(edit self, question: Question, report: [u8]) -> Frozen<List<Pag
   claim never panics
   claim joined(result.value) == report
 
+  report_built.wake_all()
   Frozen.of(if question is :waits { @waits.share(report) } else { @clashes.share(report) })
 }
 

@@ -1,5 +1,6 @@
 // These tests run the real main on a simulated network and clock.
 import random
+import runtime
 import tasks
 import server/scenarios { checkpoint, close, send_sigterm, wait }
 import ./clients {
@@ -517,6 +518,36 @@ test "while there's memory to spare, a long report waits for a paused client" {
     expect StalledClient(["hello other"]).ask("waits") == report
     wait(10m)
     expect paused.read_reply() == report
+  })
+}
+
+test "a client whose report waits for memory hears its frames meanwhile, and then gets it" {
+  command = each("waits", "clashes")
+  with_server(() => {
+    join("a")
+    send_ok("b", ["hello b", "filter 0:0"])
+    runtime.simulate_memory_shortage(true)
+    expect send("b", "time\n{command}\n") == "ok 0\n"
+    send_rounds("a", 1)
+    expect receive("b") == round_lines("a", 0, 256)
+
+    runtime.simulate_memory_shortage(false)
+    expect receive("b") == send("a", "{command}\n")
+  })
+}
+
+test "a report is refused after 30 seconds without memory, not counting its client's pauses" {
+  with_server(() => {
+    join("a")
+    asker = StalledClient(["hello asker", "filter 0:0"])
+    runtime.simulate_memory_shortage(true)
+    asker.socket.add("waits\n")
+    send_rounds("a", rounds_to_stall)
+    wait(10m)
+    since = checkpoint()
+    (heard, farewell) = asker.read_to_end().cut_text("error server_full ")
+    expect heard == round_lines("a", 0, rounds_to_stall * 256) and farewell?.count("\n") == 1
+    expect 25_000 <= checkpoint().at - since.at <= 31_000
   })
 }
 

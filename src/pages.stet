@@ -13,6 +13,7 @@ pub fn join(pages: [Page]) -> List<u8> {
   claim result == joined(pages)
 
   var bytes = List<u8>()
+  bytes.reserve(pages.sum(page => page.value.size))
   for at, page in pages {
     invariant bytes == joined(pages[..at])
 
@@ -54,14 +55,14 @@ pub fn Shelf.share(edit self, report: [u8]) -> List<Page> {
   pages
 }
 
-// A page ends before a row whose identifier happens to pass a test, as about one in 43 does. So a
+// A page ends before a row whose identifier happens to pass a test, as about one in 31 does. So a
 // row that's added or lengthened doesn't move the ends of all the later pages.
 fn first_page_size(text: [u8]) -> Size {
   claim min(text.size, 1) <= result <= text.size
 
   most = min(text.size, max_page_size)
   for at in min_page_size..most {
-    if text[at - 1] == '\n' and text.be64(at + "clash ".size) is some(digits) and digits % 43 == 0 {
+    if text[at - 1] == '\n' and text.be64(at + "clash ".size) is some(digits) and digits % 31 == 0 {
       return at
     }
   }

@@ -3,7 +3,7 @@ fn report_of(identifiers: [Int]) -> Text {
 }
 
 test "a row that's added to a report changes only the pages near it" {
-  (step, added) = (each(2, 43, 256, 10_000), each(0, 2500))
+  (step, added) = (each(2, 31, 256, 10_000), each(0, 2500))
   var shelf = Shelf(), identifiers = List.filled_by(5000, i => 1 + i * step)
   earlier = shelf.share(report_of(identifiers))
   identifiers.insert(added, added * step)

@@ -4,9 +4,9 @@ import net
 import runtime
 import tasks
 import server/listener
-import ./hub { news_arrived }
+import ./hub { news_arrived, report_built }
 
-pub const max_bytes = 16 << 20        // Enough to build the longest list of waits or clashes.
+pub const max_bytes = 14 << 20        // Enough to build the longest list of waits or clashes.
 pub const long_reply_size = 64 << 10  // A reply that's no larger never costs its client anything.
 const max_stall = 2s
 const max_wait = 30s
@@ -18,12 +18,14 @@ const memory_wanted = tasks.Notify.new()
 // limit, the runtime would end the connection that was building it.
 pub fn has_room() -> Bool {
   limit = runtime.read(:memory_limit) else return true
-  used = runtime.read(:memory) else return true
+
+  // The whole is only a recent sample, and a scene has none.
+  used = max(runtime.read(:memory) else 0, runtime.read(:memory_long_lived) else 0)
   used <= limit / 4 * 3 - max_bytes
 }
 
 // Waits a little for memory to come free, or until `has_frames` holds. `waited` adds up the time
-// over the calls for one report.
+// since any report was built, so clients that only wait for each other's cost nobody a connection.
 pub fn wait_for_room(
   socket: net.ConnId,
   edit waited: Duration,
@@ -35,8 +37,12 @@ pub fn wait_for_room(
 
   if waited >= patience { memory_wanted.wake_all() }
   start = Clock.monotonic()
-  _ = news_arrived.wait_until(poll_interval, has_frames)
-  waited += Clock.monotonic() - start
+  is_moving = report_built.watch(watch => {
+    _ = news_arrived.wait_until(poll_interval, has_frames)
+    watch.was_woken()
+  })
+
+  waited = if is_moving { 0s } else { waited + (Clock.monotonic() - start) }
 }
 
 // Returns once memory is wanted and no write to the socket has begun for `max_stall` or more.

@@ -32,7 +32,7 @@ pub const options: listener.Options = listener.Options {
   read_timeout: 60s,
   write_timeout: forever,  // A program at a breakpoint reads nothing.
   shutdown_timeout: 4s,
-  limits: tasks.Limits { cpu: :per_slice(10s), memory: 4 * report_memory.max_bytes },
+  limits: tasks.Limits { cpu: :per_slice(10s), memory: 64 << 20 },
 }
 
 // However the connection ends, its Session is dropped, and that frees the name and leaves
@@ -259,6 +259,7 @@ fn Session.wait_for_memory(edit self, edit connection: listener.Connection) {
 
     @deliver(edit connection, frames_ended())
     connection.flush()
+    connection.mark_idle()  // Otherwise giving up would reset the connection, with no server_full.
     report_memory.wait_for_room(connection.socket, edit waited, () => @has_frames())
   }
 }

@@ -29,6 +29,12 @@ fn check_any_reports(port: net.Port) {
     owed.push(read_report(rival, rival.ask(command)))
   }
 
+  // Others that all ask at once have to wait for each other, but not for the paused ones.
+  clashes = read_report(rival, rival.ask("clashes\n"))
+  _ = tasks.map(clients[102..], client => {
+    check(read_report(client, client.ask("clashes\n")) == clashes, "wrong clashes")
+  })
+
   for i, client in paused {
     check(read_report(client, begun[i]) == owed[i], "a paused client got the wrong report")
   }
