@@ -9,6 +9,7 @@ fn main() {
   with_server("255 in lockstep", port => check_turns(port, 255), least_memory())
   with_server("a run of hellos", check_hellos, least_memory())
   with_server("a run of sends and withdrawals", check_sends, least_memory())
+  with_server("256 long scripts at once", check_long_scripts, least_memory())
   for count in [1, 32] {
     filter = "filter{" 1FFFFFFE:1FFFFFFF".repeat(count)}\n"  // It matches none of the frames.
     with_server(
@@ -60,6 +61,20 @@ fn check_sends(port: net.Port) {
   crowd_the_bus(clients)
   for client in clients { client.expect_ok("send 9#\n") }
   for client in clients { check(client.ask("withdraw 9\n") == "ok 1\n", "wrong count") }
+}
+
+// The server holds input and output for every client at once, with the history and the reports
+// full.
+fn check_long_scripts(port: net.Port) {
+  clients = List.filled_by(256, i => join(port, i))
+  for client in clients[..2] { client.use_identifiers(98, first: 100) }
+  clients[0].run_rounds(204)
+  crowd_the_bus(clients)
+  _ = clients[0].ask("waits\nclashes\n", 24_503 + 24_501)
+
+  replies = "ok 100.00% busy 52400000 of 52400000 waiting 7750\n".repeat(20_000)
+  for client in clients { client.socket.add("load\n".repeat(20_000)) }
+  _ = tasks.map(clients, client => check(client.read_lines(20_000) == replies, "wrong replies"))
 }
 
 type Errand = reconnect | send | traffic | settings | alarm | turn | halt | time | load
