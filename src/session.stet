@@ -15,6 +15,11 @@ import ./wire { Micros }
 const frames_per_write = 256
 const pages_per_write = 8
 
+// While a client has more commands waiting, the listener holds back up to 64 KB of its output. That
+// much for each client wouldn't fit in memory, so a long write or a run of replies is flushed.
+const max_held_write = 4096
+const max_held_replies = 256
+
 // A client that's further behind than this catches up before it changes the bus, since the frames
 // that come before that reply are kept for it, even once the history has moved on.
 const max_lag_at_change = 8192
@@ -130,10 +135,17 @@ fn Session.serve(edit self, edit connection: listener.Connection) {
   // repeated.
   claim before Session.pass_on(_, _, heard, to) { is_next_stretch(heard, to, old @next_frame) }
 
+  var held_replies = 0
   loop {
     invariant has_reached(@next_frame, old @next_frame)
 
     @deliver(edit connection, frames_ended())
+    held_replies = if connection.buffered_size() == 0 { 0 } else { held_replies + 1 }
+    if held_replies == max_held_replies {
+      connection.flush()
+      held_replies = 0
+    }
+
     connection.mark_idle()
     input = connection.read_line_or(max_line_size, news_arrived, () => @has_news())
     if @is_in_lockstep { @tell_turn(edit connection) }
@@ -199,7 +211,7 @@ fn Session.obey(edit self, edit connection: listener.Connection, command: Comman
   // its ok from the client, or a shutdown while an advance waits for a turn.
   claim if fails {
     after SharedBus.change returned _ {
-      listener.Connection.send failed _ or wait_for_turns failed _
+      listener.Connection.send failed _ or send_promptly failed _ or wait_for_turns failed _
     }
   }
 
@@ -342,7 +354,10 @@ fn send_in_pieces(edit connection: listener.Connection, report: [Page]) {
   for start in 0..report.size by pages_per_write {
     invariant start == listener.Connection.send.calls.size * pages_per_write
 
-    connection.send(pages.join(report[start..min(start + pages_per_write, report.size)]))
+    send_promptly(
+      edit connection,
+      pages.join(report[start..min(start + pages_per_write, report.size)]),
+    )
   }
 }
 
@@ -366,7 +381,7 @@ fn Session.advance(edit self, edit connection: listener.Connection, duration: Mi
   claim if succeeds or fails Refusal(_) { has_reached(@next_frame, old @next_frame) }
   claim if fails {
     after SharedBus.change returned _ {
-      listener.Connection.send failed _ or wait_for_turns failed _
+      listener.Connection.send failed _ or send_promptly failed _ or wait_for_turns failed _
     }
   }
 
@@ -498,7 +513,12 @@ fn Session.pass_on(
   @next_frame = to
   lines = protocol.frame_lines(heard)
   _ = take heard  // The write may wait for as long as the client is paused.
-  connection.send(lines)
+  send_promptly(edit connection, lines)
+}
+
+fn send_promptly(edit connection: listener.Connection, bytes: [u8]) {
+  connection.send(bytes)
+  if bytes.size > max_held_write { connection.flush() }
 }
 
 // The listener calls this whenever a connection ends, unless handle_connection returned normally.
