@@ -61,10 +61,10 @@ fn first_page_size(text: [u8]) -> Size {
   claim min(text.size, 1) <= result <= text.size
 
   most = min(text.size, max_page_size)
-  for at in min_page_size..most {
-    if text[at - 1] == '\n' and text.be64(at + "clash ".size) is some(digits) and digits % 31 == 0 {
-      return at
-    }
+  var at = min_page_size
+  while at < most and text[at..most].find('\n') is some(length) {
+    at += length + 1
+    if text.be64(at + "clash ".size) is some(digits) and digits % 31 == 0 { return at }
   }
 
   most

@@ -9,6 +9,7 @@ import ./wire { Micros }
 
 pub const max_line_size = 1024
 const max_filters = 32
+const hex_digits = "0123456789ABCDEF"
 
 pub type Command =
   | hello(Name)
@@ -86,10 +87,14 @@ fn parse_frame(text: Str) -> Frame? {
 
 fn parse_micros(text: Str) -> Micros? { Micros.of(try text.parse_digits(10)) }
 
-fn identifier_text(identifier: Identifier) -> Text { identifier.hex(8).upper_ascii() }
+fn add_identifier(edit text: Text, identifier: Identifier) {
+  for place in reverse 0..8 { text.push(hex_digits[(identifier >> (4 * place)) & 15]) }
+}
 
 fn frame_text(frame: Frame) -> Text {
-  "{identifier_text(frame.identifier)}#{codec.hex(frame.data()).upper_ascii()}"
+  var text = ""
+  add_identifier(edit text, frame.identifier)
+  text + "#{codec.hex(frame.data()).upper_ascii()}"
 }
 
 fn frame_line(delivery: Delivery) -> Text {
@@ -118,9 +123,9 @@ pub fn load_line(load: Load) -> Text {
 pub fn wait_lines(waits: [Wait]) -> Text {
   var text = ""
   for wait in waits {
-    text.add(
-      "wait {identifier_text(wait.identifier)} worst {wait.worst} waiting {wait.still_waiting}\n"
-    )
+    text.add("wait ")
+    add_identifier(edit text, wait.identifier)
+    text.add(" worst {wait.worst} waiting {wait.still_waiting}\n")
   }
 
   text + ok_line
@@ -129,8 +134,11 @@ pub fn wait_lines(waits: [Wait]) -> Text {
 pub fn clash_lines(clashes: [Clash]) -> Text {
   var text = ""
   for clash in clashes {
-    senders = clash.senders.join(" ")
-    text.add("clash {identifier_text(clash.identifier)} ties {clash.ties} senders {senders}\n")
+    text.add("clash ")
+    add_identifier(edit text, clash.identifier)
+    text.add(" ties {clash.ties} senders")
+    for sender in clash.senders { text.add(" {sender}") }
+    text.add("\n")
   }
 
   text + ok_line
