@@ -71,11 +71,12 @@ test "a name is one short word" {
 
 test "a line that isn't a command ends the connection" {
   with_server(() => {
-    for name in ["a", "b", "c", "d"] { join(name) }
+    for name in ["a", "b", "c", "d", "e"] { join(name) }
     expect_refused_and_closed("a", "plough\nhello a\n", "unknown_command")
     expect_refused_and_closed("b", " \x0c\n", "unknown_command")
     expect_refused_and_closed("c", [0xFF, '\n'], "unknown_command")
     expect_refused_and_closed("d", "x".repeat(2000) + "\n", "line_too_long")
+    expect_refused_and_closed("e", concat(["withdraw 5", [0xE9, '\n']]), "unknown_command")
   })
 }
 

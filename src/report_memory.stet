@@ -31,10 +31,8 @@ pub fn wait_for_room(
   edit waited: Duration,
   has_frames: nonblocking fn() -> Bool,
 ) {
-  if waited >= max_wait or Net.peek(socket) is :broken or tasks.is_canceled() {
-    fail listener.EndReason.full
-  }
-
+  if tasks.is_canceled() { fail listener.EndReason.draining }
+  if waited >= max_wait or Net.peek(socket) is :broken { fail listener.EndReason.full }
   if waited >= patience { memory_wanted.wake_all() }
   start = Clock.monotonic()
   is_moving = report_built.watch(watch => {

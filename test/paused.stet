@@ -47,15 +47,33 @@ fn read_report(client: Client, so_far: Str) -> Text {
 }
 
 // These reports can't all be kept, so others have to wait for memory. Clients that keep reading
-// hear every frame meanwhile, and then get their reports. One with only frames unread is kept.
+// hear every frame meanwhile, and then get their reports. One that reads its report slowly is kept,
+// and so is one with only frames unread.
 fn check_shortage(port: net.Port) {
-  clients = List.filled_by(114, i => join(port, i))
-  (sender, idler, listeners) = (clients[0], clients[1], clients[2..6])
-  (starved, paused) = (clients[6..14], clients[14..])
+  clients = List.filled_by(116, i => join(port, i))
+  (sender, slow, starved) = (clients[0], clients[1], clients[2..10])
   sender.use_identifiers(190, first: 100)
   for at, client in starved { client.expect_ok(sends(250, i => 100 + (i * 8 + at) * 23)) }
 
-  // Each of the sender's frames now lengthens 2,000 of the waits, all through the report.
+  // After this, each of the sender's frames lengthens 2,000 of the waits, all through the report.
+  sender.run_rounds(1)
+  report = read_report(sender, sender.ask("waits\n"))
+  var read_slowly = slow.ask("waits\n")
+  _ = tasks.all(
+    () => {
+      while read_slowly.size < report.size and tasks.sleep(150ms) is :woke {
+        read_slowly.add(slow.read_lines(1))
+      }
+    },
+    () => check_waiters(sender, clients[10..], report.count("wait ")),
+  )
+
+  // It may be told too_slow next, since over 100,000 frames have ended meanwhile.
+  check(read_slowly.starts_with(report), "the slow reader got the wrong waits")
+}
+
+fn check_waiters(sender: Client, clients: [Client], rows: Int) {
+  (idler, half_closed, listeners, paused) = (clients[0], clients[1], clients[2..6], clients[6..])
   for client in paused {
     sender.send_and_advance(1, _ => 5)
     client.socket.add("waits\n")
@@ -64,9 +82,12 @@ fn check_shortage(port: net.Port) {
 
   for client in listeners { client.expect_ok("filter 0:0\n") }
   for client in listeners { client.socket.add("waits\n") }
-  (rows, frames) = (47_501, 600 * 250)
-  (outputs, _) = tasks.all(
+  half_closed.socket.add("waits\n")
+  Net.shutdown(half_closed.socket)
+  frames = 600 * 250
+  (outputs, last_lines, _) = tasks.all(
     () => tasks.map(listeners, client => client.read_lines(rows + 1 + frames)),
+    () => half_closed.read_all(),
     () => {
       sender.run_rounds(520)
       idler.expect_ok("filter 0:0\n")
@@ -79,5 +100,6 @@ fn check_shortage(port: net.Port) {
     check(output.contains("\nok\n"), "a report didn't end")
   }
 
+  check(last_lines.count("wait ") == rows, "a waiter was turned away")
   check(idler.read_lines(20_000).count("frame ") == 20_000, "frames were lost")
 }

@@ -1,4 +1,5 @@
-// Asks the built server for long reports while it's short of memory.
+// Asks the built server for long reports beside paused clients, in the least memory that README.md
+// asks for.
 import net
 import tasks
 import ./harness {
@@ -13,7 +14,7 @@ fn main() {
   with_server("a crowd that waits in 64 MB", check_crowd_waiting_for_memory, least_memory())
 }
 
-// Paused clients leave more long reports unread than fit in memory. Others still get theirs, and
+// Paused clients leave more copies of a report unread than would fit. Others still get theirs, and
 // neither a slow reader nor a paused client with only frames or short reports is dropped.
 fn check_unread_reports(port: net.Port) {
   (sender, rival, listener) = (join(port, 0), join(port, 1), join(port, 2))
@@ -32,7 +33,7 @@ fn check_unread_reports(port: net.Port) {
 
   check(sender.ask("waits\n", 49_501) == waits, "the paused clients held up a report")
 
-  // This reader takes about five seconds, and memory runs short again meanwhile.
+  // This reader takes about five seconds, and more clients pause meanwhile.
   later = List.filled_by(12, i => join(port, 11 + i))
   sender.socket.add("waits\n")
   var read_slowly = "", pieces = 0
@@ -48,8 +49,7 @@ fn check_unread_reports(port: net.Port) {
   check(listener.read_lines(50_000).count("frame ") == 50_000, "frames were lost")
 }
 
-// So many clients wait behind unread reports that they hold the missing memory between them. None
-// is turned away for that, since the paused clients are about to give up theirs.
+// 200 clients ask at once behind unread reports, and none is turned away.
 fn check_crowd_waiting_for_memory(port: net.Port) {
   clients = List.filled_by(207, i => join(port, i))
   for round in 0..200 { clients[0].send_and_advance(250, i => round * 250 + i) }
