@@ -4,19 +4,50 @@ import net
 import runtime
 import tasks
 import server/listener
-import ./hub { news_arrived, report_built }
+import ./hub { Question, SharedBus, news_arrived, report_built }
+import ./pages { Page }
 
-pub const max_bytes = 14 << 20        // Enough to build the longest list of waits or clashes.
-pub const long_reply_size = 64 << 10  // A reply that's no larger never costs its client anything.
+const max_bytes = 14 << 20        // Enough to build the longest list of waits or clashes.
+const long_reply_size = 64 << 10  // A reply that's no larger never costs its client anything.
 const max_stall = 2s
 const max_wait = 30s
 const patience = 250ms  // A shorter shortage may be just the last report that was built.
 const poll_interval = 20ms
 const memory_wanted = tasks.Notify.new()
 
+pub data Report { pages: Frozen<List<Page>>, frames_before: Size, is_long: Bool }
+
+// Returns none if there's no room. It builds in a heap of its own, since the connection's would
+// keep some of that memory for good.
+pub fn try_to_build(question: Question) -> Report? {
+  claim if result is some(report) { build(question: question) returned some(report) }
+
+  tasks.isolated(() => build(question)) catch stop {
+    if stop.reason is :panic | :cpu { panic("a report couldn't be built") }
+    none
+  }
+}
+
+fn build(question: Question) -> Report? {
+  claim before SharedBus.answer(_) { last has_room returned true }
+  claim if result is some(report) {
+    last SharedBus.answer(question: question) returned answer
+      and report.frames_before == answer.frames_before
+      and last SharedBus.share(report: answer.text.bytes) returned report.pages
+  }
+
+  if not has_room() { return none }
+  answer = SharedBus.answer(question)
+  Report {
+    pages: SharedBus.share(question, answer.text.bytes),
+    frames_before: answer.frames_before,
+    is_long: answer.text.size > long_reply_size,
+  }
+}
+
 // A report is built with no wait, so only one at a time needs this room. Past three quarters of the
 // limit, the runtime would end the connection that was building it.
-pub fn has_room() -> Bool {
+fn has_room() -> Bool {
   limit = runtime.read(:memory_limit) else return true
 
   // The whole is only a recent sample, and a scene has none.

@@ -9,7 +9,7 @@ import ./pages { Page, joined }
 import ./protocol { Command, max_line_size, ok_line }
 import ./receiver { Delivery, FellBehind, Receiver, Setting }
 import ./refusal { Refusal }
-import ./report_memory
+import ./report_memory { Report }
 import ./wire { Micros }
 
 const frames_per_write = 256
@@ -225,10 +225,8 @@ fn Session.obey(edit self, edit connection: listener.Connection, command: Comman
       and if change is :set(setting) { command == :set(setting) }
   }
 
-  // A long report is built only when there was room for it.
-  claim before SharedBus.answer(question) {
-    if question is :waits | :clashes { last report_memory.has_room returned true }
-  }
+  // A long report is built only by the function that first looks for room.
+  claim before Session.answer(_, _, question) { question is :who | :time | :load }
 
   match command {
     :hello(_) => fail Refusal.already_named
@@ -263,19 +261,6 @@ fn Session.obey(edit self, edit connection: listener.Connection, command: Comman
 
 fn Session.apply(edit self, setting: Setting) { @receiver.apply(setting) }
 
-// The client goes on hearing frames, or the wait could leave it too far behind.
-fn Session.wait_for_memory(edit self, edit connection: listener.Connection) {
-  var waited = 0s
-  while not report_memory.has_room() {
-    invariant has_reached(@next_frame, old @next_frame)
-
-    @deliver(edit connection, frames_ended())
-    connection.flush()
-    connection.mark_idle()  // Otherwise giving up would reset the connection, with no server_full.
-    report_memory.wait_for_room(connection.socket, edit waited, () => @has_frames())
-  }
-}
-
 fn Session.answer(edit self, edit connection: listener.Connection, question: Question) {
   // The reply comes last.
   claim if succeeds {
@@ -293,49 +278,56 @@ fn Session.answer(edit self, edit connection: listener.Connection, question: Que
 fn Session.report(edit self, edit connection: listener.Connection, question: Question) {
   // The reply comes last.
   claim if succeeds {
-    last SharedBus.answer returned reply
-      and last SharedBus.share(report: reply.text.bytes) returned report
-      and @next_frame >= reply.frames_before
-      and last Session.send_report(
-        report: report.value,
-        frames_before: reply.frames_before,
-      ) returned _
+    last Session.wait_for_report(question: question) returned report
+      and last Session.send_report(report: report) returned _
       and after Session.send_report returned _ { listener.Connection.send never called }
   }
 
-  @wait_for_memory(edit connection)
-  reply = SharedBus.answer(question)
-  report = SharedBus.share(question, reply.text.bytes)
-  (frames_before, is_long) = (reply.frames_before, reply.text.size > report_memory.long_reply_size)
-  _ = take reply  // The writes may wait for as long as the client is paused.
-  if not is_long {
-    return @send_report(edit connection, report.value, frames_before)
-  }
+  report = @wait_for_report(edit connection, question)
+  if not report.is_long { return @send_report(edit connection, report) }
 
   socket = connection.socket
   tasks.cancel_when(
-    () => @send_report(edit connection, report.value, frames_before),
+    () => @send_report(edit connection, report),
     () => report_memory.wait_until_in_the_way(socket),
   )
 }
 
-fn Session.send_report(
+// The client goes on hearing frames while memory is short, or the wait could leave it too far
+// behind.
+fn Session.wait_for_report(
   edit self,
   edit connection: listener.Connection,
-  report: [Page],
-  frames_before: Size,
-) {
+  question: Question,
+) -> Report {
+  claim if succeeds {
+    last report_memory.try_to_build(question: question) returned some(result)
+  }
+
+  var waited = 0s
+  loop {
+    invariant has_reached(@next_frame, old @next_frame)
+
+    if report_memory.try_to_build(question) is some(report) { return report }
+    @deliver(edit connection, frames_ended())
+    connection.flush()
+    connection.mark_idle()  // Otherwise giving up would reset the connection, with no server_full.
+    report_memory.wait_for_room(connection.socket, edit waited, () => @has_frames())
+  }
+}
+
+fn Session.send_report(edit self, edit connection: listener.Connection, report: Report) {
   claim @receiver == old @receiver
-  claim if succeeds { @next_frame == max(old @next_frame, frames_before) }
+  claim if succeeds { @next_frame == max(old @next_frame, report.frames_before) }
 
   // The reply comes last.
   claim if succeeds {
-    last send_in_pieces(report: report) returned _
+    last send_in_pieces(report: report.pages.value) returned _
       and after send_in_pieces returned _ { listener.Connection.send never called }
   }
 
-  @deliver(edit connection, frames_before)
-  send_in_pieces(edit connection, report)
+  @deliver(edit connection, report.frames_before)
+  send_in_pieces(edit connection, report.pages.value)
 }
 
 // One long write would copy the whole report, and wouldn't show whether the client is still
