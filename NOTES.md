@@ -17,6 +17,7 @@ None.
 11. Stopping for turns changes no rule of the wire, the listeners or the reports.
 12. A frame that I'm told was withdrawn is never heard.
 13. Only I can withdraw my frames.
+14. In the memory that README.md asks for, a program that keeps reading and stays within the limits is never cut off. It gets every frame, turn and reply that it's owed.
 
 ## Other rules
 - A clash is an identifier that more than one sender has used. Ties are counted beside it, and no frame is destroyed.
@@ -34,11 +35,12 @@ None.
 - A line that's cut off by the end of its connection is never obeyed.
 - A line that's empty, or has only spaces and tabs, gets no reply and changes nothing. So before a hello, it neither restarts the minute that the client has, nor secures its place on a full server.
 - When a named client's connection is to end, its name is freed once the last line is written, but the connection counts toward the 256 until the client's system has taken that line. After `too_slow` it counts until the client closes it, or has been silent for 5 seconds when a newcomer needs its place. Whatever the client sends meanwhile is ignored.
+- A client that has closed altogether gives up its place once its close or reset reaches the server. A newcomer to a full server waits about 5 ms for that. If the client had closed just its sending side earlier, and has lines unread, it can take 100 ms.
 - A client's commands wait while the server can't write to it. So one that sends a long script has to read as it goes, or both sides wait for good.
 - A client that's too far behind to be written to is kept, even in the middle of a line. It's dropped only if the line is still unfinished once it has caught up.
-- With less memory than README.md asks for, paused clients are still kept, and others' `waits` and `clashes` may end in `server_full`.
+- With less memory than README.md asks for, paused clients with no long report unread are still kept, and others' `waits` and `clashes` may end in `server_full`.
 - A client that closes just its sending side gets the replies to what it had sent, and is then disconnected. It can't go on listening.
-- `waits` and `clashes` each wait for 16 MB of memory if the server is short of it, and end the connection with `server_full` if that doesn't come free. They wait at least 30 seconds for it, even if their client has closed its sending side. A client that has closed altogether looks the same, so it keeps its name until the wait ends.
+- `waits` and `clashes` each wait for 14 MB of memory if the server is short of it, and their client goes on hearing frames meanwhile. They end the connection with `server_full` after 30 seconds of waiting in which nobody's report could be built. They wait even if their client has closed its sending side. A client that has closed altogether looks the same, so it keeps its name until the wait ends.
 - A command's words are checked first. So a malformed `advance` gets `bad_duration` even in lockstep, and a `wake` that's malformed or over 10^15 gets `bad_time` even out of it. After that, `not_in_lockstep` comes before a time that has passed, and `in_lockstep` comes before `clock_busy`, which comes before `end_of_time`.
 - `lockstep on` in lockstep, and `lockstep off` out of it, get `ok` and change nothing.
 - Who is due a turn is settled as the clock stops. A later `wake`, `filter`, `echo` or `lockstep on` neither adds a turn at that time nor takes one away.

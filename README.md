@@ -5,7 +5,15 @@ A TCP broker that behaves like the shared wire between a tractor and its impleme
     stet build
     tmp/main --listen 127.0.0.1:9000
 
-The wire runs at 250,000 bits a second. `--bitrate` takes any other rate that divides 1,000,000. There's no sign-in, so listen only where you trust every caller. Nothing is saved. If you limit the server's memory, give it at least 64 MB. Give it 128 MB if over 100 programs may be paused at once (or over 50, with the bus and the connections both near their limits), and 2 MB more for each that may be paused with thousands of frames to read before the `ok` to its own `send`, `advance` or other change.
+The wire runs at 250,000 bits a second. `--bitrate` takes any other rate that divides 1,000,000. There's no sign-in, so listen only where you trust every caller. Nothing is saved.
+
+If you limit the server's memory, give it at least 64 MB. That's enough with up to 100 programs paused, even with the bus, the reports and the connections all at their limits. Three loads need more. The server can use only about three quarters of its limit, which these figures allow for.
+
+| Load | Give it | Measured |
+|-|-|-|
+| Over 100 programs paused at once | 128 MB | 254, each with frames and a long script waiting, used 62 MB. |
+| Programs that stay paused past `too_slow`, each with thousands of frames to read before the `ok` to its own `advance` or other change | 1.5 MB more for each | 100, each behind its own advance of a full bus, used 80 MB. 25 fitted in 64 MB. |
+| Long `waits` or `clashes` replies that are left unread at once, and differ from each other all the way through | 3.5 MB more for each | 100 replies of 47,501 rows, with every 23rd row changed between them, used 206 MB. Replies that differ in only a few places share their memory. |
 
 ## An example
 Three terminals each run `nc 127.0.0.1 9000`. Lines with `>` are typed, and the rest come back.
@@ -64,7 +72,7 @@ When a frame ends, its listeners are sent `frame NUMBER END SENDER ID#DATA`. NUM
 - **A frame takes 67 bits, and 8 more for each byte.** At the default rate, that's 268 to 524 µs.
 - **A contest is held only as the clock moves on.** So frames that are offered at one time all compete, in whatever order they arrived. Frames with the same identifier go in the order that they were offered.
 - **An `ok` comes after all your frames that had ended by then.** So to be sure that you've heard everything, send `time` and read up to its reply. A test should likewise wait for each `send` to be answered before it advances the clock from another connection.
-- **An error changes nothing.** The connection stays open, unless the error came before a successful hello, or is `unknown_command`, `line_too_long`, `too_slow` or `server_full`. src/refusal.stet lists the codes. If the connection breaks before any reply, the command may or may not have taken effect.
+- **An error changes nothing.** The connection stays open, unless the error came before a successful hello, or is `unknown_command`, `line_too_long`, `too_slow` or `server_full`. A line that isn't UTF-8 is an unknown command, whatever it begins with. src/refusal.stet lists the codes. If the connection breaks before any reply, the command may or may not have taken effect.
 
 | Limit | Error beyond it |
 |-|-|
@@ -76,13 +84,15 @@ When a frame ends, its listeners are sent `frame NUMBER END SENDER ID#DATA`. NUM
 | 1,024 bytes in a line | `line_too_long` |
 | 10^15 µs on the clock | `end_of_time` |
 
+`too_slow` counts all the frames on the wire, even those that your masks don't match.
+
 A client with a name may stay silent for good, and may stop reading for as long as it likes, as a program at a breakpoint does. It keeps its name, and the clock waits for it only in its turn or its own advance. When it reads again it gets all that it's owed, in whole lines. If it has fallen past the limit, those lines have no gap, and end with `error too_slow`.
 
-There's one exception. While the server is short of memory, it drops a client that has a `waits` or `clashes` reply of over 64 KB still to read, and has read nothing for 2 seconds. That client gets no error, and its last line may be cut short. Reading at under about 200 KB a second can look like reading nothing.
+There's one exception, if the server has less memory than is asked for above. While another client's report is waiting for memory, it drops a client that has a `waits` or `clashes` reply of over 64 KB still to read, and has read nothing for 2 seconds. That client gets no error, and its last line may be cut short. Reading at under about 200 KB a second can look like reading nothing.
 
 A client that takes a minute to begin its hello, or stops for a minute in the middle of a line, is disconnected with no error, and output that it hasn't read may be cut short.
 
-A `send` slows as the queue grows, to about half a millisecond on a full bus, and so does each turn. A `withdraw` there takes up to about a millisecond. The server may then log a warning about copying a draft, as it may with many clients in lockstep.
+A `send` or a `withdraw` slows as the queue grows, to about 30 µs on a full bus.
 
 ## Lockstep
 The clock waits for a program that's in lockstep. If your programs act only in their turns, you get the same frames at the same times, however slowly they answer and however you split the time into advances.
@@ -124,6 +134,7 @@ The answer ends 300 µs after the speed frame, however long you take to type it.
 - **Leaving lockstep or disconnecting ends your turn,** and drops your alarm and any turn due. Your frames stay.
 - **An advance replies once the clock has reached its end and the turns due then are over.** Its client's later commands wait for that, and another client's `advance` gets `clock_busy`. Every other command is answered at the time that the clock has reached. A client in lockstep would wait for itself, so its `advance` gets `in_lockstep`.
 - **An advance may carry any number of frames.** It waits for its own client to read them, so read as it goes. It waits for no other listener. If the server finds that client's connection broken, that's a `halt`.
+- **A test that's killed during its advance, and hears no frames, may keep its name and the clock** until someone sends `halt`. The server has written nothing that would show it gone.
 
 ## What's proved, and what's tested
 Proved, for every input and any length of run:
@@ -140,19 +151,21 @@ Proved, for every input and any length of run:
 - **Clashes.** An identifier has a row just if two senders have offered it, and the row names each of its senders once, and nobody else. A tie is counted just when another sender's frame with that identifier is waiting, and the row adds up its senders' ties.
 - **Names.** The bus refuses a name just while it's taken, and freeing one frees no other.
 
-The proofs don't cover running out of memory. That can end a connection with no reply, even after its command has taken effect. REVIEWS.md has three cases in which a client that keeps reading is disconnected in 64 MB.
+The proofs don't cover running out of memory. That can end a connection with no reply, even after its command has taken effect. That 64 MB is enough is only tested.
 
 The proofs begin once a command has been read, and end before a reply is put into words. They take Stet's library as given, including its shared state and its sockets. These are only tested:
 - Reading and writing lines, over the full range of identifiers, masks and times (src/protocol.tests), and which error code is given.
 - That each command reaches the right rule or report, and which frames count as earlier than it. So only tests show that a listener that's behind gets all the frames that had ended before its `ok`, and under its old settings.
 - That a listener is woken when a frame ends, that a name is freed when its connection ends, the timeouts, and clients that act at the same time (src/main.tests).
+- That a client goes on hearing frames while its report waits for memory (src/main.tests).
 - That blank lines are ignored, and that a paused client is kept, holds nobody up and gets its last lines however its connection ends (src/main.tests).
 - That the clock goes by a client's latest masks and echo setting in lockstep, that `turn` is sent once and in its place, and that an advance goes on after its turns, waits for its own client and is halted by a broken connection or a shutdown (src/main.tests).
 - That programs in lockstep get the same frames at any pace, and however the time is split (src/main.tests).
 - The whole server, against a plain model that ticks one microsecond at a time (src/model.tests).
 - The built program with 256 listeners on a full bus, withdrawals from a full bus, the longest reports, a listener that stalls, last lines that are read late, 255 clients in lockstep, and an advance of 120,000 frames (test/run.stet).
-- The built program in 64 MB, with reports that are left unread, and 200 clients that wait behind them for memory (test/report_memory.stet).
+- The built program in 64 MB, with every command from every client on a crowded bus (test/crowded_bus.stet), changes by clients that are thousands of frames behind (test/late_changes.stet), and 100 paused clients with reports unread (test/report_memory.stet and test/paused.stet).
+- That a client which has closed keeps no newcomer out (test/reconnecting.stet).
 
-Working out the load is proved never to crash, and so is running the clock, except in adding to the history. Elsewhere, any sum or lookup that the compiler can't prove safe is checked on every call. So is the rule that an advance's own client can't fall too far behind between turns. A check that failed would end just that connection, and undo any change that it was partway through.
+A crash in a change to the bus would end the server, so every change is proved never to crash, unless a count of frames or ties passes 2^56. Working out the load is proved never to crash too. Elsewhere, any sum or lookup that the compiler can't prove safe is checked on every call. So is the rule that the frames which come before a change's `ok` are all still there to send. A check that failed would end just that connection.
 
 NOTES.md has the choices that were made where the spec is silent.
