@@ -32,7 +32,16 @@ pub fn Hub.is_connected(self, name: Name) -> Bool { @bus.is_connected(name) }
 
 pub fn Hub.frames_ended(self) -> Size { @bus.history.count }
 
-pub fn Hub.history_since(self, from: Size) -> History { @bus.history.since(from) }
+pub fn Hub.history_since(self, from: Size) -> History {
+  claim is_excerpt(result, @bus.history, from)
+
+  @bus.history.since(from)
+}
+
+// Whether it has the history's own frames, as far back as `from` or as the history reaches.
+spec fn is_excerpt(excerpt: History, whole: History, from: Int) -> Bool {
+  excerpt.all == whole.all and excerpt.capacity == min(max(whole.count - from, 0), whole.capacity)
+}
 
 // Returns the time, if it's this client's turn.
 pub fn Hub.turn_of(self, name: Name) -> Micros? {
@@ -112,6 +121,7 @@ pub fn Hub.change(edit self, name: Name, change: Change, next_frame: Size) -> Ou
     fails Refusal {
   claim never panics except [History.add, Tally.note_offer]
   claim if fails { identical(@bus, old @bus) }
+  claim if succeeds { is_excerpt(result.unheard, @bus.history, next_frame) }
   claim before Receiver.apply(_, setting) { change == :set(setting) }
   claim before Bus.withdraw(_, sender, identifier) {
     sender == name and change == :withdraw(identifier)
@@ -148,6 +158,7 @@ pub fn Hub.change(edit self, name: Name, change: Change, next_frame: Size) -> Ou
 // Returns none if the advance ended at its last stop. Others may have moved the clock since.
 pub fn Hub.resume_advance(edit self, name: Name, next_frame: Size) -> Outcome? {
   claim never panics except [History.add]
+  claim if result is some(outcome) { is_excerpt(outcome.unheard, @bus.history, next_frame) }
 
   if not @bus.is_advancing_for(name) { return none }
   progress = Progress(@bus)
