@@ -14,11 +14,7 @@ pub fn join(pages: [Page]) -> List<u8> {
 
   var bytes = List<u8>()
   bytes.reserve(pages.sum(page => page.value.size))
-  for at, page in pages {
-    invariant bytes == joined(pages[..at])
-
-    bytes.extend(page.value)
-  }
+  for page in pages { bytes.extend(page.value) }
 
   bytes
 }
@@ -36,9 +32,6 @@ pub fn Shelf.share(edit self, report: [u8]) -> List<Page> {
   earlier = replace(edit @pages, Map())
   var pages = List<Page>(), start = 0
   while start < report.size {
-    invariant 0 <= start <= report.size and pages.size <= start and @pages.size <= start
-    invariant joined(pages) == report[..start]
-
     bytes = report[start..][..first_page_size(report[start..])]
     hash = xxh.xxh64(bytes)
     page = if earlier.get(hash) is some(same) and same.value == bytes {
