@@ -69,6 +69,15 @@ test "a name is one short word" {
   })
 }
 
+test "names that differ in case are different senders, and any blanks may part a line's words" {
+  with_server(() => {
+    send_ok("tank", ["hello tank", "filter 0:0", "send 5#01"])
+    send_ok("Tank", ["hello Tank", "\tsend  \t5#02 "])
+    expect send("tank", "advance 600\n") == "frame 1 600 Tank 00000005#02\nok 600\n"
+    expect send("tank", "clashes\n") == "clash 00000005 ties 1 senders Tank tank\nok\n"
+  })
+}
+
 test "a line that isn't a command ends the connection" {
   with_server(() => {
     for name in ["a", "b", "c", "d", "e"] { join(name) }
@@ -200,6 +209,14 @@ test "a shutdown doesn't wait for an idle client" {
 
 test "nothing but hello works before hello" {
   with_server(() => expect_refused_and_closed("a", "advance 5\nhello a\n", "hello_first"))
+}
+
+test "a first line that's malformed gets its own error, and ends the connection" {
+  with_server(() => {
+    expect_refused_and_closed("a", "send zz\n", "bad_frame")
+    expect_refused_and_closed("b", "time now\n", "extra_words")
+    expect_refused_and_closed("c", "HELLO a\n", "unknown_command")
+  })
 }
 
 test "the clock moves only when a client advances it" {
@@ -378,6 +395,27 @@ test "a sender that's more than 8,192 frames behind catches up, and its frame is
     end = rounds * 256 * 524 + 268
     expect send("a", "filter 0:0\nadvance 268\n")
       == "ok\nframe {rounds * 256} {end} late 00000002#\nok {end}\n"
+  })
+}
+
+test "a client that's two full buses behind advances a third, and hears them all before its ok" {
+  set_time_limit(300s)
+  with_server(() => {
+    late = StalledClient(["hello late", "filter 0:0"])
+    join("test")
+    for i in 0..32 { join("s{i}") }
+    for bus in 1..=3 {
+      for i in 0..32 { send_ok("s{i}", List.filled(256, "send 7#0011223344556677")) }
+      if bus < 3 {
+        expect send("test", "advance 4292608\n") == "ok {bus * 4_292_608}\n"
+      }
+    }
+
+    frames = List.filled_by(24_576, number => {
+      "frame {number} {(number + 1) * 524} s{number / 256 % 32} 00000007#0011223344556677\n"
+    })
+
+    expect late.ask("advance 4292608") == frames.join("") + "ok 12877824\n"
   })
 }
 
@@ -668,6 +706,16 @@ test "--bitrate sets how long a frame takes" {
   })
 }
 
+test "a bitrate that doesn't divide 1,000,000 is refused before the server listens" {
+  scenarios.run(main, autostart: false, () => {
+    expect scenarios.run_command("--listen 127.0.0.1:8090 --bitrate 300000")
+      == scenarios.CommandResult {
+        exit_code: 2,
+        stderr: "error: --bitrate: has to divide 1000000\n",
+      }
+  })
+}
+
 test "the load counts the part of a frame that has been sent, and rounds down" {
   with_server(() => {
     send_ok("a", ["hello a", "send 1#", "send 2#"])
@@ -701,6 +749,21 @@ test "a worst wait covers frames that have ended, are on the wire or are starved
       "wait 00000001 worst 268 waiting 0",
       "wait 00000002 worst 536 waiting 0",
       "wait 00000009 worst 804 waiting 0",
+      "ok",
+    ]
+  })
+}
+
+test "at the clock's last time, the reports count frames that can never end" {
+  with_server(() => {
+    send_ok("a", ["hello a", "filter 0:0", "echo on"])
+    expect send("a", "advance 999999999999900\n") == "ok 999999999999900\n"
+    send_ok("a", ["send 1#", "send 2#"])
+    expect send("a", "advance 100\nload\nwaits\n").lines() == [
+      "ok 1000000000000000",
+      "ok 0.00% busy 100 of 1000000000000000 waiting 1",
+      "wait 00000001 worst 0 waiting 0",
+      "wait 00000002 worst 100 waiting 1",
       "ok",
     ]
   })
@@ -943,6 +1006,21 @@ test "a turn that begins inside a reply is sent after it, and before the next co
     expect paused.read_to_end()
       == "{report}frame 5000 1340268 test 00000001#\nturn 1340268\nok\nok\n"
     expect receive("test") == "ok 1341000\n"
+  })
+}
+
+test "a client may halt in its own turn, and the frame on the wire ends in the next advance" {
+  with_server(() => {
+    join_lockstep("a", ["send 1#", "wake 100"])
+    join_test()
+    expect send("test", "advance 1000\n") == ""
+    expect receive("a") == "turn 100\n"
+    expect send("a", "halt\nwho\n") == "ok 100\nok a\n"
+    expect receive("test") == ""
+    send_ok("a", ["done"])
+    expect receive("test") == "ok 100\n"
+    expect send("a", "withdraw 1\n") == "ok 0\n"
+    expect send("test", "advance 168\n") == "frame 0 268 a 00000001#\nok 268\n"
   })
 }
 

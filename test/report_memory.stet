@@ -3,13 +3,15 @@
 import net
 import tasks
 import ./harness {
-  Client, check, full_data, full_frame_micros, join, join_as, least_memory, sends, with_server,
+  Client, check, crowd_the_bus, full_data, full_frame_micros, join, join_as, least_memory, sends,
+  with_server,
 }
 
 fn main() {
   with_server("a listener beside 5 paused", check_listener_beside_paused, least_memory())
   with_server("a report beside 100 paused", check_report_beside_paused, least_memory())
   with_server("a report at all the limits", check_report_at_all_limits, least_memory())
+  with_server("a report beside 250 in lockstep", check_report_beside_lockstep, least_memory())
   with_server("unread reports in 64 MB", check_unread_reports, least_memory())
   with_server("a crowd that waits in 64 MB", check_crowd_waiting_for_memory, least_memory())
 }
@@ -99,6 +101,23 @@ fn check_report_at_all_limits(port: net.Port) {
   for client in clients[100..132] { client.expect_ok(sends(256, _ => 7)) }
   report = sender.ask("waits\n", 49_003)
   check(report.count("wait ") == 49_002 and report.ends_with("\nok\n"), "wrong waits")
+}
+
+// The bus keeps its own copy of each client's filters, and no two clients' are the same.
+fn check_report_beside_lockstep(port: net.Port) {
+  sender = join_as(port, "test")
+  sender.use_identifiers(196, first: 0x64)
+  names = List.filled_by(250, i => "p{i.zero_pad(3)}")
+  clients = names.map(own_name => join_as(port, own_name))
+  for i, client in clients {
+    filters = List.filled_by(32, at => " {(0x1000_0000 + i * 32 + at).hex(8)}:1FFFFFFF")
+    client.expect_ok("filter{filters.join("")}\nlockstep on\n")
+  }
+
+  crowd_the_bus(clients)
+  sender.run_rounds(400)
+  report = "clash 1FFFFFFF ties 7500 senders {names[..31].join(" ")}\nok\n"
+  check(sender.ask("clashes\n", 2) == report, "wrong clashes")
 }
 
 // Returns the client `t`, once it has used all the identifiers and filled the history.
