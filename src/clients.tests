@@ -28,6 +28,14 @@ pub fn expect_refused_and_closed(connection: Str, text: [u8], code: Str) {
   expect reply.is_closed()
 }
 
+// Expects the output's last line to be this error, and returns the lines before it.
+pub fn lines_before_error(output: Str, code: Str) -> Text {
+  (before, explanation) = output.cut_text("error {code} ")
+  expect before.is_empty() or before.ends_with("\n")
+  expect explanation?.count("\n") == 1 and output.ends_with("\n")
+  before
+}
+
 // A client that reads nothing until it's told to, where `send` reads as it writes.
 pub type StalledClient { pub socket: net.Conn }
 

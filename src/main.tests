@@ -4,9 +4,14 @@ import runtime
 import tasks
 import server/scenarios { checkpoint, close, send_sigterm, wait }
 import ./clients {
-  StalledClient, expect_refused, expect_refused_and_closed, join, receive, send, send_ok,
+  StalledClient, expect_refused, expect_refused_and_closed, join, lines_before_error, receive, send,
+  send_ok,
 }
 import ./model { Action, Model, Who }
+import ./traffic {
+  expect_too_slow, frame_micros, make_long_report, round_lines, round_micros, round_send,
+  round_size, rounds_in_history, rounds_to_stall, send_rounds,
+}
 
 with scenarios
 
@@ -322,33 +327,12 @@ test "new filters replace the old ones, and don't reach back to earlier frames" 
   })
 }
 
-// Puts `rounds` full queues of the sender's frames through the wire.
-fn send_rounds(sender: Str, rounds: Int) {
-  for _ in 0..rounds {
-    reply = send(sender, "send 1#0123456789ABCDEF\n".repeat(256) + "advance {256 * 524}\n")
-    expect reply.count("ok") == 257
-  }
-}
-
-// The lines for the frames with these numbers, on a wire that has carried only `send_rounds`.
-fn round_lines(sender: Str, from: Int, to: Int) -> Text {
-  var text = ""
-  for number in from..to {
-    text.add("frame {number} {(number + 1) * 524} {sender} 00000001#0123456789ABCDEF\n")
-  }
-
-  text
-}
-
-// The simulated network holds 64 KB that a client hasn't read, which is about six rounds.
-const rounds_to_stall = 12
-
 test "a listener that's behind hears the frames that had ended under its old masks" {
   with_server(() => {
     join("a")
     late = StalledClient(["hello late", "filter 0:0"])
     send_rounds("a", rounds_to_stall)
-    expect late.ask("filter") == round_lines("a", 0, rounds_to_stall * 256) + "ok\n"
+    expect late.ask("filter") == round_lines("a", 0, rounds_to_stall * round_size) + "ok\n"
 
     send_rounds("a", 1)
     expect late.ask("filter 0:0") == "ok\n"
@@ -361,8 +345,8 @@ test "a sender that's behind hears its own frames by the echo setting that it ha
     join("a")
     late = StalledClient(["hello late", "filter 0:0", "send 2#", before])
     send_rounds("a", rounds_to_stall)
-    count = rounds_to_stall * 256
-    end = count * 524 + 268
+    count = rounds_to_stall * round_size
+    end = count * frame_micros + 268
     expect send("a", "advance 268\n") == "ok {end}\n"
 
     own = if before == "echo on" { "frame {count} {end} late 00000002#\n" } else { "" }
@@ -377,7 +361,7 @@ test "every ok comes after the frames that had ended, however far behind its cli
     late = StalledClient(["hello late", "filter 0:0"])
     send_rounds("a", rounds_to_stall)
     output = late.ask(command)
-    reply = output.strip_prefix(round_lines("a", 0, rounds_to_stall * 256)) else ""
+    reply = output.strip_prefix(round_lines("a", 0, rounds_to_stall * round_size)) else ""
     expect reply.lines().last() is some(last) and last.starts_with("ok")
     expect not reply.contains("frame")
   })
@@ -388,13 +372,13 @@ test "a sender that's more than 8,192 frames behind catches up, and its frame is
   with_server(() => {
     join("a")
     late = StalledClient(["hello late", "filter 0:0"])
-    rounds = 32 + rounds_to_stall
+    rounds = 8192.ceil_div(round_size) + rounds_to_stall
     send_rounds("a", rounds)
-    expect late.ask("send 2#") == round_lines("a", 0, rounds * 256) + "ok\n"
+    expect late.ask("send 2#") == round_lines("a", 0, rounds * round_size) + "ok\n"
 
-    end = rounds * 256 * 524 + 268
+    end = rounds * round_micros + 268
     expect send("a", "filter 0:0\nadvance 268\n")
-      == "ok\nframe {rounds * 256} {end} late 00000002#\nok {end}\n"
+      == "ok\nframe {rounds * round_size} {end} late 00000002#\nok {end}\n"
   })
 }
 
@@ -425,18 +409,17 @@ test "a listener may fall 100,000 frames behind, and a newcomer starts at the pr
     join("a")
     patient = StalledClient(["hello patient", "filter 0:0"])
     too_slow = StalledClient(["hello too_slow", "filter 0:0"])
-    send_rounds("a", 390)
-    expect patient.ask("filter") == round_lines("a", 0, 99_840) + "ok\n"
+    send_rounds("a", rounds_in_history)
+    expect patient.ask("filter") == round_lines("a", 0, 100_000) + "ok\n"
 
     // The history now forgets frames that the other listener hasn't been sent.
     send_rounds("a", rounds_to_stall)
-    (heard, farewell) = too_slow.ask("time").cut_text("error too_slow ")
-    expect heard == round_lines("a", 0, heard.count("\n")) and farewell?.count("\n") == 1
+    expect_too_slow(too_slow.ask("time"), "a")
 
-    count = (390 + rounds_to_stall) * 256
+    count = (rounds_in_history + rounds_to_stall) * round_size
     send_ok("newcomer", ["hello newcomer", "filter 0:0"])
     send_rounds("a", 1)
-    expect receive("newcomer") == round_lines("a", count, count + 256)
+    expect receive("newcomer") == round_lines("a", count, count + round_size)
   })
 }
 
@@ -448,11 +431,11 @@ test "a command either takes effect and gets its ok, or gets too_slow and leaves
     var frames = ""
     for i in 0..rounds_to_stall {
       join("a{i}")
-      send_ok("a{i}", List.filled(256, "send 1#0123456789ABCDEF"))
-      frames.add(round_lines("a{i}", i * 256, (i + 1) * 256))
+      send_ok("a{i}", List.filled(round_size, round_send))
+      frames.add(round_lines("a{i}", i * round_size, (i + 1) * round_size))
     }
 
-    end = rounds_to_stall * 256 * 524
+    end = rounds_to_stall * round_micros
     in_time = StalledClient(["hello in_time", "filter 0:0"])
     in_time.socket.add("advance {end}\n")
     wait(1s)
@@ -461,46 +444,24 @@ test "a command either takes effect and gets its ok, or gets too_slow and leaves
     late_sender = StalledClient(["hello late_sender", "filter 0:0"])
     late_advancer = StalledClient(["hello late_advancer", "filter 0:0"])
     late_withdrawer = StalledClient(["hello late_withdrawer", "filter 0:0", "send 8#"])
-    send_rounds("a0", 390 + rounds_to_stall)
+    send_rounds("a0", rounds_in_history + rounds_to_stall)
     reports = send("a0", "load\nwaits\n")
     outputs = [
       late_sender.ask("send 7#AA"),
       late_advancer.ask("advance 1000"),
       late_withdrawer.ask("withdraw 8"),
     ]
-    for output in outputs {
-      expect output.lines().last() is some(last) and last.starts_with("error too_slow ")
-    }
-
+    for output in outputs { _ = lines_before_error(output, "too_slow") }
     expect send("a0", "load\nwaits\n") == reports
 
-    (answer, farewell) = in_time.read_to_end().cut_text("error too_slow ")
-    expect answer == "{frames}ok {end}\n" and farewell?.count("\n") == 1
+    expect lines_before_error(in_time.read_to_end(), "too_slow") == "{frames}ok {end}\n"
   })
-}
-
-// A round here is 250 of the tractor's speed frames, and just the time that they take.
-fn drive(rounds: Int) {
-  for _ in 0..rounds {
-    since = checkpoint()
-    reply = send("tractor", "send 0CFE48F0#E803000000000000\n".repeat(250) + "advance 131000\n")
-    expect reply.starts_with("ok\n".repeat(250) + "ok ") and checkpoint().at - since.at < 500
-  }
-}
-
-fn speed_lines(from: Int, to: Int) -> Text {
-  var text = ""
-  for number in from..to {
-    text.add("frame {number} {(number + 1) * 524} tractor 0CFE48F0#E803000000000000\n")
-  }
-
-  text
 }
 
 fn paused_log(rounds: Int) -> StalledClient {
   join("tractor")
   log = StalledClient(["hello log", "filter 0:0"])
-  drive(rounds)
+  send_rounds("tractor", rounds)
   log
 }
 
@@ -510,18 +471,16 @@ test "a paused listener keeps its name, and later hears everything" {
     log = paused_log(80)
     wait(10m)
     expect_refused_and_closed("impostor", "hello log\n", "name_taken")
-    expect log.ask("time") == speed_lines(0, 20_000) + "ok 10480000\n"
+    expect log.ask("time") == round_lines("tractor", 0, 20_000) + "ok 10480000\n"
   })
 }
 
 test "a paused listener that's past the limit hears whole lines, and then too_slow" {
   set_time_limit(300s)
   with_server(() => {
-    log = paused_log(400 + rounds_to_stall)
+    log = paused_log(rounds_in_history + rounds_to_stall)
     wait(10m)
-    (heard, farewell) = log.read_to_end().cut_text("error too_slow ")
-    expect heard == speed_lines(0, heard.count("\n"))
-    expect farewell is some(text) and text.count("\n") == 1 and text.ends_with("\n")
+    expect_too_slow(log.read_to_end(), "tractor")
 
     // It hasn't closed its end, but that doesn't keep its name or its place from others.
     wait(1m)
@@ -533,7 +492,7 @@ test "a paused listener that's past the limit hears whole lines, and then too_sl
 test "a listener that's past the limit is told so, though it sends and pauses as it reads" {
   set_time_limit(300s)
   with_server(() => {
-    log = paused_log(400 + rounds_to_stall)
+    log = paused_log(rounds_in_history + rounds_to_stall)
     var output = ""
     while not output.contains("error") or not output.ends_with("\n") {
       output.add(log.read_some(4096))
@@ -541,8 +500,7 @@ test "a listener that's past the limit is told so, though it sends and pauses as
       log.socket.add("send 1#\n")
     }
 
-    (heard, farewell) = (output + log.read_to_end()).cut_text("error too_slow ")
-    expect heard == speed_lines(0, heard.count("\n")) and farewell?.count("\n") == 1
+    expect_too_slow(output + log.read_to_end(), "tractor")
     expect send("successor", "hello log\nload\n").ends_with(" waiting 0\n")
   })
 }
@@ -568,7 +526,7 @@ test "a client whose report waits for memory hears its frames meanwhile, and the
     runtime.simulate_memory_shortage(true)
     expect send("b", "time\n{command}\n") == "ok 0\n"
     send_rounds("a", 1)
-    expect receive("b") == round_lines("a", 0, 256)
+    expect receive("b") == round_lines("a", 0, round_size)
 
     runtime.simulate_memory_shortage(false)
     expect receive("b") == send("a", "{command}\n")
@@ -584,8 +542,8 @@ test "a report is refused after 30 seconds without memory, not counting its clie
     send_rounds("a", rounds_to_stall)
     wait(10m)
     since = checkpoint()
-    (heard, farewell) = asker.read_to_end().cut_text("error server_full ")
-    expect heard == round_lines("a", 0, rounds_to_stall * 256) and farewell?.count("\n") == 1
+    expect lines_before_error(asker.read_to_end(), "server_full")
+      == round_lines("a", 0, rounds_to_stall * round_size)
     expect 25_000 <= checkpoint().at - since.at <= 31_000
   })
 }
@@ -608,7 +566,7 @@ test "a shutdown doesn't wait long for a paused listener" {
     send_sigterm()
     expect since.exit_codes() == [0]
     expect checkpoint().at - since.at < 10_000
-    expect speed_lines(0, 20_000).starts_with(log.read_to_end())
+    expect round_lines("tractor", 0, 20_000).starts_with(log.read_to_end())
   })
 }
 
@@ -626,15 +584,16 @@ fn expect_to_hear_everything(pauses: [Pause]) {
     var count = 0
     for pause in pauses {
       log.socket.add(if pause.splits_command { "ti" } else { "" })
-      drive(pause.rounds)
+      send_rounds("tractor", pause.rounds)
       log.socket.add(if pause.splits_command { "me\n" } else { "time\n" })
       wait(1m * pause.minutes)
       early = if pause.reads_early { log.read_some(pause.rounds * 5000 + 1) } else { "" }
       wait(1m * pause.minutes)
       expect_refused_and_closed("impostor-{checkpoint().at}", "hello log\n", "name_taken")
 
-      end = count + pause.rounds * 250
-      expect log.read_reply(early) == speed_lines(count, end) + "ok {end * 524}\n"
+      end = count + pause.rounds * round_size
+      expect log.read_reply(early)
+        == round_lines("tractor", count, end) + "ok {end * frame_micros}\n"
       count = end
     }
   })
@@ -660,7 +619,8 @@ test "however its connection is to end, a paused listener first gets all that it
     log.socket.add("time\n{last_input}")
     if last_line == "" { Net.shutdown(log.socket) }
     wait(10m)
-    expect log.read_to_end() == speed_lines(0, rounds * 250) + "ok {rounds * 131_000}\n{last_line}"
+    expect log.read_to_end()
+      == round_lines("tractor", 0, rounds * round_size) + "ok {rounds * round_micros}\n{last_line}"
     join("log")
   })
 }
@@ -978,19 +938,6 @@ test "a client's turns follow its masks and echo as they stand when each frame e
   })
 }
 
-// Uses 5,000 identifiers, and returns a `waits` reply that's too long for the network to hold.
-fn make_long_report(sender: Str) -> Text {
-  var report = ""
-  for round in 0..20 {
-    ids = List.filled_by(250, i => (round * 250 + i).hex(8).upper_ascii())
-    reply = send(sender, ids.map(id => "send {id}#\nadvance 268\n").join(""))
-    expect reply.count("ok") == 500
-    for id in ids { report.add("wait {id} worst 0 waiting 0\n") }
-  }
-
-  "{report}ok\n"
-}
-
 test "a turn that begins inside a reply is sent after it, and before the next command is obeyed" {
   with_server(() => {
     join("test")
@@ -1125,14 +1072,15 @@ test "a line that's sent behind an advance is obeyed afterward, however long the
   })
 }
 
-// Takes turns, with a full queue of frames in each, until the clock stops coming to the alarm.
-// Returns the number of rounds that have crossed the wire.
+// Takes turns, with a round in each, until the clock stops coming to the alarm. Returns the number
+// of rounds that have crossed the wire.
 fn send_rounds_in_turns(sender: Str, most: Int) -> Int {
+  oks = "ok\n".repeat(round_size + 2)
   for round in 1..=most {
-    commands = "send 1#0123456789ABCDEF\n".repeat(256) + "wake {round * 256 * 524 + 524}\ndone\n"
-    reply = send(sender, commands)
-    if reply == "ok\n".repeat(258) { return round - 1 }
-    expect reply == "ok\n".repeat(258) + "turn {round * 256 * 524 + 524}\n"
+    alarm = frame_micros + round * round_micros
+    reply = send(sender, "{round_send}\n".repeat(round_size) + "wake {alarm}\ndone\n")
+    if reply == oks { return round - 1 }
+    expect reply == "{oks}turn {alarm}\n"
   }
 
   most
@@ -1140,7 +1088,7 @@ fn send_rounds_in_turns(sender: Str, most: Int) -> Int {
 
 // Starts an advance that carries one frame and stops for `sender`'s first turn.
 fn begin_long_advance(advancer: StalledClient, sender: Str) {
-  join_lockstep(sender, ["send 1#0123456789ABCDEF", "wake 524"])
+  join_lockstep(sender, [round_send, "wake 524"])
   advancer.socket.add("advance 1000000000\n")
   expect receive(sender) == "turn 524\n"
 }
@@ -1150,19 +1098,19 @@ test "an advance waits for its own client to read, and a halt frees the clock ev
   with_server(() => {
     advancer = StalledClient(["hello test", "filter 0:0"])
     begin_long_advance(advancer, "a")
-    count = send_rounds_in_turns("a", rounds_to_stall) * 256 + 1
-    expect count < rounds_to_stall * 256
+    count = send_rounds_in_turns("a", rounds_to_stall) * round_size + 1
+    expect count < rounds_to_stall * round_size
     wait(10m)
     join("other")
-    expect send("other", "who\ntime\n") == "ok\nok {count * 524}\n"
+    expect send("other", "who\ntime\n") == "ok\nok {count * frame_micros}\n"
     expect_refused("other", "advance 1", "clock_busy")
-    expect send("other", "halt\n") == "ok {count * 524}\n"
+    expect send("other", "halt\n") == "ok {count * frame_micros}\n"
 
     // The history now forgets the frames that came before the halt, and the next ones too.
-    expect send("a", "lockstep off\nadvance {256 * 524}\n").starts_with("ok\nok ")
-    send_rounds("a", 390 + rounds_to_stall)
-    (heard, farewell) = advancer.read_to_end().cut_text("error too_slow ")
-    expect heard == round_lines("a", 0, count) + "ok {count * 524}\n" and farewell?.count("\n") == 1
+    expect send("a", "lockstep off\nadvance {round_micros}\n").starts_with("ok\nok ")
+    send_rounds("a", rounds_in_history + rounds_to_stall)
+    expect lines_before_error(advancer.read_to_end(), "too_slow")
+      == round_lines("a", 0, count) + "ok {count * frame_micros}\n"
   })
 }
 
@@ -1170,16 +1118,19 @@ test "a halted advance gets its ok, though another has begun and stopped for a t
   with_server(() => {
     advancer = StalledClient(["hello test", "filter 0:0"])
     begin_long_advance(advancer, "a")
-    count = send_rounds_in_turns("a", rounds_to_stall) * 256 + 1
-    expect send("other", "hello other\nhalt\nadvance 1000000\n") == "ok\nok {count * 524}\n"
-    expect receive("a") == "turn {(count + 256) * 524}\n"
+    count = send_rounds_in_turns("a", rounds_to_stall) * round_size + 1
+    expect send("other", "hello other\nhalt\nadvance 1000000\n")
+      == "ok\nok {count * frame_micros}\n"
+    expect receive("a") == "turn {(count + round_size) * frame_micros}\n"
 
     var heard = ""
-    while heard.count("\n") <= count + 256 { heard.add(advancer.read_some(1 << 16)) }
+    while heard.count("\n") <= count + round_size { heard.add(advancer.read_some(1 << 16)) }
     expect heard
-      == round_lines("a", 0, count) + "ok {count * 524}\n" + round_lines("a", count, count + 256)
+      == round_lines("a", 0, count)
+        + "ok {count * frame_micros}\n"
+        + round_lines("a", count, count + round_size)
     expect send("a", "who\ndone\n") == "ok a\nok\n"
-    expect receive("other") == "ok {count * 524 + 1_000_000}\n"
+    expect receive("other") == "ok {count * frame_micros + 1_000_000}\n"
   })
 }
 
@@ -1189,8 +1140,8 @@ test "an advance waits for no other listener" {
     advancer = StalledClient(["hello test"])
     begin_long_advance(advancer, "a")
     expect send_rounds_in_turns("a", rounds_to_stall) == rounds_to_stall
-    count = rounds_to_stall * 256 + 1
-    expect paused.ask("time") == round_lines("a", 0, count) + "ok {count * 524}\n"
+    count = rounds_to_stall * round_size + 1
+    expect paused.ask("time") == round_lines("a", 0, count) + "ok {count * frame_micros}\n"
   })
 }
 
