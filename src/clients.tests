@@ -17,6 +17,13 @@ pub fn send_ok(connection: Str, commands: [Str]) {
 // Opens a connection that has the same name in the test as on the bus.
 pub fn join(name: Str) { send_ok(name, ["hello {name}"]) }
 
+// Joins as "test", which hears everything.
+pub fn join_test() { send_ok("test", ["hello test", "filter 0:0"]) }
+
+pub fn join_lockstep(name: Str, commands: [Str] = []) {
+  send_ok(name, ["hello {name}", "lockstep on"] + commands)
+}
+
 pub fn expect_refused(connection: Str, line: Str, code: Str) {
   reply = send(connection, "{line}\n")
   expect reply.starts_with("error {code} ") and reply.count("\n") == 1

@@ -1,204 +1,27 @@
-// These tests run the real main on a simulated network and clock.
+// Runs the real main on a simulated network and clock. The tests here are of its flags, and the
+// rest are in src/scenes/, with a file for each subject.
 import random
-import runtime
 import tasks
 import server/scenarios { checkpoint, close, send_sigterm, wait }
 import ./clients {
-  StalledClient, expect_refused, expect_refused_and_closed, join, lines_before_error, receive, send,
-  send_ok,
+  StalledClient, expect_refused, expect_refused_and_closed, join, join_lockstep, join_test,
+  lines_before_error, receive, send, send_ok,
 }
 import ./model { Action, Model, Who }
 import ./traffic {
-  expect_too_slow, frame_micros, make_long_report, round_lines, round_micros, round_send,
-  round_size, rounds_in_history, rounds_to_stall, send_rounds,
+  answer_frame, expect_too_slow, frame_micros, make_long_report, round_lines, round_micros,
+  round_send, round_size, rounds_in_history, rounds_to_stall, send_rounds, speed_filter,
+  speed_frame,
 }
 
 with scenarios
 
-fn with_server_at(bitrate: Str, scenario: fn()) {
+pub fn with_server_at(bitrate: Str, scenario: fn()) {
   scenarios.run(main, settings: ["--listen", "127.0.0.1:8090", "--bitrate", bitrate], scenario)
 }
 
-fn with_server(scenario: fn()) {
+pub fn with_server(scenario: fn()) {
   scenarios.run(main, settings: ["--listen", "127.0.0.1:8090"], scenario)
-}
-
-test "a name is taken until its connection ends" {
-  with_server(() => {
-    join("tractor")
-    expect_refused("tractor", "hello sprayer", "already_named")
-    expect_refused_and_closed("impostor", "hello tractor\n", "name_taken")
-
-    close("tractor")
-    wait(1s)
-    expect send("successor", "hello tractor\r\n") == "ok\n"
-  })
-}
-
-test "a hello that overtakes the close of the name's last connection still succeeds" {
-  with_server(() => {
-    join("tractor")
-    expect scenarios.write_bytes("successor", "hello tractor\n", 100ms).bytes().is_empty()
-    close("tractor")
-    expect receive("successor") == "ok\n"
-  })
-}
-
-test "a hello waits half a second for a name, and is answered as soon as that's free" {
-  with_server(() => {
-    join("tractor")
-    since = checkpoint()
-    expect_refused_and_closed("impostor", "hello tractor\n", "name_taken")
-    expect 500 <= checkpoint().at - since.at <= 650
-
-    expect scenarios.write_bytes("successor", "hello tractor\n", 10ms).bytes().is_empty()
-    close("tractor")
-    expect scenarios.write_bytes("successor", "", 50ms).bytes() == "ok\n".bytes
-  })
-}
-
-test "of clients that ask for one name at once, just one gets it" {
-  with_server(() => {
-    replies = simulate(only: [], () => tasks.map_index(3, i => send("client-{i}", "hello a\n")))
-    expect replies.count(reply => reply == "ok\n") == 1
-    expect replies.count(reply => reply.starts_with("error name_taken ")) == 2
-  })
-}
-
-test "a name is one short word" {
-  with_server(() => {
-    join("Boom_2.left-{"x".repeat(20)}")
-    for i, name in ["", "a b", "a\x1bb", "é", "x".repeat(33)] {
-      expect_refused_and_closed("client-{i}", "hello {name}\n", "bad_name")
-    }
-  })
-}
-
-test "names that differ in case are different senders, and any blanks may part a line's words" {
-  with_server(() => {
-    send_ok("tank", ["hello tank", "filter 0:0", "send 5#01"])
-    send_ok("Tank", ["hello Tank", "\tsend  \t5#02 "])
-    expect send("tank", "advance 600\n") == "frame 1 600 Tank 00000005#02\nok 600\n"
-    expect send("tank", "clashes\n") == "clash 00000005 ties 1 senders Tank tank\nok\n"
-  })
-}
-
-test "a line that isn't a command ends the connection" {
-  with_server(() => {
-    for name in ["a", "b", "c", "d", "e"] { join(name) }
-    expect_refused_and_closed("a", "plough\nhello a\n", "unknown_command")
-    expect_refused_and_closed("b", " \x0c\n", "unknown_command")
-    expect_refused_and_closed("c", [0xFF, '\n'], "unknown_command")
-    expect_refused_and_closed("d", "x".repeat(2000) + "\n", "line_too_long")
-    expect_refused_and_closed("e", concat(["withdraw 5", [0xE9, '\n']]), "unknown_command")
-  })
-}
-
-test "a blank line is ignored, before and after the hello" {
-  with_server(() => {
-    expect send("a", "\nhello a\nfilter 0:0\n   \t\necho on\n\r\nsend 1#\n\nadvance 268\n")
-      == "ok\n".repeat(4) + "frame 0 268 a 00000001#\nok 268\n"
-    expect_refused_and_closed("a", "bogus\n", "unknown_command")
-
-    expect send("b", " \t\r\n\n") == ""
-    expect send("b", "hello b\n\n") == "ok\n"
-    expect send("b", "\n") == ""
-    wait(1h)
-    expect send("b", "time\n") == "ok 268\n"
-  })
-}
-
-test "a blank line may have 1,024 bytes and no more" {
-  (hello, ending) = (each("", "hello a\n"), each("\n", "\r\n"))
-  with_server(() => {
-    expect send("a", hello + " ".repeat(1024) + ending) == "ok\n".repeat(hello.count("\n"))
-    if hello != "" { expect send("a", "time\n") == "ok 0\n" }
-    expect_refused_and_closed("a", " ".repeat(1025) + ending, "line_too_long")
-  })
-}
-
-test "a client has a minute to begin its hello, whether or not it sends blank lines" {
-  filler = each("", "\n")
-  with_server(() => {
-    for _ in 0..5 {
-      for name in ["in-time", "late"] { expect send(name, filler) == "" }
-      wait(9s)
-    }
-
-    join("in-time")
-    expect scenarios.write_bytes("late", filler, 10s).is_closed()
-    wait(1h)
-    expect send("in-time", "time\n") == "ok 0\n"
-  })
-}
-
-test "on a full server, a client that has sent only blank lines gives way to a newcomer" {
-  filler = each("", "\n")
-  with_server(() => {
-    for i in 0..255 {
-      expect send("client-{i}", "{filler}hello client-{i}\n") == "ok\n"
-    }
-
-    expect send("nameless", filler) == ""
-    wait(10s)
-    join("newcomer")
-    wait(10s)
-    expect_refused_and_closed("extra", "hello extra\n", "server_full")
-  })
-}
-
-test "a line may have 1,024 bytes and no more" {
-  with_server(() => {
-    join("a")
-    expect send("a", "time".pad_end(1024) + "\n") == "ok 0\n"
-    expect_refused_and_closed("a", "time".pad_end(1025) + "\n", "line_too_long")
-  })
-}
-
-test "a line may come in slow pieces, but one that's cut off is never obeyed" {
-  with_server(() => {
-    join("a")
-    send_ok("b", ["hello b", "filter 0:0"])
-    expect send("a", "send 1#AB") == ""
-    wait(55s)
-    expect send("a", "CD\nsend 2#AB") == "ok\n"
-    close("a")
-    wait(1s)
-    expect send("b", "advance 1000\n") == "frame 0 332 a 00000001#ABCD\nok 1000\n"
-  })
-}
-
-test "a client that stops for a minute in the middle of a line is dropped" {
-  with_server(() => {
-    join("a")
-    expect send("a", "send 1#AB") == ""
-    wait(65s)
-    expect scenarios.write_bytes("a", "", 1s).is_closed()
-    expect send("successor", "hello a\nload\n") == "ok\nok 0.00% busy 0 of 0 waiting 0\n"
-  })
-}
-
-test "a client that stops in the middle of a line is dropped, even while it's sent frames" {
-  with_server(() => {
-    join("b")
-    send_ok("a", ["hello a", "filter 0:0"])
-    expect send("a", "send 5#01") == ""
-    for _ in 0..6 {
-      expect send("b", "send 1#\nadvance 268\n").count("ok") == 2
-      wait(11s)
-    }
-
-    expect scenarios.write_bytes("a", "", 1s).is_closed()
-    expect send("b", "load\n") == "ok 100.00% busy 1608 of 1608 waiting 0\n"
-  })
-}
-
-test "a client that has a name may stay silent" {
-  with_server(() => {
-    join("display")
-    wait(1h)
-    expect_refused("display", "hello display", "already_named")
-  })
 }
 
 test "a shutdown doesn't wait for an idle client" {
@@ -209,121 +32,6 @@ test "a shutdown doesn't wait for an idle client" {
     expect since.exit_codes() == [0]
     elapsed_ms = checkpoint().at - since.at
     expect elapsed_ms < 1000
-  })
-}
-
-test "nothing but hello works before hello" {
-  with_server(() => expect_refused_and_closed("a", "advance 5\nhello a\n", "hello_first"))
-}
-
-test "a first line that's malformed gets its own error, and ends the connection" {
-  with_server(() => {
-    expect_refused_and_closed("a", "send zz\n", "bad_frame")
-    expect_refused_and_closed("b", "time now\n", "extra_words")
-    expect_refused_and_closed("c", "HELLO a\n", "unknown_command")
-  })
-}
-
-test "the clock moves only when a client advances it" {
-  with_server(() => {
-    join("a")
-    join("b")
-    expect send("a", "time\nadvance 1500\nadvance 0\n") == "ok 0\nok 1500\nok 1500\n"
-    wait(1m)
-    expect send("b", "time\nadvance 1\n") == "ok 1500\nok 1501\n"
-
-    expect_refused("a", "advance 999999999998500", "end_of_time")
-    expect send("a", "advance 999999999998499\n") == "ok 1000000000000000\n"
-  })
-}
-
-test "a command with bad arguments is refused, and the connection carries on" {
-  with_server(() => {
-    join("a")
-    for frame in ["", "1", "#00", "20000000#", "-1#", "1#0", "1#0G", "1#00 00", "1##"] {
-      expect_refused("a", "send {frame}", "bad_frame")
-    }
-
-    expect_refused("a", "send 1#{"00".repeat(9)}", "bad_frame")
-    for duration in ["", "-1", "1.5", "1 2", "1000000000000001", "9".repeat(30)] {
-      expect_refused("a", "advance {duration}", "bad_duration")
-    }
-
-    for filters in ["1", "1:", ":1", "1:20000000", "20000000:1", "0:0 x", "0:0 ".repeat(33)] {
-      expect_refused("a", "filter {filters}", "bad_filter")
-    }
-
-    expect_refused("a", "echo", "bad_echo")
-    expect_refused("a", "echo yes", "bad_echo")
-    expect_refused("a", "time now", "extra_words")
-    send_ok("a", ["filter" + " 1FFFFFFF:1FFFFFFF".repeat(32)])
-    send_ok("a", ["send 0#", "send 1fffFFFF#{"aB".repeat(8)}"])
-  })
-}
-
-test "a sender's queue holds 256 frames, and has room again once one wins the wire" {
-  with_server(() => {
-    join("a")
-    join("b")
-    send_ok("a", List.filled(256, "send 1#"))
-    expect_refused("a", "send 0#", "queue_full")
-    send_ok("b", ["send 2#"])
-
-    expect send("a", "advance 1\nsend 0#\n") == "ok 1\nok\n"
-    expect_refused("a", "send 0#", "queue_full")
-  })
-}
-
-test "advances that arrive together add up, as far as the clock's last time" {
-  with_server(() => {
-    for i in 0..3 { join("client-{i}") }
-    replies = simulate(only: [], () => {
-      tasks.map_index(3, i => send("client-{i}", "advance 400000000000000\n"))
-    })
-
-    expect replies.has("ok 400000000000000\n") and replies.has("ok 800000000000000\n")
-    expect replies.count(reply => reply.starts_with("error end_of_time ")) == 1
-  })
-}
-
-test "frames are pushed to the listeners whose masks match, lowest identifier first" {
-  with_server(() => {
-    for name in ["tractor", "sprayer", "logger", "deaf"] { join(name) }
-    send_ok("logger", ["filter 0:0"])
-    send_ok("sprayer", ["filter 00FE4800:03FFFF00", "send 18cb0080#0a"])
-    send_ok("tractor", ["send CFE48F0#E803000000000000"])
-    expect send("tractor", "advance 523\n") == "ok 523\n"
-    expect receive("logger") == ""
-
-    expect send("tractor", "advance 477\n") == "ok 1000\n"
-    speed = "frame 0 524 tractor 0CFE48F0#E803000000000000\n"
-    expect receive("logger") == speed + "frame 1 824 sprayer 18CB0080#0A\n"
-    expect receive("sprayer") == speed
-    expect receive("deaf") == ""
-  })
-}
-
-test "a sender hears its own frames only while echo is on, and before the reply to its advance" {
-  with_server(() => {
-    join("a")
-    expect send("a", "filter 0:0\nsend 1#\nadvance 300\n") == "ok\nok\nok 300\n"
-    expect send("a", "send 2#\necho on\nadvance 300\n")
-      == "ok\nok\nframe 1 568 a 00000002#\nok 600\n"
-    expect send("a", "echo off\nsend 3#\nadvance 300\n") == "ok\nok\nok 900\n"
-  })
-}
-
-test "new filters replace the old ones, and don't reach back to earlier frames" {
-  with_server(() => {
-    join("a")
-    join("b")
-    send_ok("a", ["send 1#", "send 2#", "send 3#", "send 4#"])
-    expect send("b", "advance 268\nfilter 0:0\nadvance 268\n")
-      == "ok 268\nok\nframe 1 536 a 00000002#\nok 536\n"
-
-    expect_refused("b", "filter 4:F bad", "bad_filter")
-    expect send("b", "advance 268\nfilter\nadvance 268\n")
-      == "frame 2 804 a 00000003#\nok 804\nok\nok 1072\n"
   })
 }
 
@@ -505,49 +213,6 @@ test "a listener that's past the limit is told so, though it sends and pauses as
   })
 }
 
-test "while there's memory to spare, a long report waits for a paused client" {
-  with_server(() => {
-    join("a")
-    report = make_long_report("a")
-    paused = StalledClient(["hello paused"])
-    paused.socket.add("waits\n")
-    wait(10m)
-    expect StalledClient(["hello other"]).ask("waits") == report
-    wait(10m)
-    expect paused.read_reply() == report
-  })
-}
-
-test "a client whose report waits for memory hears its frames meanwhile, and then gets it" {
-  command = each("waits", "clashes")
-  with_server(() => {
-    join("a")
-    send_ok("b", ["hello b", "filter 0:0"])
-    runtime.simulate_memory_shortage(true)
-    expect send("b", "time\n{command}\n") == "ok 0\n"
-    send_rounds("a", 1)
-    expect receive("b") == round_lines("a", 0, round_size)
-
-    runtime.simulate_memory_shortage(false)
-    expect receive("b") == send("a", "{command}\n")
-  })
-}
-
-test "a report is refused after 30 seconds without memory, not counting its client's pauses" {
-  with_server(() => {
-    join("a")
-    asker = StalledClient(["hello asker", "filter 0:0"])
-    runtime.simulate_memory_shortage(true)
-    asker.socket.add("waits\n")
-    send_rounds("a", rounds_to_stall)
-    wait(10m)
-    since = checkpoint()
-    expect lines_before_error(asker.read_to_end(), "server_full")
-      == round_lines("a", 0, rounds_to_stall * round_size)
-    expect 25_000 <= checkpoint().at - since.at <= 31_000
-  })
-}
-
 test "a paused listener's name is freed when it's killed" {
   set_time_limit(120s)
   with_server(() => {
@@ -625,40 +290,6 @@ test "however its connection is to end, a paused listener first gets all that it
   })
 }
 
-test "a sender's frames outlast its connection, and are still its own when it returns" {
-  with_server(() => {
-    join("a")
-    join("b")
-    send_ok("a", ["filter 0:0", "echo on", "send 1#", "send 2#"])
-    close("a")
-    expect send("b", "filter 0:0\nadvance 268\n") == "ok\nframe 0 268 a 00000001#\nok 268\n"
-
-    join("a")
-    expect send("a", "filter 0:0\nadvance 268\n") == "ok\nok 536\n"
-    expect receive("b") == "frame 1 536 a 00000002#\n"
-  })
-}
-
-test "clients that send and advance at the same time all hear one order" {
-  with_server(() => {
-    names = ["a", "b", "c"]
-    for name in names { send_ok(name, ["hello {name}", "filter 0:0", "echo on"]) }
-    outputs = simulate(only: [], () => tasks.map_index(3, i => {
-      send(names[i], "send {6 - i}#\nadvance 200\nsend {3 - i}#\nadvance 200\n")
-    }))
-
-    var heard = List<List<Text>>()
-    for i, name in names {
-      output = outputs[i] + send(name, "advance 2000\n")
-      heard.push(output.lines().filter(line => line.starts_with("frame ")).map(line => "{line}"))
-    }
-
-    expect heard[0] == heard[1] and heard[0] == heard[2]
-    expect heard[0].map(line => "{line.last_bytes(2)}").sorted()
-      == ["1#", "2#", "3#", "4#", "5#", "6#"]
-  })
-}
-
 test "--bitrate sets how long a frame takes" {
   with_server_at("500000", () => {
     send_ok("a", ["hello a", "filter 0:0", "echo on", "send 1#"])
@@ -676,84 +307,6 @@ test "a bitrate that doesn't divide 1,000,000 is refused before the server liste
   })
 }
 
-test "the load counts the part of a frame that has been sent, and rounds down" {
-  with_server(() => {
-    send_ok("a", ["hello a", "send 1#", "send 2#"])
-    expect send("a", "load\n") == "ok 0.00% busy 0 of 0 waiting 2\n"
-    expect send("a", "advance 100\nload\n") == "ok 100\nok 100.00% busy 100 of 100 waiting 1\n"
-    expect send("a", "advance 704\nload\n") == "ok 804\nok 66.66% busy 536 of 804 waiting 0\n"
-    expect_refused("a", "load 5", "extra_words")
-  })
-}
-
-test "a worst wait covers frames that have ended, are on the wire or are starved" {
-  with_server(() => {
-    join("a")
-    join("b")
-    expect send("a", "waits\n") == "ok\n"
-    send_ok("a", ["send 9#", "send 2#", "send 1#"])
-    send_ok("b", ["send 1#"])
-    expect send("a", "advance 600\nwaits\n").lines() == [
-      "ok 600",
-      "wait 00000001 worst 268 waiting 0",
-      "wait 00000002 worst 536 waiting 0",
-      "wait 00000009 worst 600 waiting 1",
-      "ok",
-    ]
-
-    // A shorter wait later on doesn't replace the worst.
-    expect send("b", "advance 1000\nsend 1#\nadvance 1000\nwaits\n").lines() == [
-      "ok 1600",
-      "ok",
-      "ok 2600",
-      "wait 00000001 worst 268 waiting 0",
-      "wait 00000002 worst 536 waiting 0",
-      "wait 00000009 worst 804 waiting 0",
-      "ok",
-    ]
-  })
-}
-
-test "at the clock's last time, the reports count frames that can never end" {
-  with_server(() => {
-    send_ok("a", ["hello a", "filter 0:0", "echo on"])
-    expect send("a", "advance 999999999999900\n") == "ok 999999999999900\n"
-    send_ok("a", ["send 1#", "send 2#"])
-    expect send("a", "advance 100\nload\nwaits\n").lines() == [
-      "ok 1000000000000000",
-      "ok 0.00% busy 100 of 1000000000000000 waiting 1",
-      "wait 00000001 worst 0 waiting 0",
-      "wait 00000002 worst 100 waiting 1",
-      "ok",
-    ]
-  })
-}
-
-test "two senders on one identifier clash, and tie when both are waiting" {
-  with_server(() => {
-    for name in ["tractor", "sprayer", "baler"] { join(name) }
-    send_ok("tractor", ["send 5#", "send 5#", "send 6#", "send 7#", "clashes"])
-    send_ok("sprayer", ["send 6#01", "send 8#"])
-    expect send("baler", "advance 5000\nsend 5#\nsend 6#\nclashes\n").lines() == [
-      "ok 5000",
-      "ok",
-      "ok",
-      "clash 00000005 ties 0 senders baler tractor",
-      "clash 00000006 ties 1 senders baler sprayer tractor",
-      "ok",
-    ]
-  })
-}
-
-test "a program that reconnects doesn't clash with itself" {
-  with_server(() => {
-    send_ok("first", ["hello tractor", "send 1#"])
-    close("first")
-    wait(1s)
-    send_ok("second", ["hello tractor", "send 1#", "clashes"])
-  })
-}
-
 test "a client can't advance the clock until it leaves lockstep, or reconnects" {
   with_server(() => {
     send_ok("a", ["hello a", "lockstep off", "lockstep on", "lockstep on"])
@@ -767,12 +320,6 @@ test "a client can't advance the clock until it leaves lockstep, or reconnects" 
     close("a")
     expect send("a", "hello a\nadvance 1\n") == "ok\nok 12\n"
   })
-}
-
-fn join_test() { send_ok("test", ["hello test", "filter 0:0"]) }
-
-fn join_lockstep(name: Str, commands: [Str] = []) {
-  send_ok(name, ["hello {name}", "lockstep on"] + commands)
 }
 
 test "an alarm rings once, even during a frame or at the very end of an advance" {
@@ -872,10 +419,6 @@ test "of advances that arrive together, one has the clock and the rest are refus
     }
   })
 }
-
-const speed_frame = "0CFE48F0#E803000000000000"
-const answer_frame = "18CB0080#0A"
-const speed_filter = "filter 00FE4800:03FFFF00"
 
 test "the clock waits for a program to answer a frame, and others are served meanwhile" {
   with_server(() => {

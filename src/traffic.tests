@@ -1,6 +1,11 @@
-// Helpers that put many frames through the wire, and say what a listener should hear of them.
+// The traffic that the scenes put through the wire, and what a listener should hear of it.
 import server/scenarios { checkpoint }
 import ./clients { lines_before_error, send }
+
+// The tractor's speed, the sprayer's answer to it, and the filter that the sprayer hears it by.
+pub const speed_frame = "0CFE48F0#E803000000000000"
+pub const answer_frame = "18CB0080#0A"
+pub const speed_filter = "filter 00FE4800:03FFFF00"
 
 // A round is this many frames of eight bytes from one sender, and just the time that they take.
 pub const round_size = 250
