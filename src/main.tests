@@ -2,16 +2,15 @@
 // rest are in src/scenes/, with a file for each subject.
 import random
 import tasks
-import server/scenarios { checkpoint, close, send_sigterm, wait }
+import server/scenarios { close, wait }
 import ./clients {
   StalledClient, expect_refused, expect_refused_and_closed, join, join_lockstep, join_test,
   lines_before_error, receive, send, send_ok,
 }
 import ./model { Action, Model, Who }
 import ./traffic {
-  answer_frame, expect_too_slow, frame_micros, make_long_report, round_lines, round_micros,
-  round_send, round_size, rounds_in_history, rounds_to_stall, send_rounds, speed_filter,
-  speed_frame,
+  answer_frame, frame_micros, make_long_report, round_lines, round_micros, round_send, round_size,
+  rounds_in_history, rounds_to_stall, send_rounds, speed_filter, speed_frame,
 }
 
 with scenarios
@@ -22,272 +21,6 @@ pub fn with_server_at(bitrate: Str, scenario: fn()) {
 
 pub fn with_server(scenario: fn()) {
   scenarios.run(main, settings: ["--listen", "127.0.0.1:8090"], scenario)
-}
-
-test "a shutdown doesn't wait for an idle client" {
-  with_server(() => {
-    join("tractor")
-    since = checkpoint()
-    send_sigterm()
-    expect since.exit_codes() == [0]
-    elapsed_ms = checkpoint().at - since.at
-    expect elapsed_ms < 1000
-  })
-}
-
-test "a listener that's behind hears the frames that had ended under its old masks" {
-  with_server(() => {
-    join("a")
-    late = StalledClient(["hello late", "filter 0:0"])
-    send_rounds("a", rounds_to_stall)
-    expect late.ask("filter") == round_lines("a", 0, rounds_to_stall * round_size) + "ok\n"
-
-    send_rounds("a", 1)
-    expect late.ask("filter 0:0") == "ok\n"
-  })
-}
-
-test "a sender that's behind hears its own frames by the echo setting that it had as they ended" {
-  (before, after) = each(("echo off", "echo on"), ("echo on", "echo off"))
-  with_server(() => {
-    join("a")
-    late = StalledClient(["hello late", "filter 0:0", "send 2#", before])
-    send_rounds("a", rounds_to_stall)
-    count = rounds_to_stall * round_size
-    end = count * frame_micros + 268
-    expect send("a", "advance 268\n") == "ok {end}\n"
-
-    own = if before == "echo on" { "frame {count} {end} late 00000002#\n" } else { "" }
-    expect late.ask(after) == round_lines("a", 0, count) + own + "ok\n"
-  })
-}
-
-test "every ok comes after the frames that had ended, however far behind its client is" {
-  command = each("send 2#", "withdraw 2", "advance 0", "time", "load", "waits", "clashes")
-  with_server(() => {
-    join("a")
-    late = StalledClient(["hello late", "filter 0:0"])
-    send_rounds("a", rounds_to_stall)
-    output = late.ask(command)
-    reply = output.strip_prefix(round_lines("a", 0, rounds_to_stall * round_size)) else ""
-    expect reply.lines().last() is some(last) and last.starts_with("ok")
-    expect not reply.contains("frame")
-  })
-}
-
-test "a sender that's more than 8,192 frames behind catches up, and its frame is then accepted" {
-  set_time_limit(120s)
-  with_server(() => {
-    join("a")
-    late = StalledClient(["hello late", "filter 0:0"])
-    rounds = 8192.ceil_div(round_size) + rounds_to_stall
-    send_rounds("a", rounds)
-    expect late.ask("send 2#") == round_lines("a", 0, rounds * round_size) + "ok\n"
-
-    end = rounds * round_micros + 268
-    expect send("a", "filter 0:0\nadvance 268\n")
-      == "ok\nframe {rounds * round_size} {end} late 00000002#\nok {end}\n"
-  })
-}
-
-test "a client that's two full buses behind advances a third, and hears them all before its ok" {
-  set_time_limit(300s)
-  with_server(() => {
-    late = StalledClient(["hello late", "filter 0:0"])
-    join("test")
-    for i in 0..32 { join("s{i}") }
-    for bus in 1..=3 {
-      for i in 0..32 { send_ok("s{i}", List.filled(256, "send 7#0011223344556677")) }
-      if bus < 3 {
-        expect send("test", "advance 4292608\n") == "ok {bus * 4_292_608}\n"
-      }
-    }
-
-    frames = List.filled_by(24_576, number => {
-      "frame {number} {(number + 1) * 524} s{number / 256 % 32} 00000007#0011223344556677\n"
-    })
-
-    expect late.ask("advance 4292608") == frames.join("") + "ok 12877824\n"
-  })
-}
-
-test "a listener may fall 100,000 frames behind, and a newcomer starts at the present" {
-  set_time_limit(120s)
-  with_server(() => {
-    join("a")
-    patient = StalledClient(["hello patient", "filter 0:0"])
-    too_slow = StalledClient(["hello too_slow", "filter 0:0"])
-    send_rounds("a", rounds_in_history)
-    expect patient.ask("filter") == round_lines("a", 0, 100_000) + "ok\n"
-
-    // The history now forgets frames that the other listener hasn't been sent.
-    send_rounds("a", rounds_to_stall)
-    expect_too_slow(too_slow.ask("time"), "a")
-
-    count = (rounds_in_history + rounds_to_stall) * round_size
-    send_ok("newcomer", ["hello newcomer", "filter 0:0"])
-    send_rounds("a", 1)
-    expect receive("newcomer") == round_lines("a", count, count + round_size)
-  })
-}
-
-// Each client stops reading. One's command is obeyed before the history leaves it behind, and the
-// others' come too late.
-test "a command either takes effect and gets its ok, or gets too_slow and leaves no trace" {
-  set_time_limit(300s)
-  with_server(() => {
-    var frames = ""
-    for i in 0..rounds_to_stall {
-      join("a{i}")
-      send_ok("a{i}", List.filled(round_size, round_send))
-      frames.add(round_lines("a{i}", i * round_size, (i + 1) * round_size))
-    }
-
-    end = rounds_to_stall * round_micros
-    in_time = StalledClient(["hello in_time", "filter 0:0"])
-    in_time.socket.add("advance {end}\n")
-    wait(1s)
-    expect send("a0", "time\n") == "ok {end}\n"
-
-    late_sender = StalledClient(["hello late_sender", "filter 0:0"])
-    late_advancer = StalledClient(["hello late_advancer", "filter 0:0"])
-    late_withdrawer = StalledClient(["hello late_withdrawer", "filter 0:0", "send 8#"])
-    send_rounds("a0", rounds_in_history + rounds_to_stall)
-    reports = send("a0", "load\nwaits\n")
-    outputs = [
-      late_sender.ask("send 7#AA"),
-      late_advancer.ask("advance 1000"),
-      late_withdrawer.ask("withdraw 8"),
-    ]
-    for output in outputs { _ = lines_before_error(output, "too_slow") }
-    expect send("a0", "load\nwaits\n") == reports
-
-    expect lines_before_error(in_time.read_to_end(), "too_slow") == "{frames}ok {end}\n"
-  })
-}
-
-fn paused_log(rounds: Int) -> StalledClient {
-  join("tractor")
-  log = StalledClient(["hello log", "filter 0:0"])
-  send_rounds("tractor", rounds)
-  log
-}
-
-test "a paused listener keeps its name, and later hears everything" {
-  set_time_limit(120s)
-  with_server(() => {
-    log = paused_log(80)
-    wait(10m)
-    expect_refused_and_closed("impostor", "hello log\n", "name_taken")
-    expect log.ask("time") == round_lines("tractor", 0, 20_000) + "ok 10480000\n"
-  })
-}
-
-test "a paused listener that's past the limit hears whole lines, and then too_slow" {
-  set_time_limit(300s)
-  with_server(() => {
-    log = paused_log(rounds_in_history + rounds_to_stall)
-    wait(10m)
-    expect_too_slow(log.read_to_end(), "tractor")
-
-    // It hasn't closed its end, but that doesn't keep its name or its place from others.
-    wait(1m)
-    for i in 0..254 { join("client-{i}") }
-    join("log")
-  })
-}
-
-test "a listener that's past the limit is told so, though it sends and pauses as it reads" {
-  set_time_limit(300s)
-  with_server(() => {
-    log = paused_log(rounds_in_history + rounds_to_stall)
-    var output = ""
-    while not output.contains("error") or not output.ends_with("\n") {
-      output.add(log.read_some(4096))
-      wait(1m)
-      log.socket.add("send 1#\n")
-    }
-
-    expect_too_slow(output + log.read_to_end(), "tractor")
-    expect send("successor", "hello log\nload\n").ends_with(" waiting 0\n")
-  })
-}
-
-test "a paused listener's name is freed when it's killed" {
-  set_time_limit(120s)
-  with_server(() => {
-    log = paused_log(80)
-    wait(10m)
-    Net.close(log.socket)
-    expect send("successor", "hello log\ntime\n") == "ok\nok 10480000\n"
-  })
-}
-
-test "a shutdown doesn't wait long for a paused listener" {
-  set_time_limit(120s)
-  with_server(() => {
-    log = paused_log(80)
-    since = checkpoint()
-    send_sigterm()
-    expect since.exit_codes() == [0]
-    expect checkpoint().at - since.at < 10_000
-    expect round_lines("tractor", 0, 20_000).starts_with(log.read_to_end())
-  })
-}
-
-type Rounds = Int where 0 <= it <= 10
-type Minutes = Int where 0 <= it <= 600
-
-// The frames may come while the listener is partway through a command, and it may pause again after
-// it has read a few of them.
-data Pause { rounds: Rounds, minutes: Minutes, splits_command: Bool, reads_early: Bool }
-type Pauses = List<Pause> where it.size <= 3
-
-fn expect_to_hear_everything(pauses: [Pause]) {
-  with_server(() => {
-    log = paused_log(0)
-    var count = 0
-    for pause in pauses {
-      log.socket.add(if pause.splits_command { "ti" } else { "" })
-      send_rounds("tractor", pause.rounds)
-      log.socket.add(if pause.splits_command { "me\n" } else { "time\n" })
-      wait(1m * pause.minutes)
-      early = if pause.reads_early { log.read_some(pause.rounds * 5000 + 1) } else { "" }
-      wait(1m * pause.minutes)
-      expect_refused_and_closed("impostor-{checkpoint().at}", "hello log\n", "name_taken")
-
-      end = count + pause.rounds * round_size
-      expect log.read_reply(early)
-        == round_lines("tractor", count, end) + "ok {end * frame_micros}\n"
-      count = end
-    }
-  })
-}
-
-test "however a listener pauses, it keeps its name and hears just what it's owed" (pauses: Pauses) {
-  set_time_limit(300s)
-  expect_to_hear_everything(pauses)
-}
-
-// The network's buffers fill before, during or after the last lines are written.
-test "however its connection is to end, a paused listener first gets all that it's owed" {
-  set_time_limit(300s)
-  rounds = each(0..8)
-  (last_input, last_line) = each(
-    ("bogus\n", "error unknown_command that isn't a command\n"),
-    ("x".repeat(2000), "error line_too_long the line is too long\n"),
-    ("", ""),
-    ("send 1#", ""),
-  )
-  with_server(() => {
-    log = paused_log(rounds)
-    log.socket.add("time\n{last_input}")
-    if last_line == "" { Net.shutdown(log.socket) }
-    wait(10m)
-    expect log.read_to_end()
-      == round_lines("tractor", 0, rounds * round_size) + "ok {rounds * round_micros}\n{last_line}"
-    join("log")
-  })
 }
 
 test "--bitrate sets how long a frame takes" {
@@ -511,64 +244,6 @@ test "a client may halt in its own turn, and the frame on the wire ends in the n
     expect receive("test") == "ok 100\n"
     expect send("a", "withdraw 1\n") == "ok 0\n"
     expect send("test", "advance 168\n") == "frame 0 268 a 00000001#\nok 268\n"
-  })
-}
-
-test "a halt ends an advance once the turns that are due are over, and so does a shutdown" {
-  with_server(() => {
-    join_test()
-    join("other")
-    for name in ["a", "b"] { join_lockstep(name, ["wake 100"]) }
-    expect send("test", "advance 1000000\n") == ""
-    expect send("a", "wake 200\n") == "turn 100\nok\n"
-    expect send("other", "halt\n") == "ok 100\n"
-    send_ok("a", ["done"])
-    expect receive("b") == "turn 100\n" and receive("test") == ""
-    expect_refused("other", "advance 1", "clock_busy")
-    send_ok("b", ["done"])
-    expect receive("test") == "ok 100\n"
-    expect send("other", "halt\n") == "ok 100\n"
-
-    expect send("test", "advance 150\n") == ""
-    expect receive("a") == "turn 200\n"
-    since = checkpoint()
-    send_sigterm()
-    expect since.exit_codes() == [0] and checkpoint().at - since.at < 1000
-    reply = scenarios.write_bytes("test", "", 1s)
-    expect reply.bytes().is_empty() and reply.is_closed()
-  })
-}
-
-test "during a shutdown, an advance doesn't run on without the programs" {
-  with_server(() => {
-    join("sender")
-    _ = make_long_report("sender")
-    paused = StalledClient(["hello paused"])  // This keeps the shutdown going for a few seconds.
-    paused.socket.add("waits\n")
-    join_test()
-    join_lockstep("a", ["wake 1340001"])
-    expect send("test", "advance 1000\n") == "" and receive("a") == "turn 1340001\n"
-    (_, output) = tasks.all(send_sigterm, () => {
-      _ = tasks.sleep(1s)
-      send("a", "send 1#\ndone\n")
-    })
-
-    expect output == "ok\nok\n"
-    reply = scenarios.write_bytes("test", "", 10s)
-    expect reply.bytes().is_empty() and reply.is_closed()
-  })
-}
-
-test "a shutdown doesn't wait long for a turn whose client is paused" {
-  with_server(() => {
-    join("test")
-    _ = make_long_report("test")
-    paused = StalledClient(["hello paused", "lockstep on", "wake 1340001"])
-    paused.socket.add("waits\n")
-    expect send("test", "advance 1000\n") == ""
-    since = checkpoint()
-    send_sigterm()
-    expect since.exit_codes() == [0] and checkpoint().at - since.at < 10_000
   })
 }
 

@@ -1,6 +1,6 @@
 // The traffic that the scenes put through the wire, and what a listener should hear of it.
 import server/scenarios { checkpoint }
-import ./clients { lines_before_error, send }
+import ./clients { StalledClient, join, lines_before_error, send }
 
 // The tractor's speed, the sprayer's answer to it, and the filter that the sprayer hears it by.
 pub const speed_frame = "0CFE48F0#E803000000000000"
@@ -25,6 +25,14 @@ pub fn send_rounds(sender: Str, rounds: Int) {
     expect reply.starts_with("ok\n".repeat(round_size) + "ok ")
     expect reply.count("ok") == round_size + 1 and checkpoint().at - since.at < 500
   }
+}
+
+// Returns the listener "log", which has read none of these rounds from "tractor".
+pub fn paused_log(rounds: Int) -> StalledClient {
+  join("tractor")
+  log = StalledClient(["hello log", "filter 0:0"])
+  send_rounds("tractor", rounds)
+  log
 }
 
 // The lines for the frames with these numbers, on a wire that has carried only rounds.
