@@ -10,7 +10,7 @@ import ./frame { Frame, Identifier }
 import ./history { History }
 import ./name { Name }
 import ./pages { Page, Shelf, joined }
-import ./protocol { ok_line }
+import ./protocol { Question, ReportKind, ok_line }
 import ./receiver { Receiver, Setting }
 import ./refusal { Refusal }
 import ./reports
@@ -52,8 +52,6 @@ pub fn Hub.is_waiting_for_turns(self, advancer: Name) -> Bool {
   not @bus.lockstep.due.is_empty() and @bus.advancer == advancer
 }
 
-pub type Question = who | time | load | waits | clashes
-
 pub data Answer { text: Text, frames_before: Size }
 
 pub fn Hub.answer(self, question: Question) -> Answer {
@@ -63,6 +61,15 @@ pub fn Hub.answer(self, question: Question) -> Answer {
     :who => protocol.who_line(@bus.lockstep.due)
     :time => protocol.time_line(@bus.wire.now)
     :load => protocol.load_line(reports.load(@bus.wire))
+  }
+
+  Answer { text, frames_before: @bus.history.count }
+}
+
+pub fn Hub.report(self, kind: ReportKind) -> Answer {
+  claim result.frames_before == @bus.history.count
+
+  text = match kind {
     :waits => protocol.wait_lines(reports.waits(@bus))
     :clashes => protocol.clash_lines(reports.clashes(@bus))
   }
@@ -70,14 +77,17 @@ pub fn Hub.answer(self, question: Question) -> Answer {
   Answer { text, frames_before: @bus.history.count }
 }
 
-// Puts the answer to `waits` or `clashes` into pages, which other clients' answers share. The list
-// is frozen too, since the runtime spends memory on each frozen value that a connection holds.
-pub fn Hub.share(edit self, question: Question, report: [u8]) -> Frozen<List<Page>> {
+// Puts a report into pages, which other clients' reports of its kind share. The list is frozen too,
+// since the runtime spends memory on each frozen value that a connection holds.
+pub fn Hub.share(edit self, kind: ReportKind, report: [u8]) -> Frozen<List<Page>> {
   claim never panics
   claim joined(result.value) == report
 
   report_built.wake_all()
-  Frozen.of(if question is :waits { @waits.share(report) } else { @clashes.share(report) })
+  Frozen.of(match kind {
+    :waits => @waits.share(report)
+    :clashes => @clashes.share(report)
+  })
 }
 
 // Returns the number of the first frame that the newcomer may hear.

@@ -11,6 +11,10 @@ pub const max_line_size = 1024
 const max_filters = 32
 const hex_digits = "0123456789ABCDEF"
 
+// A question's answer is one line, where a report may have 50,000 and has to wait for memory.
+pub type Question = who | time | load
+pub type ReportKind = waits | clashes
+
 pub type Command =
   | hello(Name)
   | set(Setting)
@@ -20,12 +24,9 @@ pub type Command =
   | lockstep(Bool)
   | wake(Micros?)
   | done
-  | who
   | halt
-  | time
-  | load
-  | waits
-  | clashes
+  | ask(Question)
+  | report(ReportKind)
 
 pub fn is_blank(line: [u8]) -> Bool { line.all(byte => byte is ' ' | '\t') }
 
@@ -52,12 +53,12 @@ pub fn parse_command(line: [u8]) -> Command fails Refusal {
     ["wake", time] => :wake(parse_micros(time) else fail Refusal.bad_time)
     ["wake", ..] => fail Refusal.bad_time
     ["done"] => :done
-    ["who"] => :who
     ["halt"] => :halt
-    ["time"] => :time
-    ["load"] => :load
-    ["waits"] => :waits
-    ["clashes"] => :clashes
+    ["who"] => :ask(:who)
+    ["time"] => :ask(:time)
+    ["load"] => :ask(:load)
+    ["waits"] => :report(:waits)
+    ["clashes"] => :report(:clashes)
     ["done" | "who" | "halt" | "time" | "load" | "waits" | "clashes", ..] =>
       fail Refusal.extra_words
     else => fail Refusal.unknown_command

@@ -4,8 +4,9 @@ import net
 import runtime
 import tasks
 import server/listener
-import ./hub { Question, SharedBus, news_arrived, report_built }
+import ./hub { SharedBus, news_arrived, report_built }
 import ./pages { Page }
+import ./protocol { ReportKind }
 
 const max_bytes = 14 << 20        // Enough to build the longest list of waits or clashes.
 const long_reply_size = 64 << 10  // A reply that's no larger never costs its client anything.
@@ -19,27 +20,27 @@ pub data Report { pages: Frozen<List<Page>>, frames_before: Size, is_long: Bool 
 
 // Returns none if there's no room. It builds in a heap of its own, since the connection's would
 // keep some of that memory for good.
-pub fn try_to_build(question: Question) -> Report? {
-  claim if result is some(report) { build(question: question) returned some(report) }
+pub fn try_to_build(kind: ReportKind) -> Report? {
+  claim if result is some(report) { build(kind: kind) returned some(report) }
 
-  tasks.isolated(() => build(question)) catch stop {
+  tasks.isolated(() => build(kind)) catch stop {
     if stop.reason is :panic | :cpu { panic("a report couldn't be built") }
     none
   }
 }
 
-fn build(question: Question) -> Report? {
-  claim before SharedBus.answer(_) { last has_room returned true }
+fn build(kind: ReportKind) -> Report? {
+  claim before SharedBus.report(_) { last has_room returned true }
   claim if result is some(report) {
-    last SharedBus.answer(question: question) returned answer
+    last SharedBus.report(kind: kind) returned answer
       and report.frames_before == answer.frames_before
       and last SharedBus.share(report: answer.text.bytes) returned report.pages
   }
 
   if not has_room() { return none }
-  answer = SharedBus.answer(question)
+  answer = SharedBus.report(kind)
   Report {
-    pages: SharedBus.share(question, answer.text.bytes),
+    pages: SharedBus.share(kind, answer.text.bytes),
     frames_before: answer.frames_before,
     is_long: answer.text.size > long_reply_size,
   }

@@ -3,10 +3,10 @@ import net
 import tasks
 import server/listener
 import ./closing
-import ./hub { Change, Outcome, Question, SharedBus, name_freed, news_arrived, turns_ended }
+import ./hub { Change, Outcome, SharedBus, name_freed, news_arrived, turns_ended }
 import ./name { Name }
 import ./pages { Page, joined }
-import ./protocol { Command, max_line_size, ok_line }
+import ./protocol { Command, Question, ReportKind, max_line_size, ok_line }
 import ./receiver { Delivery, FellBehind, Receiver, Setting }
 import ./refusal { Refusal }
 import ./report_memory { Report }
@@ -225,9 +225,6 @@ fn Session.obey(edit self, edit connection: listener.Connection, command: Comman
       and if change is :set(setting) { command == :set(setting) }
   }
 
-  // A long report is built only by the function that first looks for room.
-  claim before Session.answer(_, _, question) { question is :who | :time | :load }
-
   match command {
     :hello(_) => fail Refusal.already_named
     :set(setting) => {
@@ -251,11 +248,8 @@ fn Session.obey(edit self, edit connection: listener.Connection, command: Comman
     :wake(alarm) => @change(edit connection, :set_alarm(alarm))
     :done => @change(edit connection, :end_turn(@told_turn))
     :halt => @change(edit connection, :halt)
-    :who => @answer(edit connection, :who)
-    :time => @answer(edit connection, :time)
-    :load => @answer(edit connection, :load)
-    :waits => @report(edit connection, :waits)
-    :clashes => @report(edit connection, :clashes)
+    :ask(question) => @answer(edit connection, question)
+    :report(kind) => @report(edit connection, kind)
   }
 }
 
@@ -274,16 +268,15 @@ fn Session.answer(edit self, edit connection: listener.Connection, question: Que
   connection.send(reply.text)
 }
 
-// Answers a question whose answer may be long.
-fn Session.report(edit self, edit connection: listener.Connection, question: Question) {
+fn Session.report(edit self, edit connection: listener.Connection, kind: ReportKind) {
   // The reply comes last.
   claim if succeeds {
-    last Session.wait_for_report(question: question) returned report
+    last Session.wait_for_report(kind: kind) returned report
       and last Session.send_report(report: report) returned _
       and after Session.send_report returned _ { listener.Connection.send never called }
   }
 
-  report = @wait_for_report(edit connection, question)
+  report = @wait_for_report(edit connection, kind)
   if not report.is_long { return @send_report(edit connection, report) }
 
   socket = connection.socket
@@ -298,17 +291,17 @@ fn Session.report(edit self, edit connection: listener.Connection, question: Que
 fn Session.wait_for_report(
   edit self,
   edit connection: listener.Connection,
-  question: Question,
+  kind: ReportKind,
 ) -> Report {
   claim if succeeds {
-    last report_memory.try_to_build(question: question) returned some(result)
+    last report_memory.try_to_build(kind: kind) returned some(result)
   }
 
   var waited = 0s
   loop {
     invariant has_reached(@next_frame, old @next_frame)
 
-    if report_memory.try_to_build(question) is some(report) { return report }
+    if report_memory.try_to_build(kind) is some(report) { return report }
     @deliver(edit connection, frames_ended())
     connection.flush()
     connection.mark_idle()  // Otherwise giving up would reset the connection, with no server_full.
