@@ -17,95 +17,16 @@ import ./reports
 import ./tally { Tally }
 import ./wire { Bitrate, Micros }
 
+// A client that's further behind than this catches up before it changes the bus. The history has to
+// reach this far and a full bus further, or the claims on `change` below aren't proved.
+const max_lag_at_change = 8192
+
 pub const news_arrived = tasks.Notify.new()  // A frame has ended, or a turn has begun.
 pub const turns_ended = tasks.Notify.new()
 pub const name_freed = tasks.Notify.new()
 pub const report_built = tasks.Notify.new()
 
-pub shared port SharedBus = Hub
-
-pub port type Hub { bus: Bus, waits: Shelf = Shelf(), clashes: Shelf = Shelf() }
-
-pub fn Hub.new(bitrate: Bitrate) -> Hub { Hub { bus: Bus(bitrate) } }
-
-pub fn Hub.is_connected(self, name: Name) -> Bool { @bus.is_connected(name) }
-
-pub fn Hub.frames_ended(self) -> Size { @bus.history.count }
-
-pub fn Hub.history_since(self, from: Size) -> History {
-  claim is_excerpt(result, @bus.history, from)
-
-  @bus.history.since(from)
-}
-
-// Whether it has the history's own frames, as far back as `from` or as the history reaches.
-spec fn is_excerpt(excerpt: History, whole: History, from: Int) -> Bool {
-  excerpt.all == whole.all and excerpt.capacity == min(max(whole.count - from, 0), whole.capacity)
-}
-
-// Returns the time, if it's this client's turn.
-pub fn Hub.turn_of(self, name: Name) -> Micros? {
-  if @bus.lockstep.is_turn_of(name) { @bus.wire.now } else { none }
-}
-
-pub fn Hub.is_waiting_for_turns(self, advancer: Name) -> Bool {
-  not @bus.lockstep.due.is_empty() and @bus.advancer == advancer
-}
-
 pub data Answer { text: Text, frames_before: Size }
-
-pub fn Hub.answer(self, question: Question) -> Answer {
-  claim result.frames_before == @bus.history.count
-
-  text = match question {
-    :who => protocol.who_line(@bus.lockstep.due)
-    :time => protocol.time_line(@bus.wire.now)
-    :load => protocol.load_line(reports.load(@bus.wire))
-  }
-
-  Answer { text, frames_before: @bus.history.count }
-}
-
-pub fn Hub.report(self, kind: ReportKind) -> Answer {
-  claim result.frames_before == @bus.history.count
-
-  text = match kind {
-    :waits => protocol.wait_lines(reports.waits(@bus))
-    :clashes => protocol.clash_lines(reports.clashes(@bus))
-  }
-
-  Answer { text, frames_before: @bus.history.count }
-}
-
-// Puts a report into pages, which other clients' reports of its kind share. The list is frozen too,
-// since the runtime spends memory on each frozen value that a connection holds.
-pub fn Hub.share(edit self, kind: ReportKind, report: [u8]) -> Frozen<List<Page>> {
-  claim never panics
-  claim joined(result.value) == report
-
-  report_built.wake_all()
-  Frozen.of(match kind {
-    :waits => @waits.share(report)
-    :clashes => @clashes.share(report)
-  })
-}
-
-// Returns the number of the first frame that the newcomer may hear.
-pub fn Hub.join(edit self, name: Name) -> Size fails Refusal {
-  claim never panics
-  claim if succeeds { Bus.join(name: name) returned result }
-
-  @bus.join(name)
-}
-
-pub fn Hub.leave(edit self, name: Name) {
-  claim never panics
-
-  progress = Progress(@bus)
-  @bus.leave(name)
-  wake_waiters(progress, Progress(@bus))
-  name_freed.wake_all()
-}
 
 pub type Change =
   | offer(Frame)
@@ -122,59 +43,169 @@ pub type Change =
 // first, and the client would get an error for a command that had taken effect.
 pub data Outcome { reply: Text, unheard: History, is_mid_advance: Bool }
 
+// `next_frame` is always the first frame that the client hasn't been sent. The port is written out
+// since one that's made from a type can't promise its callers anything.
+pub port SharedBus {
+  is_connected(name: Name) readonly -> Bool
+  frames_ended() readonly -> Size
+  history_since(from: Size) readonly -> History
+  turn_of(name: Name) readonly -> Micros?
+  is_waiting_for_turns(advancer: Name) readonly -> Bool
+  answer(question: Question) readonly -> Answer
+  report(kind: ReportKind) readonly -> Answer
+  share(kind: ReportKind, report: [u8]) -> Frozen<List<Page>>
+  join(name: Name) -> Size fails Refusal
+  leave(name: Name)
+
+  // The bus is changed only if all the frames that come before the reply are there to send.
+  change(name: Name, change: Change, next_frame: Size) -> Outcome? fails Refusal
+    claim if succeeds and result is some(outcome) { outcome.unheard.reaches_back_to(next_frame) }
+
+  resume_advance(name: Name, next_frame: Size) -> Outcome?
+    claim if result is some(outcome) { outcome.unheard.reaches_back_to(next_frame) }
+}
+
+pub shared type Hub { bus: Bus, waits: Shelf = Shelf(), clashes: Shelf = Shelf() }
+
+pub Hub is SharedBus {
+  fn is_connected(self, name: Name) -> Bool { @bus.is_connected(name) }
+
+  fn frames_ended(self) -> Size { @bus.history.count }
+
+  fn history_since(self, from: Size) -> History {
+    claim is_excerpt(result, @bus.history, from)
+
+    @bus.history.since(from)
+  }
+
+  // Returns the time, if it's this client's turn.
+  fn turn_of(self, name: Name) -> Micros? {
+    if @bus.lockstep.is_turn_of(name) { @bus.wire.now } else { none }
+  }
+
+  fn is_waiting_for_turns(self, advancer: Name) -> Bool {
+    not @bus.lockstep.due.is_empty() and @bus.advancer == advancer
+  }
+
+  fn answer(self, question: Question) -> Answer {
+    claim result.frames_before == @bus.history.count
+
+    text = match question {
+      :who => protocol.who_line(@bus.lockstep.due)
+      :time => protocol.time_line(@bus.wire.now)
+      :load => protocol.load_line(reports.load(@bus.wire))
+    }
+
+    Answer { text, frames_before: @bus.history.count }
+  }
+
+  fn report(self, kind: ReportKind) -> Answer {
+    claim result.frames_before == @bus.history.count
+
+    text = match kind {
+      :waits => protocol.wait_lines(reports.waits(@bus))
+      :clashes => protocol.clash_lines(reports.clashes(@bus))
+    }
+
+    Answer { text, frames_before: @bus.history.count }
+  }
+
+  // Puts a report into pages, which other clients' reports of its kind share. The list is frozen
+  // too, since the runtime spends memory on each frozen value that a connection holds.
+  fn share(edit self, kind: ReportKind, report: [u8]) -> Frozen<List<Page>> {
+    claim never panics
+    claim joined(result.value) == report
+
+    report_built.wake_all()
+    Frozen.of(match kind {
+      :waits => @waits.share(report)
+      :clashes => @clashes.share(report)
+    })
+  }
+
+  // Returns the number of the first frame that the newcomer may hear.
+  fn join(edit self, name: Name) -> Size fails Refusal {
+    claim never panics
+    claim if succeeds { Bus.join(name: name) returned result }
+
+    @bus.join(name)
+  }
+
+  fn leave(edit self, name: Name) {
+    claim never panics
+
+    progress = Progress(@bus)
+    @bus.leave(name)
+    wake_waiters(progress, Progress(@bus))
+    name_freed.wake_all()
+  }
+
+  // Returns none, and changes nothing, if the client has to catch up first.
+  fn change(edit self, name: Name, change: Change, next_frame: Size) -> Outcome? fails Refusal {
+    claim never panics except [History.add, Tally.note_offer]
+    claim (succeeds and result is none) == (old @bus.history.count - next_frame > 8192)
+    claim if fails or result is none { identical(@bus, old @bus) }
+    claim if succeeds and result is some(outcome) {
+      is_excerpt(outcome.unheard, @bus.history, next_frame)
+    }
+
+    claim before Receiver.apply(_, setting) { change == :set(setting) }
+    claim before Bus.withdraw(_, sender, identifier) {
+      sender == name and change == :withdraw(identifier)
+    }
+
+    if @bus.history.count - next_frame > max_lag_at_change { return none }
+    progress = Progress(@bus)
+    var reply = copy ok_line
+    match change {
+      :offer(frame) => @bus.offer(name, frame)
+      :withdraw(identifier) => reply = protocol.count_line(@bus.withdraw(name, identifier))
+      :advance(duration) => {
+        @bus.begin_advance(name, duration)
+        @bus.run_clock()
+        reply = protocol.time_line(@bus.wire.now)
+      }
+      :join_lockstep(receiver) => @bus.join_lockstep(receiver)
+      :leave_lockstep => @bus.leave_lockstep(name)
+      :set(setting) => @bus.apply_in_lockstep(name, setting)
+      :set_alarm(alarm) => @bus.set_alarm(name, alarm)
+      :end_turn(told_turn) => {
+        if told_turn != @bus.wire.now { fail Refusal.no_turn }
+        @bus.end_turn(name)
+      }
+      :halt => {
+        @bus.halt()
+        reply = protocol.time_line(@bus.wire.now)
+      }
+    }
+
+    wake_waiters(progress, Progress(@bus))
+    Outcome(@bus, reply, next_frame)
+  }
+
+  // Returns none if the advance ended at its last stop. Its client has been sent the frames up to
+  // that stop, so any later ones are from another's advance.
+  fn resume_advance(edit self, name: Name, next_frame: Size) -> Outcome? {
+    claim never panics except [History.add]
+    claim if result is some(outcome) { is_excerpt(outcome.unheard, @bus.history, next_frame) }
+
+    if @bus.history.count > next_frame or not @bus.is_advancing_for(name) { return none }
+    progress = Progress(@bus)
+    @bus.run_clock()
+    wake_waiters(progress, Progress(@bus))
+    Outcome(@bus, protocol.time_line(@bus.wire.now), next_frame)
+  }
+}
+
+pub fn Hub.new(bitrate: Bitrate) -> Hub { Hub { bus: Bus(bitrate) } }
+
+// Whether it has the history's own frames, as far back as `from` or as the history reaches.
+spec fn is_excerpt(excerpt: History, whole: History, from: Int) -> Bool {
+  excerpt.all == whole.all and excerpt.capacity == min(max(whole.count - from, 0), whole.capacity)
+}
+
 fn Outcome.new(bus: Bus, take reply: Text, next_frame: Size) -> Outcome {
   Outcome { reply, unheard: bus.history.since(next_frame), is_mid_advance: bus.is_advancing() }
-}
-
-// `next_frame` is the first that the client hasn't been sent.
-pub fn Hub.change(edit self, name: Name, change: Change, next_frame: Size) -> Outcome
-    fails Refusal {
-  claim never panics except [History.add, Tally.note_offer]
-  claim if fails { identical(@bus, old @bus) }
-  claim if succeeds { is_excerpt(result.unheard, @bus.history, next_frame) }
-  claim before Receiver.apply(_, setting) { change == :set(setting) }
-  claim before Bus.withdraw(_, sender, identifier) {
-    sender == name and change == :withdraw(identifier)
-  }
-
-  progress = Progress(@bus)
-  var reply = copy ok_line
-  match change {
-    :offer(frame) => @bus.offer(name, frame)
-    :withdraw(identifier) => reply = protocol.count_line(@bus.withdraw(name, identifier))
-    :advance(duration) => {
-      @bus.begin_advance(name, duration)
-      @bus.run_clock()
-      reply = protocol.time_line(@bus.wire.now)
-    }
-    :join_lockstep(receiver) => @bus.join_lockstep(receiver)
-    :leave_lockstep => @bus.leave_lockstep(name)
-    :set(setting) => @bus.apply_in_lockstep(name, setting)
-    :set_alarm(alarm) => @bus.set_alarm(name, alarm)
-    :end_turn(told_turn) => {
-      if told_turn != @bus.wire.now { fail Refusal.no_turn }
-      @bus.end_turn(name)
-    }
-    :halt => {
-      @bus.halt()
-      reply = protocol.time_line(@bus.wire.now)
-    }
-  }
-
-  wake_waiters(progress, Progress(@bus))
-  Outcome(@bus, reply, next_frame)
-}
-
-// Returns none if the advance ended at its last stop. Others may have moved the clock since.
-pub fn Hub.resume_advance(edit self, name: Name, next_frame: Size) -> Outcome? {
-  claim never panics except [History.add]
-  claim if result is some(outcome) { is_excerpt(outcome.unheard, @bus.history, next_frame) }
-
-  if not @bus.is_advancing_for(name) { return none }
-  progress = Progress(@bus)
-  @bus.run_clock()
-  wake_waiters(progress, Progress(@bus))
-  Outcome(@bus, protocol.time_line(@bus.wire.now), next_frame)
 }
 
 // What other connections may be waiting to see change.

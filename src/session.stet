@@ -20,10 +20,6 @@ const pages_per_write = 8
 const max_held_write = 4096
 const max_held_replies = 256
 
-// A client that's further behind than this catches up before it changes the bus, since the frames
-// that come before that reply are kept for it, even once the history has moved on.
-const max_lag_at_change = 8192
-
 // When a program reconnects, its hello can be read before the close of its old connection is. So a
 // hello waits this long for a name that's taken.
 const name_wait = 500ms
@@ -210,7 +206,7 @@ fn Session.obey(edit self, edit connection: listener.Connection, command: Comman
   // An error changes nothing. Once a command has changed the bus, only a broken connection can keep
   // its ok from the client, or a shutdown while an advance waits for a turn.
   claim if fails {
-    after SharedBus.change returned _ {
+    after SharedBus.change returned some(_) {
       listener.Connection.send failed _ or send_promptly failed _ or wait_for_turns failed _
     }
   }
@@ -349,7 +345,7 @@ fn send_in_pieces(edit connection: listener.Connection, report: [Page]) {
 fn Session.change(edit self, edit connection: listener.Connection, change: Change) {
   // The reply comes last.
   claim if succeeds {
-    last SharedBus.change returned outcome
+    last SharedBus.change returned some(outcome)
       and @next_frame == outcome.unheard.count
       and last listener.Connection.send(bytes: outcome.reply.bytes) returned _
   }
@@ -365,7 +361,7 @@ fn Session.advance(edit self, edit connection: listener.Connection, duration: Mi
   claim before Session.pass_on(_, _, heard, to) { is_next_stretch(heard, to, old @next_frame) }
   claim if succeeds or fails Refusal(_) { has_reached(@next_frame, old @next_frame) }
   claim if fails {
-    after SharedBus.change returned _ {
+    after SharedBus.change returned some(_) {
       listener.Connection.send failed _ or send_promptly failed _ or wait_for_turns failed _
     }
   }
@@ -424,18 +420,19 @@ fn Session.commit(edit self, edit connection: listener.Connection, change: Chang
   claim if succeeds or fails Refusal(_) { has_reached(@next_frame, old @next_frame) }
 
   claim if succeeds {
-    last SharedBus.change returned result and @next_frame == result.unheard.count
+    last SharedBus.change returned some(result) and @next_frame == result.unheard.count
   }
 
-  while frames_ended() - @next_frame > max_lag_at_change {
+  loop {
     invariant has_reached(@next_frame, old @next_frame)
+
+    if SharedBus.change(@name, change, @next_frame) is some(outcome) {
+      @catch_up(edit connection, outcome)
+      return outcome
+    }
 
     @deliver(edit connection, frames_ended())
   }
-
-  outcome = SharedBus.change(@name, change, @next_frame)
-  @catch_up(edit connection, outcome)
-  outcome
 }
 
 // Sends the frames that come before the reply to a change.
@@ -445,10 +442,7 @@ fn Session.catch_up(edit self, edit connection: listener.Connection, outcome: Ou
     invariant has_reached(@next_frame, old @next_frame)
 
     to = min(@next_frame + frames_per_write, count)
-    heard = @receiver.hear(outcome.unheard, @next_frame, to) catch _ {
-      panic("the client had all but caught up, and one run of the clock can't fill the history")
-    }
-
+    heard = @receiver.hear(outcome.unheard, @next_frame, to)
     @pass_on(edit connection, heard, to)
   }
 }
