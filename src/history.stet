@@ -23,8 +23,6 @@ pub type History {
 
 pub fn History.new(capacity: Size) -> History { History { capacity } }
 
-pub spec fn History.reaches_back_to(self, number: Int) -> Bool { @count - number <= @capacity }
-
 // Returns none for a frame that has been forgotten, or hasn't ended yet.
 pub fn History.get(self, number: Int) -> read Transmission? {
   claim (result is not none) == (0 <= number < @count and @count - number <= @capacity)

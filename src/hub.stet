@@ -9,10 +9,11 @@ import ./bus { Bus }
 import ./frame { Frame, Identifier }
 import ./history { History }
 import ./name { Name }
-import ./pages { Page, Shelf, joined }
+import ./pages { Pages, Shelf, joined }
 import ./protocol { Question, ReportKind, ok_line }
 import ./receiver { Receiver, Setting }
 import ./refusal { Refusal }
+import ./reply { Backlog, Reply }
 import ./reports
 import ./tally { Tally }
 import ./wire { Bitrate, Micros }
@@ -26,8 +27,6 @@ pub const turns_ended = tasks.Notify.new()
 pub const name_freed = tasks.Notify.new()
 pub const report_built = tasks.Notify.new()
 
-pub data Answer { text: Text, frames_before: Size }
-
 pub type Change =
   | offer(Frame)
   | withdraw(Identifier)
@@ -39,10 +38,6 @@ pub type Change =
   | end_turn(Micros?)  // The time of the latest turn that the client has been sent.
   | halt
 
-// `unheard` has the frames that come before the reply. The bus's own history could forget those
-// first, and the client would get an error for a command that had taken effect.
-pub data Outcome { reply: Text, unheard: History, is_mid_advance: Bool }
-
 // `next_frame` is always the first frame that the client hasn't been sent. The port is written out
 // since one that's made from a type can't promise its callers anything.
 pub port SharedBus {
@@ -51,18 +46,18 @@ pub port SharedBus {
   history_since(from: Size) readonly -> History
   turn_of(name: Name) readonly -> Micros?
   is_waiting_for_turns(advancer: Name) readonly -> Bool
-  answer(question: Question) readonly -> Answer
-  report(kind: ReportKind) readonly -> Answer
-  share(kind: ReportKind, report: [u8]) -> Frozen<List<Page>>
+  answer(question: Question) readonly -> Reply<Text>
+  report(kind: ReportKind) readonly -> Reply<Text>
+  share(kind: ReportKind, report: [u8]) -> Pages
   join(name: Name) -> Size fails Refusal
   leave(name: Name)
 
   // The bus is changed only if all the frames that come before the reply are there to send.
-  change(name: Name, change: Change, next_frame: Size) -> Outcome? fails Refusal
-    claim if succeeds and result is some(outcome) { outcome.unheard.reaches_back_to(next_frame) }
+  change(name: Name, change: Change, next_frame: Size) -> Reply<Text>? fails Refusal
+    claim if succeeds and result is some(reply) { reply.backlog.keeps_all_from(next_frame) }
 
-  resume_advance(name: Name, next_frame: Size) -> Outcome?
-    claim if result is some(outcome) { outcome.unheard.reaches_back_to(next_frame) }
+  resume_advance(name: Name, next_frame: Size) -> Reply<Text>?
+    claim if result is some(reply) { reply.backlog.keeps_all_from(next_frame) }
 }
 
 pub shared type Hub { bus: Bus, waits: Shelf = Shelf(), clashes: Shelf = Shelf() }
@@ -87,32 +82,31 @@ pub Hub is SharedBus {
     not @bus.lockstep.due.is_empty() and @bus.advancer == advancer
   }
 
-  fn answer(self, question: Question) -> Answer {
-    claim result.frames_before == @bus.history.count
+  fn answer(self, question: Question) -> Reply<Text> {
+    claim result.backlog == :live(@bus.history.count)
 
-    text = match question {
+    body = match question {
       :who => protocol.who_line(@bus.lockstep.due)
       :time => protocol.time_line(@bus.wire.now)
       :load => protocol.load_line(reports.load(@bus.wire))
     }
 
-    Answer { text, frames_before: @bus.history.count }
+    Reply { backlog: :live(@bus.history.count), body }
   }
 
-  fn report(self, kind: ReportKind) -> Answer {
-    claim result.frames_before == @bus.history.count
+  fn report(self, kind: ReportKind) -> Reply<Text> {
+    claim result.backlog == :live(@bus.history.count)
 
-    text = match kind {
+    body = match kind {
       :waits => protocol.wait_lines(reports.waits(@bus))
       :clashes => protocol.clash_lines(reports.clashes(@bus))
     }
 
-    Answer { text, frames_before: @bus.history.count }
+    Reply { backlog: :live(@bus.history.count), body }
   }
 
-  // Puts a report into pages, which other clients' reports of its kind share. The list is frozen
-  // too, since the runtime spends memory on each frozen value that a connection holds.
-  fn share(edit self, kind: ReportKind, report: [u8]) -> Frozen<List<Page>> {
+  // Puts a report into pages, which other clients' reports of its kind share.
+  fn share(edit self, kind: ReportKind, report: [u8]) -> Pages {
     claim never panics
     claim joined(result.value) == report
 
@@ -141,12 +135,12 @@ pub Hub is SharedBus {
   }
 
   // Returns none, and changes nothing, if the client has to catch up first.
-  fn change(edit self, name: Name, change: Change, next_frame: Size) -> Outcome? fails Refusal {
+  fn change(edit self, name: Name, change: Change, next_frame: Size) -> Reply<Text>? fails Refusal {
     claim never panics except [History.add, Tally.note_offer]
     claim (succeeds and result is none) == (old @bus.history.count - next_frame > 8192)
     claim if fails or result is none { identical(@bus, old @bus) }
-    claim if succeeds and result is some(outcome) {
-      is_excerpt(outcome.unheard, @bus.history, next_frame)
+    claim if succeeds and result is some(reply) {
+      reply.backlog is :kept(excerpt) and is_excerpt(excerpt, @bus.history, next_frame)
     }
 
     claim before Receiver.apply(_, setting) { change == :set(setting) }
@@ -156,14 +150,14 @@ pub Hub is SharedBus {
 
     if @bus.history.count - next_frame > max_lag_at_change { return none }
     progress = Progress(@bus)
-    var reply = copy ok_line
+    var body = copy ok_line
     match change {
       :offer(frame) => @bus.offer(name, frame)
-      :withdraw(identifier) => reply = protocol.count_line(@bus.withdraw(name, identifier))
+      :withdraw(identifier) => body = protocol.count_line(@bus.withdraw(name, identifier))
       :advance(duration) => {
         @bus.begin_advance(name, duration)
         @bus.run_clock()
-        reply = protocol.time_line(@bus.wire.now)
+        body = protocol.time_line(@bus.wire.now)
       }
       :join_lockstep(receiver) => @bus.join_lockstep(receiver)
       :leave_lockstep => @bus.leave_lockstep(name)
@@ -175,25 +169,35 @@ pub Hub is SharedBus {
       }
       :halt => {
         @bus.halt()
-        reply = protocol.time_line(@bus.wire.now)
+        body = protocol.time_line(@bus.wire.now)
       }
     }
 
     wake_waiters(progress, Progress(@bus))
-    Outcome(@bus, reply, next_frame)
+    Reply {
+      backlog: :kept(@bus.history.since(next_frame)),
+      body,
+      is_provisional: change is :advance(_) and @bus.is_advancing(),
+    }
   }
 
   // Returns none if the advance ended at its last stop. Its client has been sent the frames up to
   // that stop, so any later ones are from another's advance.
-  fn resume_advance(edit self, name: Name, next_frame: Size) -> Outcome? {
+  fn resume_advance(edit self, name: Name, next_frame: Size) -> Reply<Text>? {
     claim never panics except [History.add]
-    claim if result is some(outcome) { is_excerpt(outcome.unheard, @bus.history, next_frame) }
+    claim if result is some(reply) {
+      reply.backlog is :kept(excerpt) and is_excerpt(excerpt, @bus.history, next_frame)
+    }
 
     if @bus.history.count > next_frame or not @bus.is_advancing_for(name) { return none }
     progress = Progress(@bus)
     @bus.run_clock()
     wake_waiters(progress, Progress(@bus))
-    Outcome(@bus, protocol.time_line(@bus.wire.now), next_frame)
+    Reply {
+      backlog: :kept(@bus.history.since(next_frame)),
+      body: protocol.time_line(@bus.wire.now),
+      is_provisional: @bus.is_advancing(),
+    }
   }
 }
 
@@ -202,10 +206,6 @@ pub fn Hub.new(bitrate: Bitrate) -> Hub { Hub { bus: Bus(bitrate) } }
 // Whether it has the history's own frames, as far back as `from` or as the history reaches.
 spec fn is_excerpt(excerpt: History, whole: History, from: Int) -> Bool {
   excerpt.all == whole.all and excerpt.capacity == min(max(whole.count - from, 0), whole.capacity)
-}
-
-fn Outcome.new(bus: Bus, take reply: Text, next_frame: Size) -> Outcome {
-  Outcome { reply, unheard: bus.history.since(next_frame), is_mid_advance: bus.is_advancing() }
 }
 
 // What other connections may be waiting to see change.

@@ -7,6 +7,10 @@ const max_page_size = 8192
 
 pub type Page = Frozen<List<u8>>
 
+// The list is frozen too, since the runtime spends memory on each frozen value that a connection
+// holds.
+pub type Pages = Frozen<List<Page>>
+
 pub spec fn joined(pages: [Page]) -> [u8] { pages.flat_map(page => page.value) }
 
 pub fn join(pages: [Page]) -> List<u8> {

@@ -5,8 +5,9 @@ import runtime
 import tasks
 import server/listener
 import ./hub { SharedBus, news_arrived, report_built }
-import ./pages { Page }
+import ./pages { Pages }
 import ./protocol { ReportKind }
+import ./reply { Reply }
 
 const max_bytes = 14 << 20        // Enough to build the longest list of waits or clashes.
 const long_reply_size = 64 << 10  // A reply that's no larger never costs its client anything.
@@ -16,11 +17,13 @@ const patience = 250ms  // A shorter shortage may be just the last report that w
 const poll_interval = 20ms
 const memory_wanted = tasks.Notify.new()
 
-pub data Report { pages: Frozen<List<Page>>, frames_before: Size, is_long: Bool }
+pub fn is_long(report: Pages) -> Bool {
+  report.value.sum(page => page.value.size) > long_reply_size
+}
 
 // Returns none if there's no room. It builds in a heap of its own, since the connection's would
 // keep some of that memory for good.
-pub fn try_to_build(kind: ReportKind) -> Report? {
+pub fn try_to_build(kind: ReportKind) -> Reply<Pages>? {
   claim if result is some(report) { build(kind: kind) returned some(report) }
 
   tasks.isolated(() => build(kind)) catch stop {
@@ -29,21 +32,17 @@ pub fn try_to_build(kind: ReportKind) -> Report? {
   }
 }
 
-fn build(kind: ReportKind) -> Report? {
+fn build(kind: ReportKind) -> Reply<Pages>? {
   claim before SharedBus.report(_) { last has_room returned true }
   claim if result is some(report) {
-    last SharedBus.report(kind: kind) returned answer
-      and report.frames_before == answer.frames_before
-      and last SharedBus.share(report: answer.text.bytes) returned report.pages
+    last SharedBus.report(kind: kind) returned whole
+      and report.backlog == whole.backlog
+      and last SharedBus.share(report: whole.body.bytes) returned report.body
   }
 
   if not has_room() { return none }
-  answer = SharedBus.report(kind)
-  Report {
-    pages: SharedBus.share(kind, answer.text.bytes),
-    frames_before: answer.frames_before,
-    is_long: answer.text.size > long_reply_size,
-  }
+  whole = SharedBus.report(kind)
+  Reply { backlog: whole.backlog, body: SharedBus.share(kind, whole.body.bytes) }
 }
 
 // A report is built with no wait, so only one at a time needs this room. Past three quarters of the

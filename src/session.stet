@@ -3,13 +3,14 @@ import net
 import tasks
 import server/listener
 import ./closing
-import ./hub { Change, Outcome, SharedBus, name_freed, news_arrived, turns_ended }
+import ./hub { Change, SharedBus, name_freed, news_arrived, turns_ended }
 import ./name { Name }
-import ./pages { Page, joined }
+import ./pages { Page, Pages, joined }
 import ./protocol { Command, Question, ReportKind, max_line_size, ok_line }
 import ./receiver { Delivery, FellBehind, Receiver, Setting }
 import ./refusal { Refusal }
-import ./report_memory { Report }
+import ./reply { Backlog, Reply }
+import ./report_memory
 import ./wire { Micros }
 
 const frames_per_write = 256
@@ -107,7 +108,7 @@ fn join(line: [u8]) -> Session fails Refusal {
   Session { name, receiver: Receiver { name }, next_frame }
 }
 
-fn frames_ended() -> Size { SharedBus.frames_ended() }
+fn frames_so_far() -> Backlog { :live(SharedBus.frames_ended()) }
 
 // Whether the latest stretch of the history that was passed on ended at `number`, or else there has
 // been none and that's where the reading starts.
@@ -126,6 +127,12 @@ spec fn is_next_stretch(heard: [Delivery], to: Int, start: Int) -> Bool {
     and has_reached(from, start)
 }
 
+// Whether the frames were sent just as far as the reply's own, and its body was sent last.
+spec fn ends_with_reply(reply: Reply<Text>, reached: Int, start: Int) -> Bool {
+  reached == max(start, reply.backlog.end())
+    and last listener.Connection.send(bytes: reply.body.bytes) returned _
+}
+
 fn Session.serve(edit self, edit connection: listener.Connection) {
   // Each stretch of the history begins where the last one ended, so no frame is skipped or
   // repeated.
@@ -135,7 +142,7 @@ fn Session.serve(edit self, edit connection: listener.Connection) {
   loop {
     invariant has_reached(@next_frame, old @next_frame)
 
-    @deliver(edit connection, frames_ended())
+    @deliver(edit connection, frames_so_far())
     held_replies = if connection.buffered_size() == 0 { 0 } else { held_replies + 1 }
     if held_replies == max_held_replies {
       connection.flush()
@@ -157,7 +164,7 @@ fn Session.serve(edit self, edit connection: listener.Connection) {
   }
 }
 
-fn Session.has_frames(self) -> Bool { frames_ended() > @next_frame }
+fn Session.has_frames(self) -> Bool { SharedBus.frames_ended() > @next_frame }
 
 fn Session.has_news(self) -> Bool {
   @has_frames() or (@is_in_lockstep and @owed_turn() is not none)
@@ -172,7 +179,7 @@ fn Session.owed_turn(self) -> Micros? {
 // Only this connection can end its turn, so the clock stands still however long the writes take.
 fn Session.tell_turn(edit self, edit connection: listener.Connection) {
   now = @owed_turn() else return
-  @deliver(edit connection, frames_ended())
+  @deliver(edit connection, frames_so_far())
   @told_turn = now
   connection.send(protocol.turn_line(now))
 }
@@ -184,7 +191,8 @@ fn Session.obey(edit self, edit connection: listener.Connection, command: Comman
   claim before Session.apply(_, setting) {
     command == :set(setting)
       and (old @is_in_lockstep
-        or (last frames_ended returned count and last Session.deliver(count: count) returned _))
+        or (last frames_so_far returned backlog
+          and last Session.deliver(backlog: backlog) returned _))
   }
 
   // In lockstep, it's a commit that delivers them.
@@ -228,7 +236,7 @@ fn Session.obey(edit self, edit connection: listener.Connection, command: Comman
         // The bus's copy of the settings has to change between the same two frames as this one.
         _ = @commit(edit connection, :set(setting))
       } else {
-        @deliver(edit connection, frames_ended())
+        @deliver(edit connection, frames_so_far())
       }
 
       @apply(setting)
@@ -254,14 +262,12 @@ fn Session.apply(edit self, setting: Setting) { @receiver.apply(setting) }
 fn Session.answer(edit self, edit connection: listener.Connection, question: Question) {
   // The reply comes last.
   claim if succeeds {
-    last SharedBus.answer returned reply
-      and @next_frame == max(old @next_frame, reply.frames_before)
-      and last listener.Connection.send(bytes: reply.text.bytes) returned _
+    last SharedBus.answer returned reply and ends_with_reply(reply, @next_frame, old @next_frame)
   }
 
   reply = SharedBus.answer(question)
-  @deliver(edit connection, reply.frames_before)
-  connection.send(reply.text)
+  @deliver(edit connection, reply.backlog)
+  connection.send(reply.body)
 }
 
 fn Session.report(edit self, edit connection: listener.Connection, kind: ReportKind) {
@@ -273,7 +279,7 @@ fn Session.report(edit self, edit connection: listener.Connection, kind: ReportK
   }
 
   report = @wait_for_report(edit connection, kind)
-  if not report.is_long { return @send_report(edit connection, report) }
+  if not report_memory.is_long(report.body) { return @send_report(edit connection, report) }
 
   socket = connection.socket
   tasks.cancel_when(
@@ -288,7 +294,7 @@ fn Session.wait_for_report(
   edit self,
   edit connection: listener.Connection,
   kind: ReportKind,
-) -> Report {
+) -> Reply<Pages> {
   claim if succeeds {
     last report_memory.try_to_build(kind: kind) returned some(result)
   }
@@ -298,25 +304,25 @@ fn Session.wait_for_report(
     invariant has_reached(@next_frame, old @next_frame)
 
     if report_memory.try_to_build(kind) is some(report) { return report }
-    @deliver(edit connection, frames_ended())
+    @deliver(edit connection, frames_so_far())
     connection.flush()
     connection.mark_idle()  // Otherwise giving up would reset the connection, with no server_full.
     report_memory.wait_for_room(connection.socket, edit waited, () => @has_frames())
   }
 }
 
-fn Session.send_report(edit self, edit connection: listener.Connection, report: Report) {
+fn Session.send_report(edit self, edit connection: listener.Connection, report: Reply<Pages>) {
   claim @receiver == old @receiver
-  claim if succeeds { @next_frame == max(old @next_frame, report.frames_before) }
+  claim if succeeds { @next_frame == max(old @next_frame, report.backlog.end()) }
 
   // The reply comes last.
   claim if succeeds {
-    last send_in_pieces(report: report.pages.value) returned _
+    last send_in_pieces(report: report.body.value) returned _
       and after send_in_pieces returned _ { listener.Connection.send never called }
   }
 
-  @deliver(edit connection, report.frames_before)
-  send_in_pieces(edit connection, report.pages.value)
+  @deliver(edit connection, report.backlog)
+  send_in_pieces(edit connection, report.body.value)
 }
 
 // One long write would copy the whole report, and wouldn't show whether the client is still
@@ -345,12 +351,11 @@ fn send_in_pieces(edit connection: listener.Connection, report: [Page]) {
 fn Session.change(edit self, edit connection: listener.Connection, change: Change) {
   // The reply comes last.
   claim if succeeds {
-    last SharedBus.change returned some(outcome)
-      and @next_frame == outcome.unheard.count
-      and last listener.Connection.send(bytes: outcome.reply.bytes) returned _
+    last SharedBus.change returned some(reply)
+      and ends_with_reply(reply, @next_frame, old @next_frame)
   }
 
-  connection.send(@commit(edit connection, change).reply)
+  connection.send(@commit(edit connection, change).body)
 }
 
 // The clock runs from one stop to the next only once the client has been sent the frames so far.
@@ -368,23 +373,24 @@ fn Session.advance(edit self, edit connection: listener.Connection, duration: Mi
 
   // The reply comes last.
   claim if succeeds {
-    any Session.catch_up(_, _, made) returned _ {
-      @next_frame == made.unheard.count
-        and last listener.Connection.send(bytes: made.reply.bytes) returned _
-    }
+    (any SharedBus.change returned some(made) {
+      ends_with_reply(made, @next_frame, old @next_frame)
+    })
+      or any SharedBus.resume_advance returned some(made) {
+        ends_with_reply(made, @next_frame, old @next_frame)
+      }
   }
 
-  var outcome = @commit(edit connection, :advance(duration))
-  while outcome.is_mid_advance {
+  var reply = @commit(edit connection, :advance(duration))
+  while reply.is_provisional {
     invariant has_reached(@next_frame, old @next_frame)
-    invariant Session.catch_up(outcome: outcome) returned _ and @next_frame == outcome.unheard.count
 
     wait_for_turns(edit connection, @name)
-    outcome = SharedBus.resume_advance(@name, @next_frame) else break
-    @catch_up(edit connection, outcome)
+    reply = SharedBus.resume_advance(@name, @next_frame) else break
+    @deliver(edit connection, reply.backlog)
   }
 
-  connection.send(outcome.reply)
+  connection.send(reply.body)
 }
 
 // A failure here ends the session, and that halts its advance.
@@ -414,47 +420,36 @@ fn wait_for_turns(edit connection: listener.Connection, advancer: Name) {
 fn is_shutting_down() -> Bool { listener.is_draining() or tasks.is_canceled() }
 
 // Makes a change, and sends the frames that come before its reply.
-fn Session.commit(edit self, edit connection: listener.Connection, change: Change) -> Outcome {
+fn Session.commit(edit self, edit connection: listener.Connection, change: Change) -> Reply<Text> {
   claim before Receiver.hear(receiver, _, _, _) { receiver == old @receiver }
   claim before Session.pass_on(_, _, heard, to) { is_next_stretch(heard, to, old @next_frame) }
   claim if succeeds or fails Refusal(_) { has_reached(@next_frame, old @next_frame) }
 
   claim if succeeds {
-    last SharedBus.change returned some(result) and @next_frame == result.unheard.count
+    last SharedBus.change returned some(result)
+      and @next_frame == max(old @next_frame, result.backlog.end())
   }
 
   loop {
     invariant has_reached(@next_frame, old @next_frame)
 
-    if SharedBus.change(@name, change, @next_frame) is some(outcome) {
-      @catch_up(edit connection, outcome)
-      return outcome
+    if SharedBus.change(@name, change, @next_frame) is some(reply) {
+      @deliver(edit connection, reply.backlog)
+      return reply
     }
 
-    @deliver(edit connection, frames_ended())
+    @deliver(edit connection, frames_so_far())
   }
 }
 
-// Sends the frames that come before the reply to a change.
-fn Session.catch_up(edit self, edit connection: listener.Connection, outcome: Outcome) {
-  count = outcome.unheard.count
-  while @next_frame != count {
-    invariant has_reached(@next_frame, old @next_frame)
-
-    to = min(@next_frame + frames_per_write, count)
-    heard = @receiver.hear(outcome.unheard, @next_frame, to)
-    @pass_on(edit connection, heard, to)
-  }
-}
-
-// Sends what the client should hear of the history's first `count` frames.
-fn Session.deliver(edit self, edit connection: listener.Connection, count: Size) {
-  claim if succeeds { @next_frame == max(old @next_frame, count) }
+// Sends what the client should hear of the backlog.
+fn Session.deliver(edit self, edit connection: listener.Connection, backlog: Backlog) {
+  claim if succeeds { @next_frame == max(old @next_frame, backlog.end()) }
   claim @receiver == old @receiver
 
-  // The frames are picked by this connection's settings, up to the count and no further.
+  // The frames are picked by this connection's settings, up to its end and no further.
   claim before Receiver.hear(receiver, _, from, to) {
-    receiver == old @receiver and from < to <= count
+    receiver == old @receiver and from < to <= backlog.end()
   }
 
   claim before Session.pass_on(_, _, heard, to) { is_next_stretch(heard, to, old @next_frame) }
@@ -469,11 +464,15 @@ fn Session.deliver(edit self, edit connection: listener.Connection, count: Size)
     listener.Connection.send.calls.size == Receiver.hear.calls.size
   }
 
-  while @next_frame < count {
+  while @next_frame < backlog.end() {
     invariant has_reached(@next_frame, old @next_frame)
 
-    to = min(@next_frame + frames_per_write, count)
-    heard = @receiver.hear(SharedBus.history_since(@next_frame), @next_frame, to)
+    to = min(@next_frame + frames_per_write, backlog.end())
+    heard = match backlog {
+      :live(_) => @receiver.hear(SharedBus.history_since(@next_frame), @next_frame, to)
+      :kept(excerpt) => @receiver.hear(excerpt, @next_frame, to)
+    }
+
     @pass_on(edit connection, heard, to)
   }
 }
