@@ -3,23 +3,17 @@ import net
 import tasks
 import server/listener
 import ./closing
+import ./feed { Feed, ends_with_reply, frames_so_far, has_reached, is_next_stretch }
 import ./hub { Change, SharedBus, name_freed, news_arrived, turns_ended }
 import ./name { Name }
-import ./pages { Page, Pages, joined }
+import ./output { limit_held_replies, send_in_pieces, send_promptly }
+import ./pages { Pages }
 import ./protocol { Command, Question, ReportKind, max_line_size, ok_line }
-import ./receiver { Delivery, FellBehind, Receiver, Setting }
+import ./receiver { FellBehind, Receiver, Setting }
 import ./refusal { Refusal }
-import ./reply { Backlog, Reply }
+import ./reply { Reply }
 import ./report_memory
 import ./wire { Micros }
-
-const frames_per_write = 256
-const pages_per_write = 8
-
-// While a client has more commands waiting, the listener holds back up to 64 KB of its output. That
-// much for each client wouldn't fit in memory, so a long write or a run of replies is flushed.
-const max_held_write = 4096
-const max_held_replies = 256
 
 // When a program reconnects, its hello can be read before the close of its old connection is. So a
 // hello waits this long for a name that's taken.
@@ -41,10 +35,9 @@ pub const options: listener.Options = listener.Options {
 // lockstep.
 unique type Session {
   name: Name,
-  receiver: Receiver,
-  next_frame: Size,  // The first frame of the history that hasn't been delivered or passed over.
+  feed: Feed,
   is_in_lockstep: Bool = false,  // This saves other clients from asking the bus about turns.
-  told_turn: Micros? = none,  // The time of the latest turn that the client has been sent.
+  told_turn: Micros? = none,     // The time of the latest turn that the client has been sent.
 } cleanup SharedBus.leave(name)
 
 pub fn handle_connection(edit connection: listener.Connection) {
@@ -93,62 +86,32 @@ fn read_first_line(edit connection: listener.Connection) -> List<u8> {
 fn join(line: [u8]) -> Session fails Refusal {
   // A newcomer starts at the present, with no filters and echo off.
   claim if succeeds {
-    last SharedBus.join(name: result.name) returned present and result.next_frame == present
+    last SharedBus.join(name: result.name) returned present and result.feed.next_frame == present
   }
 
   claim if succeeds {
-    result.receiver.name == result.name
-      and result.receiver.filters.is_empty()
-      and not result.receiver.wants_echo
+    result.feed.receiver.name == result.name
+      and result.feed.receiver.filters.is_empty()
+      and not result.feed.receiver.wants_echo
   }
 
   :hello(name) = protocol.parse_command(line) else fail Refusal.hello_first
   _ = name_freed.wait_until(name_wait, () => not SharedBus.is_connected(name))
   next_frame = SharedBus.join(name)
-  Session { name, receiver: Receiver { name }, next_frame }
-}
-
-fn frames_so_far() -> Backlog { :live(SharedBus.frames_ended()) }
-
-// Whether the latest stretch of the history that was passed on ended at `number`, or else there has
-// been none and that's where the reading starts.
-spec fn has_reached(number: Int, start: Int) -> Bool {
-  if Session.pass_on called {
-    last Session.pass_on(to: to) returned _ and to == number
-  } else {
-    number == start
-  }
-}
-
-// Whether `heard` was just picked from the stretch that follows that one and ends at `to`.
-spec fn is_next_stretch(heard: [Delivery], to: Int, start: Int) -> Bool {
-  last Receiver.hear(from: from, to: to) returned picked
-    and picked == heard
-    and has_reached(from, start)
-}
-
-// Whether the frames were sent just as far as the reply's own, and its body was sent last.
-spec fn ends_with_reply(reply: Reply<Text>, reached: Int, start: Int) -> Bool {
-  reached == max(start, reply.backlog.end())
-    and last listener.Connection.send(bytes: reply.body.bytes) returned _
+  Session { name, feed: Feed(name, next_frame) }
 }
 
 fn Session.serve(edit self, edit connection: listener.Connection) {
   // Each stretch of the history begins where the last one ended, so no frame is skipped or
   // repeated.
-  claim before Session.pass_on(_, _, heard, to) { is_next_stretch(heard, to, old @next_frame) }
+  claim before Feed.pass_on(_, _, heard, to) { is_next_stretch(heard, to, old @feed.next_frame) }
 
   var held_replies = 0
   loop {
-    invariant has_reached(@next_frame, old @next_frame)
+    invariant has_reached(@feed.next_frame, old @feed.next_frame)
 
-    @deliver(edit connection, frames_so_far())
-    held_replies = if connection.buffered_size() == 0 { 0 } else { held_replies + 1 }
-    if held_replies == max_held_replies {
-      connection.flush()
-      held_replies = 0
-    }
-
+    @feed.deliver(edit connection, frames_so_far())
+    limit_held_replies(edit connection, edit held_replies)
     connection.mark_idle()
     input = connection.read_line_or(max_line_size, news_arrived, () => @has_news())
     if @is_in_lockstep { @tell_turn(edit connection) }
@@ -164,10 +127,8 @@ fn Session.serve(edit self, edit connection: listener.Connection) {
   }
 }
 
-fn Session.has_frames(self) -> Bool { SharedBus.frames_ended() > @next_frame }
-
 fn Session.has_news(self) -> Bool {
-  @has_frames() or (@is_in_lockstep and @owed_turn() is not none)
+  @feed.has_frames() or (@is_in_lockstep and @owed_turn() is not none)
 }
 
 // A client never has two turns at one time, so the time says which turn it is.
@@ -179,7 +140,7 @@ fn Session.owed_turn(self) -> Micros? {
 // Only this connection can end its turn, so the clock stands still however long the writes take.
 fn Session.tell_turn(edit self, edit connection: listener.Connection) {
   now = @owed_turn() else return
-  @deliver(edit connection, frames_so_far())
+  @feed.deliver(edit connection, frames_so_far())
   @told_turn = now
   connection.send(protocol.turn_line(now))
 }
@@ -187,29 +148,21 @@ fn Session.tell_turn(edit self, edit connection: listener.Connection) {
 // Frames that ended before the command took effect are delivered before its reply, and under the
 // old settings. So a client that has read a reply knows that it has heard everything up to then.
 fn Session.obey(edit self, edit connection: listener.Connection, command: Command) {
-  // A setting is applied only once those frames have been delivered, and just as it was given.
-  claim before Session.apply(_, setting) {
-    command == :set(setting)
-      and (old @is_in_lockstep
-        or (last frames_so_far returned backlog
-          and last Session.deliver(backlog: backlog) returned _))
-  }
+  claim before Receiver.hear(receiver, _, _, _) { receiver == old @feed.receiver }
 
-  // In lockstep, it's a commit that delivers them.
-  claim before Session.commit(session) { session.receiver == old @receiver }
-  claim if succeeds and command is :set(_) and old @is_in_lockstep { Session.commit returned _ }
-  claim if succeeds and command is :set(:filters(filters)) { @receiver.filters == filters }
-  claim if succeeds and command is :set(:echo(is_on)) { @receiver.wants_echo == is_on }
-
+  // A setting is applied just as it was given, and its ok comes after those frames.
+  claim if succeeds and command is :set(:filters(filters)) { @feed.receiver.filters == filters }
+  claim if succeeds and command is :set(:echo(is_on)) { @feed.receiver.wants_echo == is_on }
   claim if succeeds and command is :set(_) {
-    Session.apply called and last listener.Connection.send(bytes: ok_line.bytes) returned _
+    Session.set returned _ and last listener.Connection.send(bytes: ok_line.bytes) returned _
   }
 
   // No command changes what the client hears, unless it asks for just that.
-  claim @receiver.name == old @receiver.name
-  claim @receiver.filters == old @receiver.filters or command == :set(:filters(@receiver.filters))
-  claim @receiver.wants_echo == old @receiver.wants_echo
-    or command == :set(:echo(@receiver.wants_echo))
+  claim @feed.receiver.name == old @feed.receiver.name
+  claim @feed.receiver.filters == old @feed.receiver.filters
+    or command == :set(:filters(@feed.receiver.filters))
+  claim @feed.receiver.wants_echo == old @feed.receiver.wants_echo
+    or command == :set(:echo(@feed.receiver.wants_echo))
 
   // An error changes nothing. Once a command has changed the bus, only a broken connection can keep
   // its ok from the client, or a shutdown while an advance waits for a turn.
@@ -219,8 +172,8 @@ fn Session.obey(edit self, edit connection: listener.Connection, command: Comman
     }
   }
 
-  claim before Session.pass_on(_, _, heard, to) { is_next_stretch(heard, to, old @next_frame) }
-  claim if succeeds or fails Refusal(_) { has_reached(@next_frame, old @next_frame) }
+  claim before Feed.pass_on(_, _, heard, to) { is_next_stretch(heard, to, old @feed.next_frame) }
+  claim if succeeds or fails Refusal(_) { has_reached(@feed.next_frame, old @feed.next_frame) }
 
   // A client changes the bus only under its own name, and withdraws or sets only what it asked to.
   claim before SharedBus.change(sender, change, _) {
@@ -231,22 +184,12 @@ fn Session.obey(edit self, edit connection: listener.Connection, command: Comman
 
   match command {
     :hello(_) => fail Refusal.already_named
-    :set(setting) => {
-      if @is_in_lockstep {
-        // The bus's copy of the settings has to change between the same two frames as this one.
-        _ = @commit(edit connection, :set(setting))
-      } else {
-        @deliver(edit connection, frames_so_far())
-      }
-
-      @apply(setting)
-      connection.send(ok_line)
-    }
+    :set(setting) => @set(edit connection, setting)
     :send(frame) => @change(edit connection, :offer(frame))
     :withdraw(identifier) => @change(edit connection, :withdraw(identifier))
     :advance(duration) => @advance(edit connection, duration)
     :lockstep(is_on) => {
-      @change(edit connection, if is_on { :join_lockstep(@receiver) } else { :leave_lockstep })
+      @change(edit connection, if is_on { :join_lockstep(@feed.receiver) } else { :leave_lockstep })
       @is_in_lockstep = is_on
     }
     :wake(alarm) => @change(edit connection, :set_alarm(alarm))
@@ -257,16 +200,33 @@ fn Session.obey(edit self, edit connection: listener.Connection, command: Comman
   }
 }
 
-fn Session.apply(edit self, setting: Setting) { @receiver.apply(setting) }
+fn Session.set(edit self, edit connection: listener.Connection, setting: Setting) {
+  // No frame that had ended is left to be picked by the new settings.
+  claim if succeeds and old @is_in_lockstep { Session.commit returned _ }
+  claim if succeeds and not old @is_in_lockstep {
+    last frames_so_far returned backlog and last Feed.deliver(backlog: backlog) returned _
+  }
+
+  if @is_in_lockstep {
+    // The bus's copy of the settings has to change between the same two frames as this one.
+    _ = @commit(edit connection, :set(setting))
+  } else {
+    @feed.deliver(edit connection, frames_so_far())
+  }
+
+  @feed.receiver.apply(setting)
+  connection.send(ok_line)
+}
 
 fn Session.answer(edit self, edit connection: listener.Connection, question: Question) {
   // The reply comes last.
   claim if succeeds {
-    last SharedBus.answer returned reply and ends_with_reply(reply, @next_frame, old @next_frame)
+    last SharedBus.answer returned reply
+      and ends_with_reply(reply, @feed.next_frame, old @feed.next_frame)
   }
 
   reply = SharedBus.answer(question)
-  @deliver(edit connection, reply.backlog)
+  @feed.deliver(edit connection, reply.backlog)
   connection.send(reply.body)
 }
 
@@ -301,19 +261,21 @@ fn Session.wait_for_report(
 
   var waited = 0s
   loop {
-    invariant has_reached(@next_frame, old @next_frame)
+    invariant has_reached(@feed.next_frame, old @feed.next_frame)
 
     if report_memory.try_to_build(kind) is some(report) { return report }
-    @deliver(edit connection, frames_so_far())
+    @feed.deliver(edit connection, frames_so_far())
     connection.flush()
     connection.mark_idle()  // Otherwise giving up would reset the connection, with no server_full.
-    report_memory.wait_for_room(connection.socket, edit waited, () => @has_frames())
+    report_memory.wait_for_room(connection.socket, edit waited, () => @feed.has_frames())
   }
 }
 
 fn Session.send_report(edit self, edit connection: listener.Connection, report: Reply<Pages>) {
-  claim @receiver == old @receiver
-  claim if succeeds { @next_frame == max(old @next_frame, report.backlog.end()) }
+  claim @feed.receiver == old @feed.receiver
+  claim if succeeds {
+    @feed.next_frame == max(old @feed.next_frame, report.backlog.end())
+  }
 
   // The reply comes last.
   claim if succeeds {
@@ -321,38 +283,15 @@ fn Session.send_report(edit self, edit connection: listener.Connection, report: 
       and after send_in_pieces returned _ { listener.Connection.send never called }
   }
 
-  @deliver(edit connection, report.backlog)
+  @feed.deliver(edit connection, report.backlog)
   send_in_pieces(edit connection, report.body.value)
-}
-
-// One long write would copy the whole report, and wouldn't show whether the client is still
-// reading.
-fn send_in_pieces(edit connection: listener.Connection, report: [Page]) {
-  // Each piece is the next part of the report, and there are enough to cover it all.
-  claim before listener.Connection.send(_, piece) {
-    start = listener.Connection.send.calls.size * pages_per_write
-    piece == joined(report[start..min(start + pages_per_write, report.size)])
-  }
-
-  claim if succeeds {
-    listener.Connection.send.calls.size * pages_per_write >= report.size
-  }
-
-  for start in 0..report.size by pages_per_write {
-    invariant start == listener.Connection.send.calls.size * pages_per_write
-
-    send_promptly(
-      edit connection,
-      pages.join(report[start..min(start + pages_per_write, report.size)]),
-    )
-  }
 }
 
 fn Session.change(edit self, edit connection: listener.Connection, change: Change) {
   // The reply comes last.
   claim if succeeds {
     last SharedBus.change returned some(reply)
-      and ends_with_reply(reply, @next_frame, old @next_frame)
+      and ends_with_reply(reply, @feed.next_frame, old @feed.next_frame)
   }
 
   connection.send(@commit(edit connection, change).body)
@@ -361,10 +300,10 @@ fn Session.change(edit self, edit connection: listener.Connection, change: Chang
 // The clock runs from one stop to the next only once the client has been sent the frames so far.
 // So it never falls behind its own advance, however many frames that carries.
 fn Session.advance(edit self, edit connection: listener.Connection, duration: Micros) {
-  claim @receiver == old @receiver
-  claim before Receiver.hear(receiver, _, _, _) { receiver == old @receiver }
-  claim before Session.pass_on(_, _, heard, to) { is_next_stretch(heard, to, old @next_frame) }
-  claim if succeeds or fails Refusal(_) { has_reached(@next_frame, old @next_frame) }
+  claim @feed.receiver == old @feed.receiver
+  claim before Receiver.hear(receiver, _, _, _) { receiver == old @feed.receiver }
+  claim before Feed.pass_on(_, _, heard, to) { is_next_stretch(heard, to, old @feed.next_frame) }
+  claim if succeeds or fails Refusal(_) { has_reached(@feed.next_frame, old @feed.next_frame) }
   claim if fails {
     after SharedBus.change returned some(_) {
       listener.Connection.send failed _ or send_promptly failed _ or wait_for_turns failed _
@@ -374,20 +313,20 @@ fn Session.advance(edit self, edit connection: listener.Connection, duration: Mi
   // The reply comes last.
   claim if succeeds {
     (any SharedBus.change returned some(made) {
-      ends_with_reply(made, @next_frame, old @next_frame)
+      ends_with_reply(made, @feed.next_frame, old @feed.next_frame)
     })
       or any SharedBus.resume_advance returned some(made) {
-        ends_with_reply(made, @next_frame, old @next_frame)
+        ends_with_reply(made, @feed.next_frame, old @feed.next_frame)
       }
   }
 
   var reply = @commit(edit connection, :advance(duration))
   while reply.is_provisional {
-    invariant has_reached(@next_frame, old @next_frame)
+    invariant has_reached(@feed.next_frame, old @feed.next_frame)
 
     wait_for_turns(edit connection, @name)
-    reply = SharedBus.resume_advance(@name, @next_frame) else break
-    @deliver(edit connection, reply.backlog)
+    reply = SharedBus.resume_advance(@name, @feed.next_frame) else break
+    @feed.deliver(edit connection, reply.backlog)
   }
 
   connection.send(reply.body)
@@ -421,82 +360,25 @@ fn is_shutting_down() -> Bool { listener.is_draining() or tasks.is_canceled() }
 
 // Makes a change, and sends the frames that come before its reply.
 fn Session.commit(edit self, edit connection: listener.Connection, change: Change) -> Reply<Text> {
-  claim before Receiver.hear(receiver, _, _, _) { receiver == old @receiver }
-  claim before Session.pass_on(_, _, heard, to) { is_next_stretch(heard, to, old @next_frame) }
-  claim if succeeds or fails Refusal(_) { has_reached(@next_frame, old @next_frame) }
+  claim before Receiver.hear(receiver, _, _, _) { receiver == old @feed.receiver }
+  claim before Feed.pass_on(_, _, heard, to) { is_next_stretch(heard, to, old @feed.next_frame) }
+  claim if succeeds or fails Refusal(_) { has_reached(@feed.next_frame, old @feed.next_frame) }
 
   claim if succeeds {
     last SharedBus.change returned some(result)
-      and @next_frame == max(old @next_frame, result.backlog.end())
+      and @feed.next_frame == max(old @feed.next_frame, result.backlog.end())
   }
 
   loop {
-    invariant has_reached(@next_frame, old @next_frame)
+    invariant has_reached(@feed.next_frame, old @feed.next_frame)
 
-    if SharedBus.change(@name, change, @next_frame) is some(reply) {
-      @deliver(edit connection, reply.backlog)
+    if SharedBus.change(@name, change, @feed.next_frame) is some(reply) {
+      @feed.deliver(edit connection, reply.backlog)
       return reply
     }
 
-    @deliver(edit connection, frames_so_far())
+    @feed.deliver(edit connection, frames_so_far())
   }
-}
-
-// Sends what the client should hear of the backlog.
-fn Session.deliver(edit self, edit connection: listener.Connection, backlog: Backlog) {
-  claim if succeeds { @next_frame == max(old @next_frame, backlog.end()) }
-  claim @receiver == old @receiver
-
-  // The frames are picked by this connection's settings, up to its end and no further.
-  claim before Receiver.hear(receiver, _, from, to) {
-    receiver == old @receiver and from < to <= backlog.end()
-  }
-
-  claim before Session.pass_on(_, _, heard, to) { is_next_stretch(heard, to, old @next_frame) }
-  claim if succeeds { has_reached(@next_frame, old @next_frame) }
-
-  // What's picked is sent, once.
-  claim before listener.Connection.send(_, bytes) {
-    last Receiver.hear returned heard and bytes == protocol.frame_lines(heard).bytes
-  }
-
-  claim if succeeds {
-    listener.Connection.send.calls.size == Receiver.hear.calls.size
-  }
-
-  while @next_frame < backlog.end() {
-    invariant has_reached(@next_frame, old @next_frame)
-
-    to = min(@next_frame + frames_per_write, backlog.end())
-    heard = match backlog {
-      :live(_) => @receiver.hear(SharedBus.history_since(@next_frame), @next_frame, to)
-      :kept(excerpt) => @receiver.hear(excerpt, @next_frame, to)
-    }
-
-    @pass_on(edit connection, heard, to)
-  }
-}
-
-// Sends the frames that were picked from the stretch of the history that ends at `to`.
-fn Session.pass_on(
-  edit self,
-  edit connection: listener.Connection,
-  take heard: List<Delivery>,
-  to: Size,
-) {
-  claim @next_frame == to and @receiver == old @receiver
-  claim listener.Connection.send.calls.size == 1
-  claim before listener.Connection.send(_, bytes) { bytes == protocol.frame_lines(heard).bytes }
-
-  @next_frame = to
-  lines = protocol.frame_lines(heard)
-  _ = take heard  // The write may wait for as long as the client is paused.
-  send_promptly(edit connection, lines)
-}
-
-fn send_promptly(edit connection: listener.Connection, bytes: [u8]) {
-  connection.send(bytes)
-  if bytes.size > max_held_write { connection.flush() }
 }
 
 // The listener calls this whenever a connection ends, unless handle_connection returned normally.
