@@ -2,25 +2,21 @@
 import net
 import tasks
 import server/listener
+import ./changes { advance, commit, make_change }
 import ./closing
 import ./feed { Feed, ends_with_reply, frames_so_far, has_reached, is_next_stretch }
-import ./hub { Change, SharedBus, name_freed, news_arrived, turns_ended }
+import ./hub { SharedBus, name_freed, news_arrived }
 import ./name { Name }
-import ./output { limit_held_replies, send_in_pieces, send_promptly }
-import ./pages { Pages }
-import ./protocol { Command, Question, ReportKind, max_line_size, ok_line }
+import ./output { limit_held_replies, send_promptly }
+import ./protocol { Command, Question, max_line_size, ok_line }
 import ./receiver { FellBehind, Receiver, Setting }
 import ./refusal { Refusal }
-import ./reply { Reply }
-import ./report_memory
+import ./reporting { send_report }
 import ./wire { Micros }
 
 // When a program reconnects, its hello can be read before the close of its old connection is. So a
 // hello waits this long for a name that's taken.
 const name_wait = 500ms
-
-// Neither a shutdown nor a broken connection wakes an advance that's waiting for a turn.
-const turn_poll_interval = 500ms
 
 pub const options: listener.Options = listener.Options {
   max_connections: 256,
@@ -39,6 +35,7 @@ unique type Session {
   is_in_lockstep: Bool = false,  // This saves other clients from asking the bus about turns.
   told_turn: Micros? = none,     // The time of the latest turn that the client has been sent.
 } cleanup SharedBus.leave(name)
+  claim @feed.receiver.name == @name
 
 pub fn handle_connection(edit connection: listener.Connection) {
   first_line = read_first_line(edit connection)
@@ -168,7 +165,7 @@ fn Session.obey(edit self, edit connection: listener.Connection, command: Comman
   // its ok from the client, or a shutdown while an advance waits for a turn.
   claim if fails {
     after SharedBus.change returned some(_) {
-      listener.Connection.send failed _ or send_promptly failed _ or wait_for_turns failed _
+      listener.Connection.send failed _ or send_promptly failed _ or changes.wait_for_turns failed _
     }
   }
 
@@ -185,31 +182,35 @@ fn Session.obey(edit self, edit connection: listener.Connection, command: Comman
   match command {
     :hello(_) => fail Refusal.already_named
     :set(setting) => @set(edit connection, setting)
-    :send(frame) => @change(edit connection, :offer(frame))
-    :withdraw(identifier) => @change(edit connection, :withdraw(identifier))
-    :advance(duration) => @advance(edit connection, duration)
+    :send(frame) => make_change(edit @feed, edit connection, :offer(frame))
+    :withdraw(identifier) => make_change(edit @feed, edit connection, :withdraw(identifier))
+    :advance(duration) => advance(edit @feed, edit connection, duration)
     :lockstep(is_on) => {
-      @change(edit connection, if is_on { :join_lockstep(@feed.receiver) } else { :leave_lockstep })
+      make_change(
+        edit @feed,
+        edit connection,
+        if is_on { :join_lockstep(@feed.receiver) } else { :leave_lockstep },
+      )
       @is_in_lockstep = is_on
     }
-    :wake(alarm) => @change(edit connection, :set_alarm(alarm))
-    :done => @change(edit connection, :end_turn(@told_turn))
-    :halt => @change(edit connection, :halt)
+    :wake(alarm) => make_change(edit @feed, edit connection, :set_alarm(alarm))
+    :done => make_change(edit @feed, edit connection, :end_turn(@told_turn))
+    :halt => make_change(edit @feed, edit connection, :halt)
     :ask(question) => @answer(edit connection, question)
-    :report(kind) => @report(edit connection, kind)
+    :report(kind) => send_report(edit @feed, edit connection, kind)
   }
 }
 
 fn Session.set(edit self, edit connection: listener.Connection, setting: Setting) {
   // No frame that had ended is left to be picked by the new settings.
-  claim if succeeds and old @is_in_lockstep { Session.commit returned _ }
+  claim if succeeds and old @is_in_lockstep { commit returned _ }
   claim if succeeds and not old @is_in_lockstep {
     last frames_so_far returned backlog and last Feed.deliver(backlog: backlog) returned _
   }
 
   if @is_in_lockstep {
     // The bus's copy of the settings has to change between the same two frames as this one.
-    _ = @commit(edit connection, :set(setting))
+    _ = commit(edit @feed, edit connection, :set(setting))
   } else {
     @feed.deliver(edit connection, frames_so_far())
   }
@@ -228,157 +229,6 @@ fn Session.answer(edit self, edit connection: listener.Connection, question: Que
   reply = SharedBus.answer(question)
   @feed.deliver(edit connection, reply.backlog)
   connection.send(reply.body)
-}
-
-fn Session.report(edit self, edit connection: listener.Connection, kind: ReportKind) {
-  // The reply comes last.
-  claim if succeeds {
-    last Session.wait_for_report(kind: kind) returned report
-      and last Session.send_report(report: report) returned _
-      and after Session.send_report returned _ { listener.Connection.send never called }
-  }
-
-  report = @wait_for_report(edit connection, kind)
-  if not report_memory.is_long(report.body) { return @send_report(edit connection, report) }
-
-  socket = connection.socket
-  tasks.cancel_when(
-    () => @send_report(edit connection, report),
-    () => report_memory.wait_until_in_the_way(socket),
-  )
-}
-
-// The client goes on hearing frames while memory is short, or the wait could leave it too far
-// behind.
-fn Session.wait_for_report(
-  edit self,
-  edit connection: listener.Connection,
-  kind: ReportKind,
-) -> Reply<Pages> {
-  claim if succeeds {
-    last report_memory.try_to_build(kind: kind) returned some(result)
-  }
-
-  var waited = 0s
-  loop {
-    invariant has_reached(@feed.next_frame, old @feed.next_frame)
-
-    if report_memory.try_to_build(kind) is some(report) { return report }
-    @feed.deliver(edit connection, frames_so_far())
-    connection.flush()
-    connection.mark_idle()  // Otherwise giving up would reset the connection, with no server_full.
-    report_memory.wait_for_room(connection.socket, edit waited, () => @feed.has_frames())
-  }
-}
-
-fn Session.send_report(edit self, edit connection: listener.Connection, report: Reply<Pages>) {
-  claim @feed.receiver == old @feed.receiver
-  claim if succeeds {
-    @feed.next_frame == max(old @feed.next_frame, report.backlog.end())
-  }
-
-  // The reply comes last.
-  claim if succeeds {
-    last send_in_pieces(report: report.body.value) returned _
-      and after send_in_pieces returned _ { listener.Connection.send never called }
-  }
-
-  @feed.deliver(edit connection, report.backlog)
-  send_in_pieces(edit connection, report.body.value)
-}
-
-fn Session.change(edit self, edit connection: listener.Connection, change: Change) {
-  // The reply comes last.
-  claim if succeeds {
-    last SharedBus.change returned some(reply)
-      and ends_with_reply(reply, @feed.next_frame, old @feed.next_frame)
-  }
-
-  connection.send(@commit(edit connection, change).body)
-}
-
-// The clock runs from one stop to the next only once the client has been sent the frames so far.
-// So it never falls behind its own advance, however many frames that carries.
-fn Session.advance(edit self, edit connection: listener.Connection, duration: Micros) {
-  claim @feed.receiver == old @feed.receiver
-  claim before Receiver.hear(receiver, _, _, _) { receiver == old @feed.receiver }
-  claim before Feed.pass_on(_, _, heard, to) { is_next_stretch(heard, to, old @feed.next_frame) }
-  claim if succeeds or fails Refusal(_) { has_reached(@feed.next_frame, old @feed.next_frame) }
-  claim if fails {
-    after SharedBus.change returned some(_) {
-      listener.Connection.send failed _ or send_promptly failed _ or wait_for_turns failed _
-    }
-  }
-
-  // The reply comes last.
-  claim if succeeds {
-    (any SharedBus.change returned some(made) {
-      ends_with_reply(made, @feed.next_frame, old @feed.next_frame)
-    })
-      or any SharedBus.resume_advance returned some(made) {
-        ends_with_reply(made, @feed.next_frame, old @feed.next_frame)
-      }
-  }
-
-  var reply = @commit(edit connection, :advance(duration))
-  while reply.is_provisional {
-    invariant has_reached(@feed.next_frame, old @feed.next_frame)
-
-    wait_for_turns(edit connection, @name)
-    reply = SharedBus.resume_advance(@name, @feed.next_frame) else break
-    @feed.deliver(edit connection, reply.backlog)
-  }
-
-  connection.send(reply.body)
-}
-
-// A failure here ends the session, and that halts its advance.
-fn wait_for_turns(edit connection: listener.Connection, advancer: Name) {
-  claim if fails {
-    listener.Connection.flush failed _
-      or Net.peek returned :broken
-      or is_shutting_down returned true
-  }
-
-  connection.flush()
-  connection.mark_idle()
-  loop {
-    are_over = turns_ended.wait_until(turn_poll_interval, () => {
-      not SharedBus.is_waiting_for_turns(advancer)
-    })
-
-    // A shutdown disconnects the clients in lockstep, and the clock mustn't run on without them.
-    if is_shutting_down() { fail listener.EndReason.draining }
-
-    // A client that has only closed its sending side may still be reading.
-    if Net.peek(connection.socket) is :broken { fail listener.EndReason.aborted }
-    if are_over { return }
-  }
-}
-
-fn is_shutting_down() -> Bool { listener.is_draining() or tasks.is_canceled() }
-
-// Makes a change, and sends the frames that come before its reply.
-fn Session.commit(edit self, edit connection: listener.Connection, change: Change) -> Reply<Text> {
-  claim before Receiver.hear(receiver, _, _, _) { receiver == old @feed.receiver }
-  claim before Feed.pass_on(_, _, heard, to) { is_next_stretch(heard, to, old @feed.next_frame) }
-  claim if succeeds or fails Refusal(_) { has_reached(@feed.next_frame, old @feed.next_frame) }
-
-  claim if succeeds {
-    last SharedBus.change returned some(result)
-      and @feed.next_frame == max(old @feed.next_frame, result.backlog.end())
-  }
-
-  loop {
-    invariant has_reached(@feed.next_frame, old @feed.next_frame)
-
-    if SharedBus.change(@name, change, @feed.next_frame) is some(reply) {
-      @feed.deliver(edit connection, reply.backlog)
-      return reply
-    }
-
-    @feed.deliver(edit connection, frames_so_far())
-  }
 }
 
 // The listener calls this whenever a connection ends, unless handle_connection returned normally.
