@@ -5,7 +5,7 @@ import net
 import tasks
 import server/listener
 import ./hub { Hub, SharedBus }
-import ./session
+import ./lifecycle
 import ./wire { Bitrate }
 
 data Options is cli.Cli {
@@ -19,10 +19,10 @@ fn main() {
     has_listened = listener.serve(
       address.host,
       address.port,
-      session.options,
+      lifecycle.options,
       port => Console.line("listening on {address.line_with_port(port)}"),
-      connection => session.handle_connection(edit connection),
-      session.send_goodbye,
+      connection => lifecycle.handle_connection(edit connection),
+      lifecycle.send_goodbye,
     )
     if not has_listened { tasks.quit(1) }
   }

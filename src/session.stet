@@ -1,15 +1,12 @@
-// Handles one connection, from its hello to its end.
-import net
-import tasks
+// Serves a client that has a name: reads its commands, and tells it of its frames and turns.
 import server/listener
 import ./changes { advance, commit, make_change }
-import ./closing
 import ./feed { Feed, ends_with_reply, frames_so_far, has_reached, is_next_stretch }
 import ./hub { SharedBus, name_freed, news_arrived }
 import ./name { Name }
 import ./output { limit_held_replies, send_promptly }
 import ./protocol { Command, Question, max_line_size, ok_line }
-import ./receiver { FellBehind, Receiver, Setting }
+import ./receiver { Receiver, Setting }
 import ./refusal { Refusal }
 import ./reporting { send_report }
 import ./wire { Micros }
@@ -18,18 +15,9 @@ import ./wire { Micros }
 // hello waits this long for a name that's taken.
 const name_wait = 500ms
 
-pub const options: listener.Options = listener.Options {
-  max_connections: 256,
-  files_per_connection: 0,
-  read_timeout: 60s,
-  write_timeout: forever,  // A program at a breakpoint reads nothing.
-  shutdown_timeout: 4s,
-  limits: tasks.Limits { cpu: :per_slice(10s), memory: 64 << 20 },
-}
-
 // However the connection ends, its Session is dropped, and that frees the name and leaves
 // lockstep.
-unique type Session {
+pub unique type Session {
   name: Name,
   feed: Feed,
   is_in_lockstep: Bool = false,  // This saves other clients from asking the bus about turns.
@@ -37,50 +25,7 @@ unique type Session {
 } cleanup SharedBus.leave(name)
   claim @feed.receiver.name == @name
 
-pub fn handle_connection(edit connection: listener.Connection) {
-  first_line = read_first_line(edit connection)
-  var session = join(first_line) catch refusal {
-    return connection.send(protocol.error_line(refusal))
-  }
-
-  connection.idle_timeout = forever  // A program may only listen, or sit at a breakpoint.
-  connection.send(ok_line)
-  var fell_behind = false
-  session.serve(edit connection) catch e {
-    match e {
-      FellBehind(_) => {
-        connection.send(protocol.error_line(:too_slow))
-        fell_behind = true
-      }
-      listener.EndReason(:too_long) => connection.send(protocol.error_line(:line_too_long))
-      listener.EndReason(:closed) => {}
-      listener.EndReason(reason) => fail reason
-    }
-  }
-
-  _ = take session  // The name is free, however long the client takes over its last lines.
-  closing.wait_for_delivery(edit connection)
-  if fell_behind { closing.wait_for_close(edit connection) }
-}
-
-// Skips blank lines. They win the client no more time, and no place on a server that's full.
-fn read_first_line(edit connection: listener.Connection) -> List<u8> {
-  deadline = Clock.monotonic() + options.idle_timeout
-  connection.evict_when_full = :any_idle
-  loop {
-    connection.mark_idle()
-    line = connection.read_line(max_line_size)
-    if not protocol.is_blank(line) {
-      connection.evict_when_full = options.evict_when_full
-      return line
-    }
-
-    connection.idle_timeout = deadline - Clock.monotonic()
-    if connection.idle_timeout <= 0s { fail listener.EndReason.idle }
-  }
-}
-
-fn join(line: [u8]) -> Session fails Refusal {
+pub fn join(line: [u8]) -> Session fails Refusal {
   // A newcomer starts at the present, with no filters and echo off.
   claim if succeeds {
     last SharedBus.join(name: result.name) returned present and result.feed.next_frame == present
@@ -98,7 +43,7 @@ fn join(line: [u8]) -> Session fails Refusal {
   Session { name, feed: Feed(name, next_frame) }
 }
 
-fn Session.serve(edit self, edit connection: listener.Connection) {
+pub fn Session.serve(edit self, edit connection: listener.Connection) {
   // Each stretch of the history begins where the last one ended, so no frame is skipped or
   // repeated.
   claim before Feed.pass_on(_, _, heard, to) { is_next_stretch(heard, to, old @feed.next_frame) }
@@ -229,13 +174,4 @@ fn Session.answer(edit self, edit connection: listener.Connection, question: Que
   reply = SharedBus.answer(question)
   @feed.deliver(edit connection, reply.backlog)
   connection.send(reply.body)
-}
-
-// The listener calls this whenever a connection ends, unless handle_connection returned normally.
-pub fn send_goodbye(socket: net.Conn, reason: listener.EndReason) {
-  match reason {
-    :full => _ = Net.write(socket, protocol.error_line(:server_full))
-    :too_long => _ = Net.write(socket, protocol.error_line(:line_too_long))
-    :draining | :idle | :stopped(_) | :closed | :aborted => {}
-  }
 }
