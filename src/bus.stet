@@ -16,7 +16,7 @@ import ./wire {
 const max_waiting_per_sender = 256
 const max_waiting = 32 * max_waiting_per_sender
 
-// How far a listener may fall behind. It's many times what one run of the clock can deliver.
+// How far a listener may fall behind. It also bounds max_lag_at_change, in hub.stet.
 const history_size = 100_000
 
 pub type Bus {
@@ -316,6 +316,9 @@ pub fn Bus.run_clock(edit self) {
 
   // Each frame that leaves the wire or its queue is added to the history.
   claim frame_total(self) == frame_total(old self)
+
+  // One run ends at most a full bus of frames. SharedBus's claims that it keeps them all need this.
+  claim 0 <= @history.count - old @history.count <= max_waiting + 1
 
   // However urgent the waiting frames are, none starts before the one on the wire has ended.
   claim if old @wire.current is some(sending) and @wire.now < sending.end {

@@ -1,7 +1,7 @@
 // Carries out the commands that change the bus, including an advance that stops for turns.
 import tasks
 import server/listener
-import ./feed { Feed, ends_with_reply, frames_so_far, has_reached, is_next_stretch }
+import ./feed { Feed, frames_so_far, has_reached, is_next_stretch }
 import ./hub { Change, SharedBus, turns_ended }
 import ./name { Name }
 import ./output { send_promptly }
@@ -13,11 +13,16 @@ import ./wire { Micros }
 // Neither a shutdown nor a broken connection wakes an advance that's waiting for a turn.
 const turn_poll_interval = 500ms
 
+// Whether the client has been sent just the frames that come before the reply, and then its body.
+spec fn ends_with_reply(feed: Feed, reply: Reply<Text>) -> Bool {
+  feed.next_frame == reply.backlog.end()
+    and last listener.Connection.send(bytes: reply.body.bytes) returned _
+}
+
 pub fn make_change(edit feed: Feed, edit connection: listener.Connection, change: Change) {
   // The reply comes last.
   claim if succeeds {
-    last SharedBus.change returned some(reply)
-      and ends_with_reply(reply, feed.next_frame, old feed.next_frame)
+    last SharedBus.change returned some(reply) and ends_with_reply(feed, reply)
   }
 
   connection.send(commit(edit feed, edit connection, change).body)
@@ -34,8 +39,7 @@ pub fn commit(
   claim if succeeds or fails Refusal(_) { has_reached(feed.next_frame, old feed.next_frame) }
 
   claim if succeeds {
-    last SharedBus.change returned some(result)
-      and feed.next_frame == max(old feed.next_frame, result.backlog.end())
+    last SharedBus.change returned some(result) and feed.next_frame == result.backlog.end()
   }
 
   loop {
@@ -65,17 +69,15 @@ pub fn advance(edit feed: Feed, edit connection: listener.Connection, duration: 
 
   // The reply comes last.
   claim if succeeds {
-    (any SharedBus.change returned some(made) {
-      ends_with_reply(made, feed.next_frame, old feed.next_frame)
-    })
-      or any SharedBus.resume_advance returned some(made) {
-        ends_with_reply(made, feed.next_frame, old feed.next_frame)
-      }
+    (any SharedBus.change returned some(made) { ends_with_reply(feed, made) })
+      or any SharedBus.resume_advance returned some(made) { ends_with_reply(feed, made) }
   }
 
   var reply = commit(edit feed, edit connection, :advance(duration))
   while reply.is_provisional {
     invariant has_reached(feed.next_frame, old feed.next_frame)
+    invariant SharedBus.change returned some(reply) or SharedBus.resume_advance returned some(reply)
+    invariant feed.next_frame == reply.backlog.end()
 
     wait_for_turns(edit connection, feed.receiver.name)
     reply = SharedBus.resume_advance(feed.receiver.name, feed.next_frame) else break

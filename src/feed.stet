@@ -5,7 +5,7 @@ import ./name { Name }
 import ./output { send_promptly }
 import ./protocol
 import ./receiver { Delivery, Receiver }
-import ./reply { Backlog, Reply }
+import ./reply { Backlog }
 
 const frames_per_write = 256
 
@@ -26,6 +26,9 @@ pub fn Feed.has_frames(self) -> Bool { SharedBus.frames_ended() > @next_frame }
 pub fn Feed.deliver(edit self, edit connection: listener.Connection, backlog: Backlog) {
   claim if succeeds { @next_frame == max(old @next_frame, backlog.end()) }
   claim @receiver == old @receiver
+
+  // Only a write can fail, if the frames have been kept.
+  claim if fails and backlog.keeps_all_from(old @next_frame) { send_promptly failed _ }
 
   // The frames are picked by this connection's settings, up to its end and no further.
   claim before Receiver.hear(receiver, _, from, to) {
@@ -89,10 +92,4 @@ pub spec fn is_next_stretch(heard: [Delivery], to: Int, start: Int) -> Bool {
   last Receiver.hear(from: from, to: to) returned picked
     and picked == heard
     and has_reached(from, start)
-}
-
-// Whether the frames were sent just as far as the reply's own, and its body was sent last.
-pub spec fn ends_with_reply(reply: Reply<Text>, reached: Int, start: Int) -> Bool {
-  reached == max(start, reply.backlog.end())
-    and last listener.Connection.send(bytes: reply.body.bytes) returned _
 }

@@ -137,7 +137,7 @@ pub Hub is SharedBus {
   // Returns none, and changes nothing, if the client has to catch up first.
   fn change(edit self, name: Name, change: Change, next_frame: Size) -> Reply<Text>? fails Refusal {
     claim never panics except [History.add, Tally.note_offer]
-    claim (succeeds and result is none) == (old @bus.history.count - next_frame > 8192)
+    claim (fails or result is not none) == (0 <= old @bus.history.count - next_frame <= 8192)
     claim if fails or result is none { identical(@bus, old @bus) }
     claim if succeeds and result is some(reply) {
       reply.backlog is :kept(excerpt) and is_excerpt(excerpt, @bus.history, next_frame)
@@ -148,7 +148,8 @@ pub Hub is SharedBus {
       sender == name and change == :withdraw(identifier)
     }
 
-    if @bus.history.count - next_frame > max_lag_at_change { return none }
+    lag = @bus.history.count - next_frame
+    if not (0 <= lag <= max_lag_at_change) { return none }
     progress = Progress(@bus)
     var body = copy ok_line
     match change {
@@ -189,7 +190,7 @@ pub Hub is SharedBus {
       reply.backlog is :kept(excerpt) and is_excerpt(excerpt, @bus.history, next_frame)
     }
 
-    if @bus.history.count > next_frame or not @bus.is_advancing_for(name) { return none }
+    if @bus.history.count != next_frame or not @bus.is_advancing_for(name) { return none }
     progress = Progress(@bus)
     @bus.run_clock()
     wake_waiters(progress, Progress(@bus))

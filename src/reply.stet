@@ -29,5 +29,5 @@ pub fn Backlog.end(self) -> Size {
 }
 
 pub spec fn Backlog.keeps_all_from(self, first: Int) -> Bool {
-  self is :kept(excerpt) and excerpt.count - first <= excerpt.capacity
+  self is :kept(excerpt) and 0 <= excerpt.count - first <= excerpt.capacity
 }

@@ -1,8 +1,8 @@
 // Serves a client that has a name: reads its commands, and tells it of its frames and turns.
 import server/listener
 import ./changes { advance, commit, make_change }
-import ./feed { Feed, ends_with_reply, frames_so_far, has_reached, is_next_stretch }
-import ./hub { SharedBus, name_freed, news_arrived }
+import ./feed { Feed, frames_so_far, has_reached, is_next_stretch }
+import ./hub { Change, SharedBus, name_freed, news_arrived }
 import ./name { Name }
 import ./output { limit_held_replies, send_promptly }
 import ./protocol { Command, Question, max_line_size, ok_line }
@@ -131,11 +131,8 @@ fn Session.obey(edit self, edit connection: listener.Connection, command: Comman
     :withdraw(identifier) => make_change(edit @feed, edit connection, :withdraw(identifier))
     :advance(duration) => advance(edit @feed, edit connection, duration)
     :lockstep(is_on) => {
-      make_change(
-        edit @feed,
-        edit connection,
-        if is_on { :join_lockstep(@feed.receiver) } else { :leave_lockstep },
-      )
+      change: Change = if is_on { :join_lockstep(@feed.receiver) } else { :leave_lockstep }
+      make_change(edit @feed, edit connection, change)
       @is_in_lockstep = is_on
     }
     :wake(alarm) => make_change(edit @feed, edit connection, :set_alarm(alarm))
@@ -168,7 +165,8 @@ fn Session.answer(edit self, edit connection: listener.Connection, question: Que
   // The reply comes last.
   claim if succeeds {
     last SharedBus.answer returned reply
-      and ends_with_reply(reply, @feed.next_frame, old @feed.next_frame)
+      and @feed.next_frame == max(old @feed.next_frame, reply.backlog.end())
+      and last listener.Connection.send(bytes: reply.body.bytes) returned _
   }
 
   reply = SharedBus.answer(question)
