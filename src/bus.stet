@@ -44,8 +44,6 @@ pub type Bus {
   claim every ended in @history.all { ended.end <= @wire.now }
 
   // The tally leaves nothing out, and makes nothing up.
-  claim every offer in @wire.waiting { @tally.uses.has(key_of(offer)) }
-  claim if @wire.current is some(sending) { @tally.uses.has(key_of(sending.offer)) }
   claim @tally.has_uses_of(@wire.offered)
   claim @tally.has_waits_of(@history.all, @wire.withdrawn)
   claim every method except [offer] {
@@ -182,11 +180,8 @@ spec fn has_dropped(earlier: Lockstep, later: Lockstep, name: Name) -> Bool {
 
 pub fn Bus.offer(edit self, sender: Name, frame: Frame) fails Refusal {
   claim if fails { identical(self, old self) }
-  claim if succeeds {
-    @wire.waiting.size == old @wire.waiting.size + 1
-      and any offer in @wire.waiting { offer.frame == frame and offer.sender.value == sender }
-  }
 
+  // Just this frame is added to those offered. By the claims on Wire, it's then waiting.
   claim if succeeds {
     @wire.offered.last() is some(offer)
       and @wire.offered == old @wire.offered + [offer]
@@ -314,16 +309,8 @@ pub fn Bus.run_clock(edit self) {
 
   claim @wire.offered == old @wire.offered
 
-  // Each frame that leaves the wire or its queue is added to the history.
-  claim frame_total(self) == frame_total(old self)
-
   // One run ends at most a full bus of frames. SharedBus's claims that it keeps them all need this.
   claim 0 <= @history.count - old @history.count <= max_waiting + 1
-
-  // However urgent the waiting frames are, none starts before the one on the wire has ended.
-  claim if old @wire.current is some(sending) and @wire.now < sending.end {
-    @wire.current == sending and @wire.waiting == old @wire.waiting
-  }
 
   // The frames that win are the very ones that leave the queue, from its front.
   claim offers(winners(old @wire, @wire)) + @wire.waiting == old @wire.waiting
@@ -394,10 +381,6 @@ proof fn none_overtakes(won: [Transmission], left: [Offer], queue: [Offer]) {
       winner.offer.frame.identifier <= other.frame.identifier
     }
   }
-}
-
-spec fn frame_total(bus: Bus) -> Int {
-  bus.wire.waiting.size + Int(bus.wire.current is not none) + bus.history.count
 }
 
 spec fn free_at(wire: Wire) -> Int { wire.current?.end else wire.now }

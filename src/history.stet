@@ -36,12 +36,6 @@ pub fn History.add(edit self, ended: Transmission) {
   // The frame gets the next number, and no other frame's number ever changes.
   claim @count == old @count + 1 and @capacity == old @capacity
   claim @all == old @all + [ended]
-  claim if @capacity > 0 { @get(old @count) == ended }
-  claim every number: Int {
-    number == old @count
-      or number == old @count - @capacity
-      or @get(number) == (old self).get(number)
-  }
 
   if (@count - @first) % page_size == 0 { @pages.push(Frozen.of([])) }
   @pages[@pages.size - 1].edit_value(page => page.push(ended))

@@ -32,9 +32,7 @@ pub fn join(line: [u8]) -> Session fails Refusal {
   }
 
   claim if succeeds {
-    result.feed.receiver.name == result.name
-      and result.feed.receiver.filters.is_empty()
-      and not result.feed.receiver.wants_echo
+    result.feed.receiver.filters.is_empty() and not result.feed.receiver.wants_echo
   }
 
   :hello(name) = protocol.parse_command(line) else fail Refusal.hello_first

@@ -56,7 +56,7 @@ pub fn Tally.new() -> Tally { Tally {} }
 pub fn Tally.note_offer(edit self, identifier: Identifier, sender: Name, is_tie: Bool)
     fails Refusal {
   claim fails == (old @uses.size >= 50_000 and not (old @uses).has((identifier, sender)))
-  claim if fails { identical(self, old self) } else { @uses.has((identifier, sender)) }
+  claim if fails { identical(self, old self) }
   claim if succeeds {
     @uses.get((identifier, sender)) is some(use)
       and use.worst_wait == ((old @uses).get((identifier, sender))?.worst_wait else 0)
