@@ -1,6 +1,7 @@
 // Cuts reports into pages, which they share wherever they're the same. So a report that's left
 // unread costs little more than the rows that have since changed.
 import xxh
+import ./protocol
 
 const min_page_size = 512
 const max_page_size = 8192
@@ -61,7 +62,7 @@ fn first_page_size(text: [u8]) -> Size {
   var at = min_page_size
   while at < most and text[at..most].find('\n') is some(length) {
     at += length + 1
-    if text.be64(at + "clash ".size) is some(digits) and digits % 31 == 0 { return at }
+    if protocol.row_key(text[at..]) is some(key) and key % 31 == 0 { return at }
   }
 
   most

@@ -10,6 +10,7 @@ import ./wire { Micros }
 pub const max_line_size = 1024
 const max_filters = 32
 const hex_digits = "0123456789ABCDEF"
+const clash_prefix = "clash "
 
 // A question's answer is one line, where a report may have 50,000 and has to wait for memory.
 pub type Question = who | time | load
@@ -135,7 +136,7 @@ pub fn wait_lines(waits: [Wait]) -> Text {
 pub fn clash_lines(clashes: [Clash]) -> Text {
   var text = ""
   for clash in clashes {
-    text.add("clash ")
+    text.add(clash_prefix)
     add_identifier(edit text, clash.identifier)
     text.add(" ties {clash.ties} senders")
     for sender in clash.senders { text.add(" {sender}") }
@@ -144,5 +145,10 @@ pub fn clash_lines(clashes: [Clash]) -> Text {
 
   text + ok_line
 }
+
+// Returns a number that depends only on the identifier of the report row that `text` begins with,
+// however its figures change. It's the eight bytes after the longer of the two first words. In a
+// `wait` row that misses the highest digit, but it's the low ones that tell nearby rows apart.
+pub fn row_key(text: [u8]) -> u64? { text.be64(clash_prefix.size) }
 
 pub fn error_line(refusal: Refusal) -> Text { "error {refusal.name} {refusal.explanation}\n" }

@@ -57,6 +57,21 @@ test "a clash is written in full" (identifier: Identifier, ties: Size) {
     == "clash {plain_hex(identifier, 8)} ties {ties} senders a b\nok\n"
 }
 
+// The keys of a wait's row, and of a clash with the same identifier and figure.
+fn row_keys(wait: Wait) -> (u64?, u64?) {
+  clash = Clash { identifier: wait.identifier, senders: ["a", "b"], ties: wait.still_waiting }
+  (row_key(wait_lines([wait])), row_key(clash_lines([clash])))
+}
+
+test "a row's key changes with its identifier's low digits, and not with its figures" (wait: Wait) {
+  keys = row_keys(wait)
+  expect row_keys(Wait { identifier: wait.identifier }) == keys
+  for bit in 0..28 {
+    others = row_keys(Wait { identifier: wait.identifier ^ (1 << bit) })
+    expect others.0 != keys.0 and others.1 != keys.1
+  }
+}
+
 test "the load is written in full" (busy: Micros, now: Micros, waiting: Size) {
   expect load_line(Load { percent: Percent.units(5), busy, now, waiting })
     == "ok 0.05% busy {busy} of {now} waiting {waiting}\n"

@@ -66,7 +66,7 @@ pub fn waits(bus: Bus) -> List<Wait> {
   }
 
   wire = bus.wire
-  var rows = worst_of_ended(bus.tally)
+  var rows = worst_in_tally(bus.tally)
   if wire.current is some(sending) {
     note_wait(edit rows, sending.offer.frame.identifier, sending.wait())
   }
@@ -109,7 +109,8 @@ spec fn has_waited(wire: Wire, id: Identifier, time: Int) -> Bool {
     }
 }
 
-fn worst_of_ended(tally: Tally) -> Map<Identifier, Wait> {
+// The tally has the waits of the frames that have ended or been withdrawn.
+fn worst_in_tally(tally: Tally) -> Map<Identifier, Wait> {
   claim every id, row in result { row.identifier == id and row.still_waiting == 0 }
   claim every key: UseKey {
     if tally.uses.get(key) is some(use) {
