@@ -42,6 +42,19 @@ pub fn sends(count: Size, identifier: fn(Int) -> Int) -> Text {
   List.filled_by(count, i => "send {identifier(i).hex(8)}#{full_data}\n").join("")
 }
 
+// The lines for the full frames with these numbers, on a wire that hasn't rested yet. `describe`
+// gives a frame's sender and identifier.
+pub fn frame_lines(from: Int, to: Int, describe: fn(Int) -> (Text, Int)) -> Text {
+  var text = ""
+  for number in from..to {
+    (sender, identifier) = describe(number)
+    end = (number + 1) * full_frame_micros
+    text.add("frame {number} {end} {sender} {identifier.hex(8).upper_ascii()}#{full_data}\n")
+  }
+
+  text
+}
+
 pub type Client { pub socket: net.Conn }
 
 pub fn connect(port: net.Port) -> net.Conn { net.connect("127.0.0.1", port) }
@@ -99,6 +112,7 @@ pub fn Client.run_rounds(self, count: Int) {
   for _ in 0..count { @send_and_advance(250, _ => 5) }
 }
 
+// Runs rounds in which each frame has the next identifier.
 pub fn Client.use_identifiers(self, rounds: Int, first: Int = 0) {
   for round in 0..rounds { @send_and_advance(250, i => first + round * 250 + i) }
 }
@@ -106,4 +120,9 @@ pub fn Client.use_identifiers(self, rounds: Int, first: Int = 0) {
 // Leaves 7,750 frames waiting, which any other identifier overtakes.
 pub fn crowd_the_bus(clients: [Client]) {
   for client in clients[..31] { client.expect_ok("send 1FFFFFFF#\n".repeat(250)) }
+}
+
+// The first 32 clients each fill their queue, under identifier 7.
+pub fn fill_the_bus(clients: [Client]) {
+  for client in clients[..32] { client.expect_ok(sends(256, _ => 7)) }
 }

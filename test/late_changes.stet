@@ -3,7 +3,8 @@
 import net
 import random
 import ./harness {
-  Client, check, full_data, full_frame_micros, join, least_memory, name, sends, with_server,
+  Client, check, fill_the_bus, frame_lines, full_frame_micros, join, least_memory, name,
+  with_server,
 }
 
 const bus_size = 8192
@@ -20,7 +21,7 @@ fn check_sends(port: net.Port, count: Size) {
   clients[0].socket.add("advance 9000000\n")
   for client in clients[1..] { client.socket.add("send 8#\n") }
 
-  frames = frame_lines(100_000)
+  frames = bus_lines(1)
   check(clients[0].read_lines(bus_size + 1) == "{frames}ok 61400000\n", "wrong frames")
   var accepted = 0
   for i in 1..count {
@@ -45,7 +46,7 @@ fn check_any_commands(port: net.Port) {
   clients = join_listeners(port, 256)
   (advancer, late) = (clients[0], clients[32..])
   for client in late { client.fix_buffer_size() }
-  frames = frame_lines(100_000) + frame_lines(100_000 + bus_size)
+  frames = bus_lines(2)
   now = (100_000 + 2 * bus_size) * full_frame_micros
   commands = [
     ("send 8#\n", "ok\n"),
@@ -84,17 +85,11 @@ fn join_listeners(port: net.Port, count: Size) -> List<Client> {
   clients
 }
 
-fn fill_the_bus(clients: [Client]) {
-  for client in clients[..32] { client.expect_ok(sends(256, _ => 7)) }
-}
-
-// The lines for one full bus, on a wire that hasn't rested yet.
-fn frame_lines(first: Int) -> Text {
-  var text = ""
-  for i in 0..bus_size {
-    end = (first + i + 1) * full_frame_micros
-    text.add("frame {first + i} {end} {name(i / 256)} 00000007#{full_data}\n")
-  }
-
-  text
+// The lines for this many full buses, which come straight after the rounds that fill the history.
+fn bus_lines(count: Int) -> Text {
+  frame_lines(
+    100_000,
+    100_000 + count * bus_size,
+    number => (name((number - 100_000) / 256 % 32), 7),
+  )
 }

@@ -3,8 +3,7 @@
 import net
 import tasks
 import ./harness {
-  Client, check, crowd_the_bus, full_data, full_frame_micros, join, join_as, least_memory, sends,
-  with_server,
+  Client, check, crowd_the_bus, fill_the_bus, frame_lines, join, join_as, least_memory, with_server,
 }
 
 fn main() {
@@ -20,9 +19,9 @@ fn main() {
 // neither a slow reader nor a paused client with only frames or short reports is dropped.
 fn check_unread_reports(port: net.Port) {
   (sender, rival, listener) = (join(port, 0), join(port, 1), join(port, 2))
-  for round in 0..198 { sender.send_and_advance(250, i => round * 250 + i) }
+  sender.use_identifiers(198)
   listener.expect_ok("filter 0:0\n")
-  for round in 0..200 { rival.send_and_advance(250, i => round % 2 * 250 + i) }
+  for _ in 0..100 { rival.use_identifiers(2) }
   waits = sender.ask("waits\n", 49_501)
   clashes = sender.ask("clashes\n", 501)
 
@@ -54,7 +53,7 @@ fn check_unread_reports(port: net.Port) {
 // 200 clients ask at once behind unread reports, and none is turned away.
 fn check_crowd_waiting_for_memory(port: net.Port) {
   clients = List.filled_by(207, i => join(port, i))
-  for round in 0..200 { clients[0].send_and_advance(250, i => round * 250 + i) }
+  clients[0].use_identifiers(200)
   for paused in clients[1..7] {
     paused.socket.add("waits\n")
     _ = tasks.sleep(100ms)
@@ -77,7 +76,8 @@ fn check_listener_beside_paused(port: net.Port) {
   listener.socket.add("clashes\n")
   (output, _) = tasks.all(() => listener.read_lines(200_001), () => sender.run_rounds(800))
   (before, after) = output.cut_text("ok\n")
-  check(after is some(rest) and before + rest == round_lines(100_000, 300_000), "wrong frames")
+  frames = frame_lines(100_000, 300_000, _ => ("t", 5))
+  check(after is some(rest) and before + rest == frames, "wrong frames")
   _ = take paused
 }
 
@@ -98,7 +98,7 @@ fn check_report_at_all_limits(port: net.Port) {
   sender.run_rounds(204)
   for client in clients[..100] { client.expect_ok("filter 0:0\n") }
   sender.run_rounds(120)
-  for client in clients[100..132] { client.expect_ok(sends(256, _ => 7)) }
+  fill_the_bus(clients[100..])
   report = sender.ask("waits\n", 49_003)
   check(report.count("wait ") == 49_002 and report.ends_with("\nok\n"), "wrong waits")
 }
@@ -126,13 +126,4 @@ fn fill_reports(port: net.Port) -> Client {
   sender.use_identifiers(200)
   sender.run_rounds(200)
   sender
-}
-
-fn round_lines(from: Int, to: Int) -> Text {
-  var text = ""
-  for number in from..to {
-    text.add("frame {number} {(number + 1) * full_frame_micros} t 00000005#{full_data}\n")
-  }
-
-  text
 }

@@ -2,8 +2,8 @@
 import net
 import tasks
 import ./harness {
-  Client, check, connect, full_data, full_frame_micros, join, least_memory, name, sends,
-  with_server,
+  Client, check, connect, fill_the_bus, frame_lines, full_data, full_frame_micros, join,
+  least_memory, name, sends, with_server,
 }
 
 fn main() {
@@ -30,13 +30,7 @@ fn check_full_bus(port: net.Port) {
 
   check(clients[32].ask("send 0#\n").starts_with("error bus_full "), "the bus wasn't full")
 
-  var expected = ""
-  for number in 0..8192 {
-    sender = name((8191 - number) % 32)
-    end = (number + 1) * full_frame_micros
-    expected.add("frame {number} {end} {sender} {number.hex(8).upper_ascii()}#{full_data}\n")
-  }
-
+  expected = frame_lines(0, 8192, number => (name((8191 - number) % 32), number))
   check(clients[0].ask("advance 5000000\n", 8193) == "{expected}ok 5000000\n", "wrong frames")
   for client in clients[1..] { check(client.read_lines(8192) == expected, "wrong frames") }
 }
@@ -44,17 +38,12 @@ fn check_full_bus(port: net.Port) {
 // 32 senders fill the bus under one identifier, and all but the last withdraw their whole queues.
 fn check_withdrawals(port: net.Port) {
   clients = List.filled_by(32, i => join(port, i))
-  for client in clients { client.expect_ok(sends(256, _ => 7)) }
+  fill_the_bus(clients)
   for client in clients[..31] {
     check(client.ask("withdraw 7\n") == "ok 256\n", "wrong count")
   }
 
-  var expected = ""
-  for number in 0..256 {
-    end = (number + 1) * full_frame_micros
-    expected.add("frame {number} {end} {name(31)} 00000007#{full_data}\n")
-  }
-
+  expected = frame_lines(0, 256, _ => (name(31), 7))
   clients[0].expect_ok("filter 0:0\n")
   check(clients[0].ask("advance 5000000\n", 257) == "{expected}ok 5000000\n", "wrong frames")
 }
@@ -62,7 +51,7 @@ fn check_withdrawals(port: net.Port) {
 // Many clients ask for the longest `waits` at once.
 fn check_most_identifiers(port: net.Port) {
   clients = List.filled_by(64, i => join(port, i))
-  for round in 0..200 { clients[0].send_and_advance(250, i => round * 250 + i) }
+  clients[0].use_identifiers(200)
   check(clients[1].ask("send 0#\n").starts_with("error too_many_identifiers "), "no refusal")
 
   var expected = ""
@@ -78,9 +67,7 @@ fn check_most_identifiers(port: net.Port) {
 
 fn check_most_clashes(port: net.Port) {
   clients = List.filled_by(2, i => join(port, i))
-  for client in clients {
-    for round in 0..100 { client.send_and_advance(250, i => round * 250 + i) }
-  }
+  for client in clients { client.use_identifiers(100) }
 
   var expected = ""
   for id in 0..25_000 {
