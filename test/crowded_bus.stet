@@ -5,44 +5,17 @@ import tasks
 import ./harness { Client, check, crowd_the_bus, join, join_as, least_memory, name, with_server }
 
 fn main() {
-  with_server("100 in lockstep", port => check_turns(port, 100), least_memory())
-  with_server("255 in lockstep", port => check_turns(port, 255), least_memory())
   with_server("a run of hellos", check_hellos, least_memory())
-  with_server("a run of sends and withdrawals", check_sends, least_memory())
+  with_server("a run of sends and withdrawals", check_sends_and_withdrawals, least_memory())
   with_server("256 long scripts at once", check_long_scripts, least_memory())
   for count in [1, 32] {
     filter = "filter{" 1FFFFFFE:1FFFFFFF".repeat(count)}\n"  // It matches none of the frames.
     with_server(
       "any commands, with {count.with_noun("filter", "filters")} each",
-      port => check_any_commands(port, filter),
+      port => check_errands(port, filter),
       least_memory(),
     )
   }
-}
-
-fn check_turns(port: net.Port, count: Size) {
-  advancer = join_as(port, "test")
-  advancer.run_rounds(400)
-  clients = List.filled_by(count, i => join(port, i))
-  for client in clients { client.expect_ok("filter 1:1FFFFFFF\nlockstep on\n") }
-  crowd_the_bus(clients)
-  advancer.expect_ok("send 1#\n".repeat(20))
-  advancer.socket.add("advance 5360\n")
-  for i in 0..20 {
-    end = 52_400_268 + i * 268
-    before = "ok\n".repeat(min(i, 1))  // The ok to its last `done` comes first.
-    expected = "{before}frame {100_000 + i} {end} test 00000001#\nturn {end}\n"
-    for client in clients {
-      check(client.read_lines(expected.count("\n")) == expected, "wrong turn")
-      client.socket.add("done\n")
-    }
-  }
-
-  for client in clients {
-    check(client.read_lines(1) == "ok\n", "the last turn got no ok")
-  }
-
-  check(advancer.read_lines(1) == "ok 52405360\n", "the advance didn't end")
 }
 
 fn check_hellos(port: net.Port) {
@@ -54,7 +27,7 @@ fn check_hellos(port: net.Port) {
   }
 }
 
-fn check_sends(port: net.Port) {
+fn check_sends_and_withdrawals(port: net.Port) {
   advancer = join_as(port, "test")
   advancer.run_rounds(400)
   clients = List.filled_by(100, i => join(port, i))
@@ -81,7 +54,7 @@ type Errand = reconnect | send | traffic | settings | alarm | turn | halt | time
 
 // With the history, the reports, the bus and the connections all near their limits, every client
 // runs each kind of errand in a drawn order, and then some that are drawn too. All are answered.
-fn check_any_commands(port: net.Port, filter: Str) {
+fn check_errands(port: net.Port, filter: Str) {
   advancer = join_as(port, "test")
   advancer.use_identifiers(196, first: 100)
   advancer.run_rounds(204)

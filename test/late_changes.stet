@@ -10,12 +10,12 @@ import ./harness {
 const bus_size = 8192
 
 fn main() {
-  with_server("100 sends behind an advance", port => check_sends(port, 100), least_memory())
-  with_server("256 sends behind an advance", port => check_sends(port, 256), least_memory())
-  with_server("any commands from clients that are behind", check_any_commands, least_memory())
+  with_server("100 sends behind an advance", port => check_late_sends(port, 100), least_memory())
+  with_server("256 sends behind an advance", port => check_late_sends(port, 256), least_memory())
+  with_server("any commands from clients that are behind", check_late_commands, least_memory())
 }
 
-fn check_sends(port: net.Port, count: Size) {
+fn check_late_sends(port: net.Port, count: Size) {
   clients = join_listeners(port, count)
   fill_the_bus(clients)
   clients[0].socket.add("advance 9000000\n")
@@ -42,7 +42,7 @@ fn check_sends(port: net.Port, count: Size) {
 
 // Each client's command waits behind one full bus of frames, and is obeyed behind a second. They
 // all come to that point before any reads on. Each gets every frame, and its reply in its place.
-fn check_any_commands(port: net.Port) {
+fn check_late_commands(port: net.Port) {
   clients = join_listeners(port, 256)
   (advancer, late) = (clients[0], clients[32..])
   for client in late { client.fix_buffer_size() }

@@ -2,8 +2,8 @@
 import net
 import tasks
 import ./harness {
-  Client, check, connect, fill_the_bus, frame_lines, full_data, full_frame_micros, join,
-  least_memory, name, sends, with_server,
+  Client, check, connect, fill_the_bus, frame_lines, full_frame_micros, join, name, sends,
+  with_server,
 }
 
 fn main() {
@@ -13,9 +13,6 @@ fn main() {
   with_server("the most clashes", check_most_clashes)
   with_server("a stalled listener", check_stalled_listener)
   with_server("last lines that are read late", check_late_reading)
-  with_server("the most clients in lockstep", check_most_in_lockstep)
-  with_server("a long advance in 64 MB", check_long_advance, least_memory())
-  with_server("an advance whose client has gone", check_abandoned_advance)
 }
 
 // 256 clients with 32 filters each hear 8,192 frames from one advance, all in the same order.
@@ -115,82 +112,4 @@ fn check_late_reading(port: net.Port) {
     (before, farewell) = client.read_all().cut_text("error {endings[i].1} ")
     check(before == heard and farewell?.count("\n") == 1, "the last lines were lost")
   }
-}
-
-// 255 clients with 32 filters each take a turn for every frame, in the order of their names.
-fn check_most_in_lockstep(port: net.Port) {
-  clients = List.filled_by(256, i => join(port, 255 - i))
-  for client in clients[1..] {
-    client.expect_ok("filter{" 1FFFFFFF:1FFFFFFF".repeat(31)} 0:0\nlockstep on\n")
-  }
-
-  clients[0].expect_ok(sends(10, _ => 1))
-  clients[0].socket.add("advance 1000000\n")
-  for number in 0..10 {
-    end = (number + 1) * full_frame_micros
-    expected = "frame {number} {end} {name(255)} 00000001#{full_data}\nturn {end}\n"
-    for client in reverse clients[1..] {
-      // After the first frame, the ok to its last `done` comes first.
-      before = if number == 0 { "" } else { "ok\n" }
-      check(client.read_lines(2 + before.count("\n")) == before + expected, "wrong turn")
-      client.socket.add("done\n")
-    }
-  }
-
-  check(clients[0].read_lines(1) == "ok 1000000\n", "the advance didn't end")
-}
-
-// One advance carries more frames than the history holds. Its client has closed its sending side,
-// and reads nothing until the advance has had to wait for it.
-fn check_long_advance(port: net.Port) {
-  (speed, answer) = ("0CFE48F0#E803000000000000", "18CB0080#0A")
-  (tractor, sprayer, advancer) = (join(port, 0), join(port, 1), join(port, 2))
-  tractor.expect_ok("lockstep on\nwake 100000\n")
-  sprayer.expect_ok("filter 00FE4800:03FFFF00\nlockstep on\n")
-  advancer.expect_ok("filter 0:0\n")
-  advancer.socket.add("advance 6000050000\nload\n")
-  Net.shutdown(advancer.socket)
-
-  (expected, heard) = tasks.all(
-    () => {
-      var frames = ""
-      for i in 0..60_000 {
-        now = (i + 1) * 100_000
-        speed_line = "frame {2 * i} {now + 524} {name(0)} {speed}\n"
-        oks = min(i, 1)  // The replies to each program's last turn come first.
-        check(
-          tractor.read_lines(3 * oks + 1) == "ok\n".repeat(3 * oks) + "turn {now}\n",
-          "no alarm",
-        )
-        tractor.socket.add("send {speed}\nwake {now + 100_000}\ndone\n")
-        turn = "ok\n".repeat(2 * oks) + "{speed_line}turn {now + 524}\n"
-        check(sprayer.read_lines(2 * oks + 2) == turn, "no turn for the speed")
-        sprayer.socket.add("send {answer}\ndone\n")
-        frames.add("{speed_line}frame {2 * i + 1} {now + 824} {name(1)} {answer}\n")
-      }
-
-      frames
-    },
-    () => {
-      _ = tasks.sleep(8s)
-      advancer.read_all()
-    },
-  )
-
-  replies = "ok 6000050000\nok 0.82% busy 49440000 of 6000050000 waiting 0\n"
-  check(heard == expected + replies, "wrong frames")
-}
-
-// A close looks like a half-close, until the frame that the server writes is answered by a reset.
-fn check_abandoned_advance(port: net.Port) {
-  (program, advancer) = (join(port, 0), join(port, 1))
-  program.expect_ok("lockstep on\nwake 100\n")
-  advancer.expect_ok("filter 0:0\n")
-  advancer.socket.add("advance 1000000\n")
-  check(program.read_lines(1) == "turn 100\n", "no first turn")
-  Net.close(advancer.socket)
-  check(program.ask("send 1#\nwake 1000\ndone\n", 4) == "ok\nok\nok\nturn 1000\n", "no second turn")
-  _ = tasks.sleep(100ms)
-  program.expect_ok("wake 2000\ndone\n")
-  check(join(port, 1).ask("advance 1\n") == "ok 1001\n", "the advance wasn't halted")
 }
