@@ -15,6 +15,7 @@ fn main() {
   }
 
   with_server("the most clients in lockstep", check_most_in_lockstep)
+  with_server("a report beside 250 in 64 MB", check_report_beside_lockstep, least_memory())
   with_server("a long advance in 64 MB", check_long_advance, least_memory())
   with_server("an advance whose client has gone", check_abandoned_advance)
 }
@@ -65,6 +66,23 @@ fn check_most_in_lockstep(port: net.Port) {
   clients.reverse()
   take_turns(clients, frame_lines(0, 10, _ => (name(255), 1)))
   check(advancer.read_lines(1) == "ok 1000000\n", "the advance didn't end")
+}
+
+// The bus keeps its own copy of each client's filters, and no two clients' are the same.
+fn check_report_beside_lockstep(port: net.Port) {
+  sender = join_as(port, "test")
+  sender.use_identifiers(196, first: 0x64)
+  names = List.filled_by(250, i => "p{i.zero_pad(3)}")
+  clients = names.map(own_name => join_as(port, own_name))
+  for i, client in clients {
+    filters = List.filled_by(32, at => " {(0x1000_0000 + i * 32 + at).hex(8)}:1FFFFFFF")
+    client.expect_ok("filter{filters.join("")}\nlockstep on\n")
+  }
+
+  crowd_the_bus(clients)
+  sender.run_rounds(400)
+  report = "clash 1FFFFFFF ties 7500 senders {names[..31].join(" ")}\nok\n"
+  check(sender.ask("clashes\n", 2) == report, "wrong clashes")
 }
 
 // One advance carries more frames than the history holds. Its client has closed its sending side,
