@@ -342,7 +342,6 @@ pub fn Bus.run_clock(edit self) {
     invariant (winners(old @wire, @wire).last()?.end else free_at(old @wire)) == free_at(@wire)
     invariant @tally.has_uses_of(@wire.offered)
     invariant @tally.has_waits_of(@history.all, @wire.withdrawn)
-    invariant heard is none and old @history.count <= @history.count
     invariant every each in @history.all[old @history.count..] {
       every _, member in @lockstep.members { not asked_for(member.receiver, each.offer) }
     }

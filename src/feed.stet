@@ -30,7 +30,7 @@ pub fn Feed.deliver(edit self, edit connection: listener.Connection, backlog: Ba
   // Only a write can fail, if the frames have been kept.
   claim if fails and backlog.keeps_all_from(old @next_frame) { send_promptly failed _ }
 
-  // The frames are picked by this connection's settings, up to its end and no further.
+  // The frames are picked by this client's settings, up to the backlog's end and no further.
   claim before Receiver.hear(receiver, _, from, to) {
     receiver == old @receiver and from < to <= backlog.end()
   }
