@@ -50,7 +50,7 @@ pub fn Session.serve(edit self, edit connection: listener.Connection) {
   loop {
     invariant has_reached(@feed.next_frame, old @feed.next_frame)
 
-    @feed.deliver(edit connection, frames_so_far())
+    if @feed.has_frames() { @feed.deliver(edit connection, frames_so_far()) }
     limit_held_replies(edit connection, edit held_replies)
     connection.mark_idle()
     input = connection.read_line_or(max_line_size, news_arrived, () => @has_news())
